@@ -1,0 +1,76 @@
+import ./samples { glaze, glaze_file, limit_lines, plan_with }
+
+fn complaint(text: Str) -> Text {
+  _ = parse(text) catch mistake { return "{mistake}" }
+  "none"
+}
+
+test "the example is read in full" {
+  plan = glaze()
+  expect plan.stages == [
+    Stage { temperature: 540, rate: 150 },
+    Stage { temperature: 600, rate: 60 },
+    Stage { temperature: 1220, rate: 100 },
+    Stage { temperature: 1220, rate: 100, soak: 20m },
+    Stage { temperature: 1000, rate: 150 },
+    Stage { temperature: 1000, rate: 150, soak: 30m },
+    Stage { temperature: 80, rate: 100 },
+  ]
+  expect plan.limits == Limits {
+    bands: [Band { low: 540, high: 600, rate: 60 }, Band { low: 0, high: 2000, rate: 150 }],
+    tolerance: 5,
+    continue_within: Allowance { degrees: 15, time: 10m },
+    reheat_rate: 80,
+    give_up_past: Allowance { degrees: 300, time: 3h },
+  }
+}
+
+test "a file from a Windows editor is read too" {
+  expect parse("\u{feff}" + glaze_file.utf8_lossy().replace("\n", "\r\n")) == glaze()
+}
+
+test "the final cooling begins at the first fall that no rise follows" {
+  expect glaze().cooling_stage == 4
+  dip = "ramp to 500 at 99/h\nramp to 400 at 99/h\nramp to 450 at 99/h\nramp to 80 at 99/h"
+  expect plan_with(dip).cooling_stage == 3
+}
+
+test "a bad line is refused, with its number" {
+  (lines, expected) = each(
+    ("soak 5m", "line 1: a soak has to come after a ramp"),
+    ("\nbake", "line 2: expected ramp, soak, heat, tolerance, continue, reheat or give up"),
+    ("ramp 600", "line 1: expected a line like 'ramp to 600 at 150/h'"),
+    ("ramp to 29 at 9/h", "line 1: expected whole degrees from 30 to 1320, but found '29'"),
+    ("ramp to 1321 at 9/h", "line 1: expected whole degrees from 30 to 1320, but found '1321'"),
+    ("ramp to 99 at 0/h", "line 1: expected a rate from 1/h to 9999/h, but found '0/h'"),
+    ("ramp to 99 at 50", "line 1: expected a rate from 1/h to 9999/h, but found '50'"),
+    (
+      "ramp to 99 at 9/h\nsoak -5m",
+      "line 2: expected a time of 1s or more, such as 1h30m, but found '-5m'",
+    ),
+    (
+      "ramp to 99 at 9/h\nramp to 99 at 9/h",
+      "line 2: the kiln is already at 99 °C. To hold it there, use 'soak'",
+    ),
+    ("heat at most 9/h from 600 to 540", "line 1: the lower temperature has to come first"),
+    ("reheat at 9/h", "line 6: this limit has already been given"),
+    ("ramp to 500 at 151/h", "line 1: 151/h is over the limit of 150/h at 20 °C"),
+    ("ramp to 541 at 200/h", "line 1: 200/h is over the limit of 60/h at 540 °C"),
+    ("ramp to 500 at 99/h", "the last ramp has to cool the kiln, as in 'ramp to 80 at 100/h'"),
+    ("", "the last ramp has to cool the kiln, as in 'ramp to 80 at 100/h'"),
+  )
+  expect complaint("{lines}\n{limit_lines}") == expected
+}
+
+test "each limit has to be given" {
+  left_out = each("heat at most 150/h", "tolerance", "continue", "reheat", "give up")
+  text = glaze_file.utf8_lossy().replace("\n{left_out}", "\n#")
+  expect complaint(text).starts_with("a limit is missing. Add a line like '{left_out}")
+}
+
+test "a damaged file is read or refused, and never panics" (position: u16, new_byte: u8?) {
+  var bytes = copy glaze_file
+  at = Int(position) % bytes.size
+  if new_byte is some(byte) { bytes[at] = byte } else { bytes.truncate(at) }
+  _ = complaint(bytes.utf8_lossy())
+}
