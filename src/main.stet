@@ -2,14 +2,17 @@
 import cli
 import io
 import system
+import ./account
+import ./course { Course }
 import ./plan { Plan }
 import ./plan_file
+import ./units
 
 // Runs a kiln schedule, and picks it up again after an outage.
 data Options { command: Command }
 
 type Command =
-  | check(schedule: cli.File)  // check a schedule
+  | check(schedule: cli.File)  // check a schedule, and show its steps
 
 Options is cli.Cli { command as "COMMAND" }
 
@@ -24,7 +27,8 @@ fn run(command: Command) -> u8 {
   match command {
     :check(schedule) => {
       plan = read_plan(schedule)
-      Console.print("{plan.stages.size} stages, all within the limits")
+      steps = Course { target: units.room }.schedule(plan)
+      for line in account.schedule_lines(steps) { Console.print(line) }
       0
     }
   }

@@ -53,3 +53,10 @@ pub fn Plan.of(stages: [Stage], limits: Limits) -> Plan? {
 pub fn Band.is_crossed(self, from: Celsius, to: Celsius) -> Bool {
   max(from, @low) < min(to, @high)
 }
+
+// Says whether a kiln with this reading counts as being at the wanted temperature.
+pub fn Limits.is_at(self, reading: Celsius, wanted: Celsius) -> Bool {
+  claim result == (wanted - @tolerance <= reading <= wanted + @tolerance)
+
+  (reading - wanted).abs() <= @tolerance
+}

@@ -8,7 +8,6 @@ import ./units { Celsius, Rate, Span }
 const lowest_stage = 30
 const highest_stage = 1320
 
-const room = 20
 const highest_temperature = 2000
 
 // `line` is none for a mistake in the file as a whole.
@@ -109,7 +108,7 @@ fn Draft.limits(self) -> Limits {
 // A ramp that breaks the potter's own limits is probably a slip, so it's refused and not slowed.
 fn Draft.check_ramps(self, bands: [Band]) {
   for at, stage in @stages {
-    from: Celsius = if at == 0 { room } else { @stages[at - 1].temperature }
+    from: Celsius = if at == 0 { units.room } else { @stages[at - 1].temperature }
     crossed = bands.filter(band => band.is_crossed(from, stage.temperature))
     if crossed.min_by(band => band.rate) is some(slowest) and slowest.rate < stage.rate {
       where_it_begins = units.degrees_text(max(from, slowest.low))

@@ -7,6 +7,8 @@ pub type Degrees = Decimal(3)
 // A temperature in °C. No kiln for tiles gets near the top of this range.
 pub type Celsius = Degrees where 0 <= it <= 2000
 
+pub const room: Celsius = 20
+
 // A change of temperature, in °C an hour. Kiln controllers take 9999 for "as fast as it can".
 pub type Rate = Int where 1 <= it <= 9999
 

@@ -1,0 +1,133 @@
+// Where a firing is in its plan, and the way on from there. The runner and the schedule that's
+// shown to the potter both take their ramps from `next_ramp`, so they can't disagree.
+import ./plan { Limits, Plan }
+import ./units { Celsius, Rate, Span }
+
+pub data Course {
+  stage: Size = 0,    // this is the number of stages once the firing is over
+  soaked: Span = 0s,  // in this stage
+  target: Celsius,    // the temperature that the kiln is asked for
+}
+
+pub data Ramp { from: Celsius, to: Celsius, rate: Rate }
+
+// One line of a schedule. A stage may take several.
+pub data Step { stage: Size, from: Celsius, to: Celsius, pace: Pace }
+pub type Pace = ramp(Rate) | soak(Span)
+
+// Says whether the potter allows this rate at every temperature on the way up from `from` to `to`.
+pub spec fn is_allowed(limits: Limits, from: Celsius, to: Celsius, rate: Rate) -> Bool {
+  every temperature: Celsius {
+    every band in limits.bands {
+      if from <= temperature < to and band.low <= temperature < band.high { rate <= band.rate }
+    }
+  }
+}
+
+pub fn Course.is_over(self, plan: Plan) -> Bool { @stage >= plan.stages.size }
+
+// This stays true once the firing is over.
+pub fn Course.is_cooling(self, plan: Plan) -> Bool { @stage >= plan.cooling_stage }
+
+// Returns the next stretch toward the stage's temperature that can be taken at one rate. It has no
+// length if the target is already there.
+pub fn Course.next_ramp(self, plan: Plan) -> Ramp {
+  require not @is_over(plan)
+  claim result.from == @target
+  claim is_allowed(plan.limits, result.from, result.to, result.rate)
+  claim if @is_cooling(plan) { result.to <= result.from }
+
+  stage = plan.stages[@stage]
+  goal = if @is_cooling(plan) { min(stage.temperature, @target) } else { stage.temperature }
+  wanted = Ramp { from: @target, to: goal, rate: stage.rate }
+  if goal <= @target { wanted } else { within_limits(wanted, plan.limits) }
+}
+
+// Slows a rising ramp to the limit where it starts, and ends it where that limit may change.
+fn within_limits(wanted: Ramp, limits: Limits) -> Ramp {
+  require wanted.from < wanted.to
+  claim result.from == wanted.from < result.to <= wanted.to and result.rate <= wanted.rate
+  claim is_allowed(limits, result.from, result.to, result.rate)
+
+  var to = wanted.to, rate = wanted.rate
+  for band in limits.bands {
+    if band.rate >= wanted.rate or band.high <= wanted.from { continue }
+    if band.low > wanted.from {
+      to = min(to, band.low)
+    } else {
+      to = min(to, band.high)
+      rate = min(rate, band.rate)
+    }
+  }
+
+  Ramp { from: wanted.from, to, rate }
+}
+
+// Moves past each stage that's done, now that the kiln is at this temperature. In the final
+// cooling it also brings the target down to the kiln, so that lost heat is never made up.
+pub fn Course.pass_done_stages(edit self, plan: Plan, temperature: Celsius) {
+  claim @stage >= old @stage and @target <= old @target
+  claim @soaked == if @stage == old @stage { old @soaked } else { 0s }
+  claim if @is_cooling(plan) and not (old self).is_over(plan) { @target <= temperature }
+  claim @target == old @target or @target == temperature
+
+  while not @is_over(plan) {
+    if @is_cooling(plan) { @target = min(@target, temperature) }
+    if not @is_stage_done(plan, temperature) { return }
+    @stage += 1
+    @soaked = 0s
+  }
+}
+
+fn Course.is_stage_done(self, plan: Plan, temperature: Celsius) -> Bool {
+  require not @is_over(plan)
+
+  stage = plan.stages[@stage]
+  tolerance = plan.limits.tolerance
+  match (stage.soak, @is_cooling(plan)) {
+    (none, false) => @target == stage.temperature and plan.limits.is_at(temperature, @target)
+    (some(length), false) => @soaked >= length
+    (none, true) => @target <= stage.temperature and temperature <= stage.temperature + tolerance
+    // Only reheating could finish a soak that the kiln has fallen below.
+    (some(length), true) => @soaked >= length or @target < stage.temperature - tolerance
+  }
+}
+
+// Returns the rest of the firing, as it will go if the kiln keeps up.
+pub fn Course.schedule(self, plan: Plan) -> List<Step> {
+  // It starts at the target and has no jumps, so all of its heating is in its ramps.
+  claim if result.first() is some(first) { first.from == @target }
+  claim every at in 1..result.size { result[at].from == result[at - 1].to }
+  claim every step in result {
+    match step.pace {
+      :ramp(rate) => is_allowed(plan.limits, step.from, step.to, rate)
+      :soak(_) => step.to == step.from
+    }
+  }
+
+  claim every step in result {
+    if @is_cooling(plan) or step.stage >= plan.cooling_stage { step.to <= step.from }
+  }
+
+  var ahead = self, steps = List<Step>()
+  loop {
+    ahead.pass_done_stages(plan, ahead.target)
+    if ahead.is_over(plan) { return steps }
+
+    Ramp { from, to, rate } = ahead.next_ramp(plan)
+    if from == to and plan.stages[ahead.stage].soak is some(length) {
+      steps.push(Step { stage: ahead.stage, from, to, pace: :soak(length - ahead.soaked) })
+      ahead.soaked = length
+    } else {
+      steps.push(Step { stage: ahead.stage, from, to, pace: :ramp(rate) })
+      ahead.target = to
+    }
+  }
+}
+
+pub fn Step.length(self) -> Span {
+  match @pace {
+    :ramp(rate) => 1h * (@to - @from).abs().units / (rate * 1000)
+    :soak(length) => length
+  }
+}
