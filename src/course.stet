@@ -1,7 +1,7 @@
 // Where a firing is in its plan, and the way on from there. The runner and the schedule that's
 // shown to the potter both take their ramps from `next_ramp`, so they can't disagree.
 import ./plan { Limits, Plan }
-import ./units { Celsius, Rate, Span }
+import ./units { Celsius, Degrees, Rate, Span, longest_gap }
 
 pub data Course {
   stage: Size = 0,    // this is the number of stages once the firing is over
@@ -20,6 +20,18 @@ pub spec fn is_allowed(limits: Limits, from: Celsius, to: Celsius, rate: Rate) -
   every temperature: Celsius {
     every band in limits.bands {
       if from <= temperature < to and band.low <= temperature < band.high { rate <= band.rate }
+    }
+  }
+}
+
+// Says whether the potter allows going from `from` to `to` in this time, at every temperature on
+// the way up. A rate of 1 °C an hour is a thousandth of a degree in 3,600 ms.
+pub spec fn is_allowed_rise(limits: Limits, from: Celsius, to: Celsius, time: Span) -> Bool {
+  every temperature: Celsius {
+    every band in limits.bands {
+      if from <= temperature < to and band.low <= temperature < band.high {
+        (to.units - from.units) * 3600 <= band.rate * time.ms()
+      }
     }
   }
 }
@@ -63,6 +75,26 @@ fn within_limits(wanted: Ramp, limits: Limits) -> Ramp {
   Ramp { from: wanted.from, to, rate }
 }
 
+// Moves the target along its ramp, by as much as the time since the last reading allows. It never
+// runs away from a kiln that can't keep up, which would then race after it.
+pub fn Course.steer(edit self, plan: Plan, temperature: Celsius, elapsed: Span) {
+  require not @is_over(plan), elapsed <= longest_gap
+  spec was = old @target
+  spec start = if temperature < was - plan.limits.tolerance { temperature } else { was }
+  claim is_allowed_rise(plan.limits, start, @target, elapsed)
+  claim if @is_cooling(plan) { @target <= was }
+  claim self == Course { ..old self, target: @target }
+
+  if temperature < @target - plan.limits.tolerance { @target = temperature }
+  Ramp { from, to, rate } = @next_ramp(plan)
+  change = Degrees.units(rate * elapsed.ms() / 3600)
+  if to > from {
+    @target = min(from + change, to)
+  } else if plan.limits.is_at(temperature, from) {
+    @target = max(from - change, to)
+  }
+}
+
 // Moves past each stage that's done, now that the kiln is at this temperature. In the final
 // cooling it also brings the target down to the kiln, so that lost heat is never made up.
 pub fn Course.pass_done_stages(edit self, plan: Plan, temperature: Celsius) {
@@ -70,6 +102,13 @@ pub fn Course.pass_done_stages(edit self, plan: Plan, temperature: Celsius) {
   claim @soaked == if @stage == old @stage { old @soaked } else { 0s }
   claim if @is_cooling(plan) and not (old self).is_over(plan) { @target <= temperature }
   claim @target == old @target or @target == temperature
+
+  // Before the final cooling, it passes no soak that has time left.
+  claim every stage in (old @stage)..min(@stage, plan.cooling_stage) {
+    if plan.stages[stage].soak is some(length) {
+      length <= if stage == old @stage { old @soaked } else { 0s }
+    }
+  }
 
   while not @is_over(plan) {
     if @is_cooling(plan) { @target = min(@target, temperature) }

@@ -15,6 +15,9 @@ pub type Rate = Int where 1 <= it <= 9999
 // A length of time that can be saved.
 pub type Span = time.Seconds where it >= 0s
 
+// Two readings that are further apart than this have an outage between them.
+pub const longest_gap = 2m
+
 // Shows a temperature to the nearest tenth of a degree, as in "573" or "1104.6".
 pub fn degrees_text(degrees: Degrees) -> Text {
   rounded = degrees.round(1, :half_up) else panic("a temperature is far from overflowing")

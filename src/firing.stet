@@ -1,0 +1,88 @@
+// A firing's progress, and what each reading of the kiln does to it. Nothing here touches the
+// clock or the disk, and all times are the kiln's.
+import ./course { Course, is_allowed_rise }
+import ./plan { Plan }
+import ./units { Celsius, Span, longest_gap }
+
+pub data Event { at: Span, temperature: Celsius, what: Happening }
+
+pub type Happening = started | stage_ended(stage: Size, soaked: Span)
+
+pub type Firing {
+  pub readonly plan: Plan,
+  pub readonly course: Course,
+  pub readonly temperature: Celsius,  // at the last reading
+  pub readonly age: Span,             // at the last reading
+  pub readonly events: List<Event>,
+}
+
+pub fn Firing.start(plan: Plan, temperature: Celsius) -> Firing {
+  claim result.course == Course { stage: 0, soaked: 0s, target: temperature }
+
+  events: List<Event> = [Event { at: 0s, temperature, what: :started }]
+  Firing { plan, course: Course { target: temperature }, temperature, age: 0s, events }
+}
+
+pub fn Firing.is_over(self) -> Bool { @course.is_over(@plan) }
+pub fn Firing.is_cooling(self) -> Bool { @course.is_cooling(@plan) }
+
+// Takes a reading that came `elapsed` after the last one, with no outage between them.
+pub fn Firing.follow(edit self, temperature: Celsius, elapsed: Span) {
+  require not @is_over()
+  proved require elapsed <= longest_gap
+  spec was = old self
+  spec earned = was.course.soaked + soak_earned(was, temperature, elapsed)
+
+  claim @course.soaked == if @course.stage == was.course.stage { earned } else { 0s }
+  claim every stage in was.course.stage..min(@course.stage, @plan.cooling_stage) {
+    if @plan.stages[stage].soak is some(length) {
+      length <= if stage == was.course.stage { earned } else { 0s }
+    }
+  }
+
+  // The target rises from where it was, or from the kiln if that has fallen behind.
+  claim is_allowed_rise(@plan.limits, was.course.target, @course.target, elapsed)
+  claim if temperature < was.course.target - @plan.limits.tolerance and not @is_over() {
+    is_allowed_rise(@plan.limits, temperature, @course.target, elapsed)
+  }
+
+  claim is_never_reheated(was, self, temperature)
+
+  stage = @plan.stages[@course.stage]
+  was_there = @plan.limits.is_at(@temperature, stage.temperature)
+  is_there = @plan.limits.is_at(temperature, stage.temperature)
+  if stage.soak is not none and was_there and is_there { @course.soaked += elapsed }
+
+  @age += elapsed
+  @temperature = temperature
+  @pass_done_stages()
+  if not @is_over() { @course.steer(@plan, temperature, elapsed) }
+}
+
+fn Firing.pass_done_stages(edit self) {
+  before = @course
+  @course.pass_done_stages(@plan, @temperature)
+  for stage in before.stage..@course.stage {
+    @note(:stage_ended(stage, if stage == before.stage { before.soaked } else { 0s }))
+  }
+}
+
+fn Firing.note(edit self, take what: Happening) {
+  @events.push(Event { at: @age, temperature: @temperature, what })
+}
+
+// The time between two readings counts toward a soak only if both were at its temperature.
+spec fn soak_earned(was: Firing, temperature: Celsius, elapsed: Span) -> Duration {
+  stage = was.plan.stages.get(was.course.stage) else return 0s
+  low = stage.temperature - was.plan.limits.tolerance
+  high = stage.temperature + was.plan.limits.tolerance
+  is_held = low <= was.temperature <= high and low <= temperature <= high
+  if stage.soak is not none and is_held { elapsed } else { 0s }
+}
+
+// The final cooling has no way back, and its target is never above the kiln or the last target.
+spec fn is_never_reheated(was: Firing, now: Firing, temperature: Celsius) -> Bool {
+  now.plan == was.plan
+    and (if was.is_cooling() { now.is_cooling() and now.course.target <= was.course.target })
+    and (if now.is_cooling() { now.course.target <= temperature })
+}
