@@ -1,0 +1,73 @@
+// The simulated kiln. Its file holds the last order that it was given, and its temperature is
+// worked out from that, so it goes on cooling while no runner is there.
+import error
+import io
+import json { Json }
+import ./stamp { Elapsed, Stamp }
+import ./units { Celsius, Degrees, Span, longest_gap, room }
+
+// Left alone, the kiln cools by 300 °C an hour from 1220 °C. At full power it gains 420 °C an hour
+// when it's cold, and 120 at 1220 °C.
+const time_constant = 4h
+const full_power_temperature: Celsius = 1700
+
+// How many times faster than real time the kiln runs. At the top, readings are 8 ms apart.
+pub type Speed = Int where 1 <= it <= 3600
+
+pub data Kiln { file: Path, speed: Speed }
+pub data Reading { temperature: Celsius, stamp: Stamp }
+
+// An order dates from the reading that it answers, and lapses after `longest_gap`. So one that a
+// frozen runner sends late has no effect. With no target, the elements are off.
+data Order { reading: Reading, target: Celsius? }
+
+Order is Json { is_saved = true }
+
+pub fn Kiln.read(self) -> Reading {
+  now = stamp.now()
+  saved = io.read(@file) catch io.Error { reason: :missing, .. } {
+    return Reading { temperature: room, stamp: now }  // It has never been switched on.
+  }
+
+  order = json.decode_saved<Order>(saved) catch e {
+    fail error.other("{@file.display()} is damaged: {e}")
+  }
+
+  since = @time_between(order.reading.stamp, now).time
+  Reading {
+    temperature: temperature_after(order.reading.temperature, order.target, since),
+    stamp: now,
+  }
+}
+
+pub fn Kiln.set_target(self, reading: Reading, target: Celsius) {
+  io.save(@file, json.encode(Order { reading, target }))
+}
+
+pub fn Kiln.switch_off(self) {
+  io.save(@file, json.encode(Order { reading: @read(), target: none }))
+}
+
+// Returns the time that the kiln has been through, which is the real time at a speed of 1.
+pub fn Kiln.time_between(self, earlier: Stamp, later: Stamp) -> Elapsed {
+  real = later.since(earlier)
+  Elapsed { ..real, time: real.time * @speed }
+}
+
+fn temperature_after(start: Celsius, target: Celsius?, time: Span) -> Celsius {
+  wanted = target else return drift(start, room, time)
+
+  // The thermostat gets as near to the target as anything from no power to full power can.
+  powered = min(time, longest_gap)
+  coolest = drift(start, room, powered)
+  hottest = drift(start, full_power_temperature, powered)
+  drift(min(max(wanted, coolest), hottest), room, time - powered)
+}
+
+// Newton's law of cooling.
+fn drift(start: Celsius, toward: Celsius, time: Span) -> Celsius {
+  share_left = (-time.float_seconds() / time_constant.float_seconds()).exp()
+  left = Degrees.from_float(F64(start - toward) * share_left, :half_up)
+    else panic("a share of a temperature is a number")
+  toward + left
+}
