@@ -4,9 +4,11 @@ import ./plan { Limits, Plan }
 import ./units { Celsius, Degrees, Rate, Span, longest_gap }
 
 pub data Course {
-  stage: Size = 0,    // this is the number of stages once the firing is over
-  soaked: Span = 0s,  // in this stage
-  target: Celsius,    // the temperature that the kiln is asked for
+  stage: Size = 0,             // this is the number of stages once the firing is over
+  soaked: Span = 0s,           // in this stage
+  target: Celsius,             // the temperature that the kiln is asked for
+  reheat_to: Celsius? = none,  // this stage heats gently below here
+  is_given_up: Bool = false,
 }
 
 pub data Ramp { from: Celsius, to: Celsius, rate: Rate }
@@ -48,11 +50,20 @@ pub fn Course.next_ramp(self, plan: Plan) -> Ramp {
   claim result.from == @target
   claim is_allowed(plan.limits, result.from, result.to, result.rate)
   claim if @is_cooling(plan) { result.to <= result.from }
+  claim if @reheat_to is some(top) and result.from < min(top, result.to) {
+    result.rate <= plan.limits.reheat_rate
+  }
 
   stage = plan.stages[@stage]
   goal = if @is_cooling(plan) { min(stage.temperature, @target) } else { stage.temperature }
-  wanted = Ramp { from: @target, to: goal, rate: stage.rate }
-  if goal <= @target { wanted } else { within_limits(wanted, plan.limits) }
+  var wanted = Ramp { from: @target, to: goal, rate: stage.rate }
+  if goal <= @target { return wanted }
+
+  if @reheat_to is some(top) and @target < top and plan.limits.reheat_rate < stage.rate {
+    wanted = Ramp { from: @target, to: min(top, goal), rate: plan.limits.reheat_rate }
+  }
+
+  within_limits(wanted, plan.limits)
 }
 
 // Slows a rising ramp to the limit where it starts, and ends it where that limit may change.
@@ -98,7 +109,7 @@ pub fn Course.steer(edit self, plan: Plan, temperature: Celsius, elapsed: Span) 
 // Moves past each stage that's done, now that the kiln is at this temperature. In the final
 // cooling it also brings the target down to the kiln, so that lost heat is never made up.
 pub fn Course.pass_done_stages(edit self, plan: Plan, temperature: Celsius) {
-  claim @stage >= old @stage and @target <= old @target
+  claim @stage >= old @stage and @target <= old @target and @is_given_up == old @is_given_up
   claim @soaked == if @stage == old @stage { old @soaked } else { 0s }
   claim if @is_cooling(plan) and not (old self).is_over(plan) { @target <= temperature }
   claim @target == old @target or @target == temperature
@@ -115,6 +126,7 @@ pub fn Course.pass_done_stages(edit self, plan: Plan, temperature: Celsius) {
     if not @is_stage_done(plan, temperature) { return }
     @stage += 1
     @soaked = 0s
+    @reheat_to = none
   }
 }
 
@@ -128,7 +140,9 @@ fn Course.is_stage_done(self, plan: Plan, temperature: Celsius) -> Bool {
     (some(length), false) => @soaked >= length
     (none, true) => @target <= stage.temperature and temperature <= stage.temperature + tolerance
     // Only reheating could finish a soak that the kiln has fallen below.
-    (some(length), true) => @soaked >= length or @target < stage.temperature - tolerance
+    (some(length), true) => {
+      @soaked >= length or @target < stage.temperature - tolerance or @is_given_up
+    }
   }
 }
 

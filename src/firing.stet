@@ -1,12 +1,22 @@
 // A firing's progress, and what each reading of the kiln does to it. Nothing here touches the
 // clock or the disk, and all times are the kiln's.
 import ./course { Course, is_allowed_rise }
+import ./outage { Decision, Outage }
 import ./plan { Plan }
+import ./stamp { Elapsed }
 import ./units { Celsius, Span, longest_gap }
 
 pub data Event { at: Span, temperature: Celsius, what: Happening }
 
-pub type Happening = started | stage_ended(stage: Size, soaked: Span)
+pub type Happening = started | stage_ended(stage: Size, soaked: Span) | resumed(Resumption)
+
+pub data Resumption {
+  last_temperature: Celsius,
+  last_course: Course,
+  outage: Outage,
+  decision: Decision,
+  revised: Course,
+}
 
 pub type Firing {
   pub readonly plan: Plan,
@@ -14,13 +24,23 @@ pub type Firing {
   pub readonly temperature: Celsius,  // at the last reading
   pub readonly age: Span,             // at the last reading
   pub readonly events: List<Event>,
+  pub readonly time_away: Span = 0s,
+  // Outages are measured from the stage's hottest reading, so a run of small losses adds up.
+  hottest: Celsius,
 }
 
 pub fn Firing.start(plan: Plan, temperature: Celsius) -> Firing {
   claim result.course == Course { stage: 0, soaked: 0s, target: temperature }
 
   events: List<Event> = [Event { at: 0s, temperature, what: :started }]
-  Firing { plan, course: Course { target: temperature }, temperature, age: 0s, events }
+  Firing {
+    plan,
+    course: Course { target: temperature },
+    temperature,
+    age: 0s,
+    events,
+    hottest: temperature,
+  }
 }
 
 pub fn Firing.is_over(self) -> Bool { @course.is_over(@plan) }
@@ -53,15 +73,63 @@ pub fn Firing.follow(edit self, temperature: Celsius, elapsed: Span) {
   is_there = @plan.limits.is_at(temperature, stage.temperature)
   if stage.soak is not none and was_there and is_there { @course.soaked += elapsed }
 
-  @age += elapsed
-  @temperature = temperature
+  @take_reading(temperature, elapsed)
   @pass_done_stages()
   if not @is_over() { @course.steer(@plan, temperature, elapsed) }
+}
+
+// Takes the first reading after an outage, decides what to do, and revises the course.
+pub fn Firing.resume(edit self, temperature: Celsius, away: Elapsed) {
+  require not @is_over()
+  spec was = old self
+
+  claim @course.soaked == if @course.stage == was.course.stage { was.course.soaked } else { 0s }
+  claim @course.is_given_up
+    or every stage in was.course.stage..min(@course.stage, @plan.cooling_stage) {
+      if @plan.stages[stage].soak is some(length) {
+        length <= if stage == was.course.stage { was.course.soaked } else { 0s }
+      }
+    }
+
+  // The revised schedule starts no higher than the kiln, which would otherwise race up to it.
+  claim @course.target <= temperature
+  claim is_never_reheated(was, self, temperature)
+  claim if @course.is_given_up and not was.course.is_given_up { @is_cooling() }
+
+  (last_temperature, last_course) = (@temperature, @course)
+  needed = min(@hottest, @plan.stages[@course.stage].temperature)
+  @time_away += away.time
+  facts = Outage {
+    away,
+    total_away: @time_away,
+    heat_lost: needed - temperature,
+    was_cooling: @is_cooling(),
+  }
+
+  decision = outage.decide(facts, @plan.limits)
+  revised = match decision {
+    :carry_on => Course { ..@course, target: temperature }
+    :reheat => Course { ..@course, target: temperature, reheat_to: needed }
+    :keep_cooling => Course { ..@course, target: min(@course.target, temperature) }
+    :give_up(_) => Course { stage: @plan.cooling_stage, target: temperature, is_given_up: true }
+  }
+
+  @course = revised
+  @take_reading(temperature, away.time)
+  @note(:resumed(Resumption { last_temperature, last_course, outage: facts, decision, revised }))
+  @pass_done_stages()
+}
+
+fn Firing.take_reading(edit self, temperature: Celsius, elapsed: Span) {
+  @age += elapsed
+  @temperature = temperature
+  @hottest = max(@hottest, temperature)
 }
 
 fn Firing.pass_done_stages(edit self) {
   before = @course
   @course.pass_done_stages(@plan, @temperature)
+  if @course.stage != before.stage { @hottest = @temperature }
   for stage in before.stage..@course.stage {
     @note(:stage_ended(stage, if stage == before.stage { before.soaked } else { 0s }))
   }

@@ -1,4 +1,5 @@
-import ./samples { glaze }
+import ./account
+import ./samples { glaze, plan_with }
 
 // Follows the firing with a kiln that's always where it was told to be.
 fn Firing.follow_until(edit self, is_there: fn(Firing) -> Bool) {
@@ -57,4 +58,96 @@ test "in the final cooling the target follows the kiln down, and never goes back
   firing.follow(1100, 0s)
   firing.follow(1200, 30s)
   expect firing.course.target == 1100
+}
+
+// Resumes the firing, and returns what was decided.
+fn Firing.after_outage(edit self, temperature: Celsius, time: Span) -> Decision {
+  at = @events.size
+  @resume(temperature, Elapsed { time })
+  :resumed(resumption) = @events[at].what else panic("an outage is noted first")
+  resumption.decision
+}
+
+fn Firing.first_steps(self, count: Size) -> Text {
+  account.schedule_lines(@course.schedule(@plan)).first_items(count).join("\n")
+}
+
+fn glaze_after_8m_of_soak() -> Firing {
+  var firing = glaze_at_stage(3)
+  firing.follow_until(now => now.course.soaked == 8m)
+  firing
+}
+
+test "an outage earns no soak time, even if the kiln stayed at temperature" {
+  var firing = glaze_after_8m_of_soak()
+  expect firing.after_outage(1220, 1m) == :carry_on
+  expect firing.first_steps(1) == "stage 4: soak at 1220 °C for 12m"
+}
+
+test "a slight loss is made up at the schedule's own rate" {
+  var firing = glaze_after_8m_of_soak()
+  expect firing.after_outage(1210, 4m) == :carry_on
+  expect firing.first_steps(2) == """
+    stage 4: heat from 1210 to 1220 °C at 100/h
+    stage 4: soak at 1220 °C for 12m
+    """
+}
+
+test "a reheat is gentle up to where the kiln was, and slower still where a limit says so" {
+  var firing = glaze_at_stage(2)
+  firing.follow_until(now => now.temperature >= 700)
+  expect firing.after_outage(500, 90m) == :reheat
+  expect firing.first_steps(4) == """
+    stage 3: heat from 500 to 540 °C at 80/h
+    stage 3: heat from 540 to 600 °C at 60/h
+    stage 3: heat from 600 to 700.8 °C at 80/h
+    stage 3: heat from 700.8 to 1220 °C at 100/h
+    """
+}
+
+test "a reheat is no faster than a slow stage's own rate" {
+  var firing = Firing.start(plan_with("ramp to 100 at 10/h\nramp to 50 at 50/h"), 90)
+  expect firing.after_outage(60, 2h) == :reheat
+  expect firing.first_steps(1) == "stage 1: heat from 60 to 100 °C at 10/h"
+}
+
+test "outages in a row are measured from the hottest reading" {
+  var firing = glaze_after_8m_of_soak()
+  expect firing.after_outage(1210, 4m) == :carry_on
+  expect firing.after_outage(1200, 4m) == :reheat
+  expect firing.after_outage(950, 1h) == :reheat
+  expect firing.after_outage(900, 15m) == :give_up(:too_cold)
+}
+
+test "in a dip between two peaks, only the heat below the dip counts as lost" {
+  stages = "ramp to 500 at 99/h\nramp to 300 at 99/h\nramp to 450 at 99/h\nramp to 80 at 99/h"
+  var firing = Firing.start(plan_with(stages), 20)
+  firing.follow_until(now => now.course.stage == 1)
+  expect firing.after_outage(350, 90m) == :carry_on
+  expect firing.first_steps(1) == "stage 2: cool from 350 to 300 °C at 99/h"
+  expect firing.after_outage(250, 80m) == :reheat
+  expect firing.first_steps(1) == "stage 2: heat from 250 to 300 °C at 80/h"
+}
+
+test "giving up takes the final cooling's ramps, without its soaks" {
+  var firing = glaze_after_8m_of_soak()
+  expect firing.after_outage(1100, 4h) == :give_up(:too_long)
+  expect firing.first_steps(2) == """
+    stage 5: cool from 1100 to 1000 °C at 150/h
+    stage 7: cool from 1000 to 80 °C at 100/h
+    """
+}
+
+test "an outage in the final cooling drops a soak that only reheating could finish" {
+  var firing = glaze_at_stage(5)
+  firing.follow_until(now => now.course.soaked == 10m)
+  expect firing.after_outage(990, 5m) == :keep_cooling
+  expect firing.events.last()?.what == :stage_ended(5, 10m)
+  expect firing.first_steps(1) == "stage 7: cool from 990 to 80 °C at 100/h"
+}
+
+test "a kiln that has gone cold ends the firing at once" {
+  var firing = glaze_at_stage(each(0..7))
+  _ = firing.after_outage(20, 9999h)
+  expect firing.is_over()
 }

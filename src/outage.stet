@@ -1,0 +1,33 @@
+// What to do after an outage, going by the potter's limits.
+import ./plan { Limits }
+import ./stamp { Elapsed }
+import ./units { Degrees, Span }
+
+pub data Outage {
+  away: Elapsed,
+  total_away: Span,    // in the whole firing, with this outage
+  heat_lost: Degrees,  // how far the kiln is below what the stage had reached, and still needs
+  was_cooling: Bool,
+}
+
+pub type Decision = carry_on | reheat | keep_cooling | give_up(Reason)
+pub type Reason = too_cold | too_long | time_unknown
+
+pub fn decide(outage: Outage, limits: Limits) -> Decision {
+  claim (result is :keep_cooling) == outage.was_cooling
+
+  // A kiln is never heated again past the limits for giving up, or given up inside them.
+  spec can_be_saved = outage.away.is_known
+    and outage.total_away <= limits.give_up_past.time
+    and outage.heat_lost <= limits.give_up_past.degrees
+  claim (result is :carry_on | :reheat) == (can_be_saved and not outage.was_cooling)
+
+  if outage.was_cooling { return :keep_cooling }
+  if not outage.away.is_known { return :give_up(:time_unknown) }
+  if outage.total_away > limits.give_up_past.time { return :give_up(:too_long) }
+  if outage.heat_lost > limits.give_up_past.degrees { return :give_up(:too_cold) }
+
+  is_slight = outage.heat_lost <= limits.continue_within.degrees
+    and outage.away.time <= limits.continue_within.time
+  if is_slight or outage.heat_lost <= 0 { :carry_on } else { :reheat }
+}
