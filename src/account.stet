@@ -1,6 +1,108 @@
-// Puts schedules into words for the potter.
-import ./course { Step }
+// Puts schedules and firings into words for the potter.
+import ./course { Course, Step }
+import ./firing { Event, Firing, Resumption }
+import ./outage { Outage, Reason }
+import ./plan { Allowance, Plan }
 import ./units { Span, degrees_text, time_text }
+
+// Returns an entry for each event, and then how things stand.
+pub fn whole(firing: Firing) -> Text { entries(firing.events, firing.plan) + summary(firing) }
+
+// Each entry begins with the time since the start, and the kiln's temperature.
+pub fn entries(events: [Event], plan: Plan) -> Text {
+  var text = ""
+  for event in events {
+    minutes = event.at / 1m
+    time = "{minutes / 60}:{(minutes % 60).zero_pad(2)}".pad_start(6)
+    margin = "{time} {degrees_text(event.temperature).pad_start(7)} °C  "
+    for at, line in event_lines(event, plan) {
+      text.add("{if at == 0 { margin } else { " ".repeat(margin.char_count()) }}{line}\n")
+    }
+  }
+
+  text
+}
+
+pub fn summary(firing: Firing) -> Text {
+  outages = firing.events.count(event => event.what is :resumed(_))
+  age = time_text(firing.age)
+  state = match firing.ending() {
+    none => {
+      place = place_text(firing.course, firing.plan)
+      "Unfinished after {age}, at {degrees_text(firing.temperature)} °C in {place}."
+    }
+    some(:fired) => "Fired, with every soak held in full, in {age}."
+    some(:soak_cut_short) => "Fired in {age}, but a soak in the final cooling was cut short."
+    some(:given_up) => "Given up, and cooled after {age}."
+  }
+
+  if outages == 0 { return "\n{state}\n" }
+  "\n{state}\n{outages.with_noun("outage", "outages")}, with {time_text(firing.time_away)} away.\n"
+}
+
+fn event_lines(event: Event, plan: Plan) -> List<Text> {
+  match event.what {
+    :started => ["Started. The schedule:"] + indented(Course { target: event.temperature }, plan)
+    :stage_ended(stage, soaked) => [stage_end_text(stage, soaked, plan)]
+    :resumed(resumption) => resumption_lines(resumption, plan)
+  }
+}
+
+fn stage_end_text(stage: Size, soaked: Span, plan: Plan) -> Text {
+  name = "Stage {stage + 1}"
+  temperature = degrees_text(plan.stages[stage].temperature)
+  length = plan.stages[stage].soak else return "{name} ended: the ramp to {temperature} °C."
+  verb = if soaked < length { "was cut short" } else { "ended" }
+  "{name} {verb}: soaked {time_text(soaked)} of {time_text(length)} at {temperature} °C."
+}
+
+fn resumption_lines(resumption: Resumption, plan: Plan) -> List<Text> {
+  Resumption { last_temperature, last_course, outage, decision, revised } = resumption
+  away = "{if outage.away.is_known { "" } else { "at least " }}{time_text(outage.away.time)}"
+  lost = "{degrees_text(outage.heat_lost)} degrees"
+  verdict = match decision {
+    :carry_on => if outage.heat_lost > 0 {
+      "Continuing: it lost {lost}, which is slight."
+    } else {
+      "Continuing: it lost no heat that it needs."
+    }
+    :reheat => "Reheating gently: it lost {lost}."
+    :keep_cooling => "Cooling on from here: the final cooling had begun."
+    :give_up(reason) => "Giving up: {reason_text(reason, outage, plan.limits.give_up_past)}."
+  }
+
+  [
+    "OUTAGE: no readings for {away}.",
+    "It was at {degrees_text(last_temperature)} °C, in {place_text(last_course, plan)}.",
+    verdict,
+  ] + indented(revised, plan)
+}
+
+fn reason_text(reason: Reason, outage: Outage, limit: Allowance) -> Text {
+  match reason {
+    :too_cold => {
+      lost = degrees_text(outage.heat_lost)
+      "it lost {lost} degrees, and the limit is {degrees_text(limit.degrees)}"
+    }
+    :too_long => {
+      total = time_text(outage.total_away)
+      "the time away comes to {total}, and the limit is {time_text(limit.time)}"
+    }
+    :time_unknown => "the clock has gone back, so the time away isn't known"
+  }
+}
+
+fn place_text(course: Course, plan: Plan) -> Text {
+  name = "stage {course.stage + 1}"
+  length = plan.stages[course.stage].soak else return name
+  "{name} with {time_text(course.soaked)} of {time_text(length)} soaked"
+}
+
+fn indented(course: Course, plan: Plan) -> List<Text> {
+  steps = course.schedule(plan)
+  if steps.is_empty() { return [] }
+  schedule_lines(steps).map(line => "  {line}")
+}
 
 // Returns a line for each step, and one for the time that they take.
 pub fn schedule_lines(steps: [Step]) -> List<Text> {

@@ -18,6 +18,8 @@ pub data Resumption {
   revised: Course,
 }
 
+pub type Ending = fired | soak_cut_short | given_up
+
 pub type Firing {
   pub readonly plan: Plan,
   pub readonly course: Course,
@@ -45,6 +47,19 @@ pub fn Firing.start(plan: Plan, temperature: Celsius) -> Firing {
 
 pub fn Firing.is_over(self) -> Bool { @course.is_over(@plan) }
 pub fn Firing.is_cooling(self) -> Bool { @course.is_cooling(@plan) }
+
+// Returns none until the firing is over.
+pub fn Firing.ending(self) -> Ending? {
+  if not @is_over() { return none }
+  if @course.is_given_up { return :given_up }
+  is_cut_short = @events.any(event => {
+    event.what is :stage_ended(stage, soaked)
+      and @plan.stages[stage].soak is some(length)
+      and soaked < length
+  })
+
+  if is_cut_short { :soak_cut_short } else { :fired }
+}
 
 // Takes a reading that came `elapsed` after the last one, with no outage between them.
 pub fn Firing.follow(edit self, temperature: Celsius, elapsed: Span) {

@@ -1,0 +1,80 @@
+import ./samples { plan_with }
+import ./stamp { Elapsed }
+import ./units { Celsius }
+
+const stages = """
+  ramp to 140 at 120/h
+  soak 20m
+  ramp to 110 at 60/h
+  soak 10m
+  ramp to 50 at 120/h
+  """
+
+// Follows the firing for this long, or to its end, with a kiln that's always on target.
+fn follow_for(edit firing: Firing, time: Duration) {
+  for _ in 0..time / 30s {
+    if not firing.is_over() { firing.follow(firing.course.target, 30s) }
+  }
+}
+
+fn fired_for(time: Duration) -> Firing {
+  var firing = Firing.start(plan_with(stages), 20)
+  follow_for(edit firing, time)
+  firing
+}
+
+test "the account of a firing with a reheat" {
+  var firing = fired_for(68m + 30s)
+  firing.resume(100, Elapsed { time: 45m })
+  follow_for(edit firing, 24h)
+  expect whole(firing) == """
+      0:00      20 °C  Started. The schedule:
+                         stage 1: heat from 20 to 140 °C at 120/h
+                         stage 2: soak at 140 °C for 20m
+                         stage 3: cool from 140 to 110 °C at 60/h
+                         stage 4: soak at 110 °C for 10m
+                         stage 5: cool from 110 to 50 °C at 120/h
+                         about 2h30m in all
+      1:00     140 °C  Stage 1 ended: the ramp to 140 °C.
+      1:53     100 °C  OUTAGE: no readings for 45m.
+                       It was at 140 °C, in stage 2 with 8m of 20m soaked.
+                       Reheating gently: it lost 40 degrees.
+                         stage 2: heat from 100 to 140 °C at 80/h
+                         stage 2: soak at 140 °C for 12m
+                         stage 3: cool from 140 to 110 °C at 60/h
+                         stage 4: soak at 110 °C for 10m
+                         stage 5: cool from 110 to 50 °C at 120/h
+                         about 1h52m in all
+      2:32     140 °C  Stage 2 ended: soaked 20m of 20m at 140 °C.
+      3:02     110 °C  Stage 3 ended: the ramp to 110 °C.
+      3:12     110 °C  Stage 4 ended: soaked 10m of 10m at 110 °C.
+      3:42      50 °C  Stage 5 ended: the ramp to 50 °C.
+
+    Fired, with every soak held in full, in 3h42m30s.
+    1 outage, with 45m away.
+
+    """
+}
+
+test "each decision is explained, and so is how the firing ended" {
+  cases: List<(Span, Celsius, Elapsed, Str, Str)> = [
+    (70m, 140, Elapsed { time: 1m }, "Continuing: it lost no heat that it needs.", "\nFired, "),
+    (70m, 137.5, Elapsed { time: 5m }, "Continuing: it lost 2.5 degrees, which is", "\nFired, "),
+    (70m, 60, Elapsed { time: 4h }, "comes to 4h, and the limit is 3h.", "\nGiven up, "),
+    (70m, 139, Elapsed { time: 1m, is_known: false }, "for at least 1m.", "\nGiven up, "),
+    (70m, 139, Elapsed { time: 1m, is_known: false }, "the clock has gone back", "\nGiven up, "),
+    (115m, 90, Elapsed { time: 1h }, "Cooling on from here", "cooling was cut short."),
+    (115m, 90, Elapsed { time: 1h }, "Stage 4 was cut short: soaked 4m30s of 10m", "\nFired in "),
+  ]
+  (before, temperature, away, explanation, ending) = cases[each(0..cases.size)]
+  var firing = fired_for(before)
+  firing.resume(temperature, away)
+  follow_for(edit firing, 24h)
+  expect entries(firing.events, firing.plan).contains(explanation)
+  expect summary(firing).contains(ending)
+}
+
+test "an unfinished firing says where it stands" {
+  expect summary(fired_for(65m))
+    == "\nUnfinished after 1h5m, at 140 °C in stage 2 with 4m30s of 20m soaked.\n"
+}
