@@ -112,6 +112,7 @@ pub fn Course.pass_done_stages(edit self, plan: Plan, temperature: Celsius) {
   claim @stage >= old @stage and @target <= old @target and @is_given_up == old @is_given_up
   claim @soaked == if @stage == old @stage { old @soaked } else { 0s }
   claim if @is_cooling(plan) and not (old self).is_over(plan) { @target <= temperature }
+  claim @stage <= max(old @stage, plan.stages.size)
   claim @target == old @target or @target == temperature
 
   // Before the final cooling, it passes no soak that has time left.

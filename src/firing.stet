@@ -1,5 +1,6 @@
 // A firing's progress, and what each reading of the kiln does to it. Nothing here touches the
 // clock or the disk, and all times are the kiln's.
+import json { Json }
 import ./course { Course, is_allowed_rise }
 import ./outage { Decision, Outage }
 import ./plan { Plan }
@@ -29,6 +30,18 @@ pub type Firing {
   pub readonly time_away: Span = 0s,
   // Outages are measured from the stage's hottest reading, so a run of small losses adds up.
   hottest: Celsius,
+}
+  // This is tested as a saved firing is read, so a damaged one is refused there.
+  claim every event in @events { event.what.names_stage_below(@plan.stages.size) }
+
+pub Firing is Json
+
+fn Happening.names_stage_below(self, count: Size) -> Bool {
+  match self {
+    :started => true
+    :stage_ended(stage, _) => stage < count
+    :resumed(resumption) => resumption.last_course.stage < count
+  }
 }
 
 pub fn Firing.start(plan: Plan, temperature: Celsius) -> Firing {
@@ -151,6 +164,8 @@ fn Firing.pass_done_stages(edit self) {
 }
 
 fn Firing.note(edit self, take what: Happening) {
+  proved require what.names_stage_below(@plan.stages.size)
+
   @events.push(Event { at: @age, temperature: @temperature, what })
 }
 

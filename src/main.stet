@@ -1,18 +1,35 @@
 // The command line. README.md describes the commands and their exit codes.
 import cli
+import error
 import io
 import system
 import ./account
 import ./course { Course }
+import ./firing { Firing }
+import ./folder { Folder }
+import ./kiln { Kiln, Speed }
 import ./plan { Plan }
 import ./plan_file
+import ./runner
 import ./units
+
+// The kiln is only ever given the target that has just been saved.
+claim before Kiln.set_target(_, reading, target) {
+  last Folder.save(_, saved) returned _
+    and saved.firing.course.target == target
+    and saved.last_reading == reading.stamp
+}
 
 // Runs a kiln schedule, and picks it up again after an outage.
 data Options { command: Command }
 
 type Command =
-  | check(schedule: cli.File)  // check a schedule, and show its steps
+  | check(schedule: cli.File)                         // check a schedule, and show its steps
+  | fire(schedule: cli.File, folder: cli.File, Fire)  // start a firing, and keep it in a folder
+
+data Fire {
+  speed: Speed = 1,  // run the kiln N times faster than real time
+}
 
 Options is cli.Cli { command as "COMMAND" }
 
@@ -31,7 +48,15 @@ fn run(command: Command) -> u8 {
       for line in account.schedule_lines(steps) { Console.print(line) }
       0
     }
+    :fire(schedule, folder, Fire { speed }) => {
+      conclude(runner.fire(Folder { path: folder.path() }, read_plan(schedule), speed))
+    }
   }
+}
+
+fn conclude(firing: Firing) -> u8 {
+  io.write_stdout(account.summary(firing))
+  if firing.ending() == :fired { 0 } else { 3 }
 }
 
 fn complain(exit_code: u8, message: Str) -> u8 {
@@ -40,5 +65,11 @@ fn complain(exit_code: u8, message: Str) -> u8 {
 
 fn main() -> u8 {
   options = cli.read<Options>("kiln") catch e { return cli.report(e) }
-  run(options.command) catch BadSchedule { message } { complain(2, message) }
+  run(options.command) catch failure {
+    match failure {
+      BadSchedule { message } => complain(2, message)
+      io.Error(e) => complain(1, e.unquoted())
+      error.Error(e) => complain(1, "{e}")
+    }
+  }
 }

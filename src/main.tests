@@ -1,12 +1,36 @@
 // These tests run the real main on a simulated machine.
-import server/scenarios { CommandResult, run_command, write_file }
+import tasks
+import server/scenarios {
+  CommandResult, main_host, move_clock, read_file, run_command, start_command, wait, write_file,
+}
 import ./samples { glaze_file }
 
 with scenarios
 
+const boot_id = "/proc/sys/kernel/random/boot_id"
+
+// This takes 40 minutes. It soaks from 10m to 20m, and then begins its final cooling.
+const short_file = """
+  ramp to 70 at 300/h
+  soak 10m
+  ramp to 67 at 9/h
+  heat at most 300/h
+  tolerance 1 degrees
+  continue within 2 degrees and 10m
+  reheat at 60/h
+  give up past 20 degrees or 3h
+  """
+
 fn in_workshop(scene: fn()) {
-  scenarios.run(main, autostart: false, files: [("glaze.txt", glaze_file)], scene)
+  files: List<(Str, [u8])> = [
+    ("glaze.txt", glaze_file),
+    ("short.txt", short_file),
+    (boot_id, "first boot\n"),
+  ]
+  scenarios.run(main, autostart: false, files: files, scene)
 }
+
+fn account_file() -> Text { read_file("f/account.txt") else panic("there's no account") }
 
 test "check shows the example's steps" {
   in_workshop(() => {
@@ -35,5 +59,52 @@ test "a schedule that's missing or wrong ends with 2" {
       exit_code: 2,
       stderr: "kiln: bad.txt: line 1: a soak has to come after a ramp\n",
     }
+  })
+}
+
+test "a firing runs to its end, and prints the account that it writes" {
+  in_workshop(() => {
+    result = run_command("fire short.txt f --speed 60")
+    expect result.exit_code == 0 and result.stderr == ""
+    expect result.stdout.contains("Stage 2 ended: soaked 10m")
+    expect result.stdout.contains("Fired, with every soak held in full")
+    expect not result.stdout.contains("OUTAGE")
+    expect account_file()
+      == "Firing begun 2027-03-01 09:00 UTC, at 60 times real speed\n\n{result.stdout}"
+
+    expect run_command("fire short.txt f")
+      == CommandResult { exit_code: 1, stderr: "kiln: there's already a firing in f\n" }
+  })
+}
+
+test "of two runners that start together, only one drives the kiln" {
+  in_workshop(() => {
+    results =
+      simulate(only: [], () => tasks.map_index(2, _ => run_command("fire short.txt f --speed 60")))
+    expect results.map(result => result.exit_code).sorted() == [0, 1]
+    expect results.any(result => result.stderr == "kiln: another runner is driving the kiln in f\n")
+  })
+}
+
+test "a runner that's frozen has an outage" {
+  in_workshop(() => {
+    runner = start_command("fire short.txt f")
+    wait(5m)
+    main_host().pause(30m)
+    expect runner.wait_for_exit(2h) == 0
+    expect account_file().contains("OUTAGE: no readings for 30m")
+    expect account_file().contains("Reheating gently")
+  })
+}
+
+test "setting the date doesn't hurry a soak, or make an outage" {
+  in_workshop(() => {
+    runner = start_command("fire short.txt f")
+    wait(12m)
+    move_clock(each(5h, -5h))
+    wait(5m)
+    expect not account_file().contains("Stage 2")
+    expect runner.wait_for_exit(1h) == 0
+    expect not account_file().contains("OUTAGE")
   })
 }

@@ -1,4 +1,5 @@
 // What the potter asked for: the stages of a firing, and the limits to keep while following them.
+import json { Json }
 import ./units { Celsius, Rate, Span }
 
 // A ramp goes to its temperature at its rate. A soak holds the temperature that the ramp before it
@@ -27,6 +28,8 @@ pub type Plan {
 }
   claim falls_for_good(@stages, @cooling_stage)
   claim every earlier in 0..@cooling_stage { not falls_for_good(@stages, earlier) }
+
+pub Plan is Json
 
 // Says whether this stage lowers the temperature, and no later one raises it.
 fn falls_for_good(stages: [Stage], at: Size) -> Bool {

@@ -1,0 +1,54 @@
+// The folder that holds one firing: its saved progress, its account and its simulated kiln.
+import error
+import io
+import json { Json }
+import time
+import ./account
+import ./firing { Firing }
+import ./kiln { Kiln, Speed }
+import ./stamp { Stamp }
+
+pub data Folder { path: Path }
+
+pub data Progress { began: Moment, speed: Speed, last_reading: Stamp, firing: Firing }
+
+Progress is Json { is_saved = true }
+
+fn Folder.progress_file(self) -> Path { "{@path}/firing.json" }
+
+pub fn Folder.kiln(self, speed: Speed) -> Kiln { Kiln { file: "{@path}/kiln.json", speed } }
+
+// Linux releases the lock however the process ends, so a kill never leaves it stale.
+pub fn Folder.lock(self) -> io.Lock {
+  io.lock("{@path}/", 0s) catch io.Error { reason: :busy, .. } {
+    fail error.other("another runner is driving the kiln in {@path.display()}")
+  }
+}
+
+pub fn Folder.has_firing(self) -> Bool { io.exists(@progress_file()) }
+
+pub fn Folder.load(self) -> Progress {
+  saved = io.read(@progress_file()) catch io.Error { reason: :missing, .. } {
+    fail error.other("there's no firing in {@path.display()}")
+  }
+
+  json.decode_saved<Progress>(saved) catch e {
+    fail error.other("{@progress_file().display()} is damaged: {e}")
+  }
+}
+
+pub fn Folder.save(self, progress: Progress) {
+  claim if succeeds { io.save returned _ }
+
+  io.save(@progress_file(), json.encode(progress))
+}
+
+pub fn Folder.save_account(self, progress: Progress) {
+  io.save("{@path}/account.txt", progress.account())
+}
+
+pub fn Progress.account(self) -> Text {
+  began = time.format(@began).first_bytes("2027-01-07T10:20".size).replace("T", " ")
+  pace = if @speed == 1 { "" } else { ", at {@speed} times real speed" }
+  "Firing begun {began} UTC{pace}\n\n{account.whole(@firing)}"
+}

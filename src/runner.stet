@@ -1,0 +1,78 @@
+// The loop that drives a firing: read the kiln, save the progress, give the kiln its order, sleep.
+import error
+import io
+import tasks
+import ./account
+import ./firing { Firing }
+import ./folder { Folder, Progress }
+import ./kiln { Kiln, Reading, Speed }
+import ./plan { Plan }
+import ./stamp
+import ./units { longest_gap }
+
+const reading_interval = 30s
+
+type Runner { folder: Folder, kiln: Kiln, progress: Progress, events_told: Size }
+
+// Starts a firing, and returns it once it's over.
+pub fn fire(folder: Folder, plan: Plan, speed: Speed) -> Firing {
+  io.make_folders(folder.path)
+  _lock = folder.lock()
+  if folder.has_firing() {
+    fail error.other("there's already a firing in {folder.path.display()}")
+  }
+
+  kiln = folder.kiln(speed)
+  reading = kiln.read()
+  firing = Firing.start(plan, reading.temperature)
+  progress = Progress { began: reading.stamp.date, speed, last_reading: reading.stamp, firing }
+  var runner = Runner { folder, kiln, progress, events_told: 0 }
+  runner.drive(reading)
+  runner.progress.firing
+}
+
+// Goes on from a reading that the firing has already taken.
+fn Runner.drive(edit self, first: Reading) {
+  @act_on(first)
+  while not @progress.firing.is_over() and @wait_for_next_reading() {
+    reading = @kiln.read()
+    elapsed = @kiln.time_between(@progress.last_reading, reading.stamp)
+
+    // A runner that was frozen, or whose machine was suspended, has had an outage like any other.
+    if elapsed.is_known and elapsed.time <= longest_gap {
+      @progress.firing.follow(reading.temperature, elapsed.time)
+    } else {
+      @progress.firing.resume(reading.temperature, elapsed)
+    }
+
+    @act_on(reading)
+  }
+}
+
+// The save comes first. Otherwise a kill could leave the kiln cooling and the saved firing still at
+// its peak, and the next run would reheat it.
+fn Runner.act_on(edit self, reading: Reading) {
+  @progress.last_reading = reading.stamp
+  @folder.save(@progress)
+  if @progress.firing.is_over() {
+    @kiln.switch_off()
+  } else {
+    @kiln.set_target(reading, @progress.firing.course.target)
+  }
+
+  @tell_new_events()
+}
+
+fn Runner.tell_new_events(edit self) {
+  events = @progress.firing.events
+  if @events_told == events.size { return }
+  @folder.save_account(@progress)
+  io.write_stdout(account.entries(events[@events_told..], @progress.firing.plan))
+  @events_told = events.size
+}
+
+// Returns false if the runner has been asked to stop.
+fn Runner.wait_for_next_reading(self) -> Bool {
+  spent = stamp.now().since(@progress.last_reading).time
+  tasks.sleep(max(reading_interval / @kiln.speed - spent, 0s)) is :woke
+}
