@@ -20,17 +20,21 @@ pub fn Folder.kiln(self, speed: Speed) -> Kiln { Kiln { file: "{@path}/kiln.json
 
 // Linux releases the lock however the process ends, so a kill never leaves it stale.
 pub fn Folder.lock(self) -> io.Lock {
-  io.lock("{@path}/", 0s) catch io.Error { reason: :busy, .. } {
-    fail error.other("another runner is driving the kiln in {@path.display()}")
+  io.lock("{@path}/", 0s) catch e {
+    match e.reason {
+      :busy => fail error.other("another runner is driving the kiln in {@path.display()}")
+      :missing => fail @no_firing()
+      else => fail e
+    }
   }
 }
+
+fn Folder.no_firing(self) -> error.Error { error.other("there's no firing in {@path.display()}") }
 
 pub fn Folder.has_firing(self) -> Bool { io.exists(@progress_file()) }
 
 pub fn Folder.load(self) -> Progress {
-  saved = io.read(@progress_file()) catch io.Error { reason: :missing, .. } {
-    fail error.other("there's no firing in {@path.display()}")
-  }
+  saved = io.read(@progress_file()) catch io.Error { reason: :missing, .. } { fail @no_firing() }
 
   json.decode_saved<Progress>(saved) catch e {
     fail error.other("{@progress_file().display()} is damaged: {e}")

@@ -26,6 +26,8 @@ data Options { command: Command }
 type Command =
   | check(schedule: cli.File)                         // check a schedule, and show its steps
   | fire(schedule: cli.File, folder: cli.File, Fire)  // start a firing, and keep it in a folder
+  | resume(folder: cli.File)                          // pick a firing up after an outage
+  | account(folder: cli.File)                         // show a firing's account so far
 
 data Fire {
   speed: Speed = 1,  // run the kiln N times faster than real time
@@ -50,6 +52,11 @@ fn run(command: Command) -> u8 {
     }
     :fire(schedule, folder, Fire { speed }) => {
       conclude(runner.fire(Folder { path: folder.path() }, read_plan(schedule), speed))
+    }
+    :resume(folder) => conclude(runner.resume(Folder { path: folder.path() }))
+    :account(folder) => {
+      io.write_stdout(Folder { path: folder.path() }.load().account())
+      0
     }
   }
 }

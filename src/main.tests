@@ -1,7 +1,8 @@
 // These tests run the real main on a simulated machine.
 import tasks
 import server/scenarios {
-  CommandResult, main_host, move_clock, read_file, run_command, start_command, wait, write_file,
+  CommandResult, main_host, move_clock, read_file, remove_file, run_command, start_command, wait,
+  write_file,
 }
 import ./samples { glaze_file }
 
@@ -106,5 +107,113 @@ test "setting the date doesn't hurry a soak, or make an outage" {
     expect not account_file().contains("Stage 2")
     expect runner.wait_for_exit(1h) == 0
     expect not account_file().contains("OUTAGE")
+  })
+}
+
+// Starts the short firing, and cuts the power after this long.
+fn fire_and_cut_power(after: Duration) {
+  _ = start_command("fire short.txt f")
+  wait(after, jumps: 1000)
+  main_host().power_loss()
+  main_host().start()
+}
+
+fn resume_to_end() -> CommandResult {
+  runner = start_command("resume f")
+  exit_code = runner.wait_for_exit(5h) else panic("the firing didn't end")
+  CommandResult { exit_code, stdout: runner.stdout(), stderr: runner.stderr() }
+}
+
+test "what a resumed firing does depends on how long it was left" {
+  (away, exit_code, verdict) = each(
+    (10s, 0, "Continuing"),
+    (1h, 0, "Reheating gently"),
+    (150m, 3, "degrees, and the limit is 20."),
+    (4h, 3, "and the limit is 3h."),
+  )
+  in_workshop(() => {
+    fire_and_cut_power(14m + 45s)
+    wait(away)
+    result = resume_to_end()
+    expect result.exit_code == exit_code and result.stderr == ""
+    expect result.stdout.contains("It was at 70 °C, in stage 2 with 4m of 10m soaked.")
+    expect result.stdout.contains(verdict)
+    expect account_file().ends_with(result.stdout)
+    expect run_command("account f") == CommandResult { stdout: account_file() }
+  })
+}
+
+test "a restart earns no soak time, however quick it is" {
+  in_workshop(() => {
+    fire_and_cut_power(14m + 45s)
+    for _ in 0..20 {
+      runner = start_command("resume f")
+      wait(25s)
+      runner.signal(:kill)
+      wait(20s)
+    }
+
+    expect run_command("account f").stdout.contains("in stage 2 with 4m of 10m soaked.\n20 outages")
+  })
+}
+
+test "a firing that's resumed in its final cooling isn't reheated" {
+  in_workshop(() => {
+    fire_and_cut_power(22m)
+    wait(10m)
+    result = resume_to_end()
+    expect result.exit_code == 0 and result.stdout.contains("Cooling on from here")
+    expect not result.stdout.contains("heat")
+  })
+}
+
+test "a reboot that sets the date back gives the firing up" {
+  in_workshop(() => {
+    fire_and_cut_power(15m)
+    write_file(boot_id, "second boot\n")
+    move_clock(-1h)
+    result = resume_to_end()
+    expect result.exit_code == 3 and result.stdout.contains("the clock has gone back")
+  })
+}
+
+test "resuming a firing that's over only writes its account again" {
+  in_workshop(() => {
+    _ = run_command("fire short.txt f --speed 60")
+    (written, saved) = (account_file(), read_file("f/firing.json"))
+    remove_file("f/account.txt")
+    result = run_command("resume f")
+    expect result.exit_code == 0 and result.stdout.starts_with("\nFired, ")
+    expect account_file() == written and read_file("f/firing.json") == saved
+  })
+}
+
+test "a firing that's running can be looked at, but not resumed" {
+  in_workshop(() => {
+    _ = start_command("fire short.txt f")
+    wait(5m + 15s)
+    expect run_command("account f").stdout.contains("Unfinished after 5m")
+    expect run_command("resume f")
+      == CommandResult { exit_code: 1, stderr: "kiln: another runner is driving the kiln in f\n" }
+  })
+}
+
+test "a missing or damaged firing is refused, and left as it is" {
+  in_workshop(() => {
+    expect run_command("resume f")
+      == CommandResult { exit_code: 1, stderr: "kiln: there's no firing in f\n" }
+
+    fire_and_cut_power(12m)
+    (file, good, bad) = each(
+      ("f/firing.json", "}}", ""),
+      ("f/firing.json", `"cooling_stage":2`, `"cooling_stage":1`),
+      ("f/firing.json", `"stage_ended":[0`, `"stage_ended":[9`),
+      ("f/kiln.json", `"temperature":`, `"temperature":-`),
+    )
+    damaged = (read_file(file) else "").replace(good, bad)
+    write_file(file, damaged)
+    result = run_command("resume f")
+    expect result.exit_code == 1 and result.stderr.starts_with("kiln: \"{file}\" is damaged: ")
+    expect read_file(file) == damaged
   })
 }

@@ -31,6 +31,27 @@ pub fn fire(folder: Folder, plan: Plan, speed: Speed) -> Firing {
   runner.progress.firing
 }
 
+// Picks up a firing where its last runner left it. However short the break was, it's an outage.
+pub fn resume(folder: Folder) -> Firing {
+  claim before Firing.follow(_, _, _) { Firing.resume called }
+
+  _lock = folder.lock()
+  var progress = folder.load()
+  if progress.firing.is_over() {
+    folder.save_account(progress)  // The last runner may have been killed just before this.
+    return progress.firing
+  }
+
+  events_told = progress.firing.events.size
+  kiln = folder.kiln(progress.speed)
+  reading = kiln.read()
+  away = kiln.time_between(progress.last_reading, reading.stamp)
+  progress.firing.resume(reading.temperature, away)
+  var runner = Runner { folder, kiln, progress, events_told }
+  runner.drive(reading)
+  runner.progress.firing
+}
+
 // Goes on from a reading that the firing has already taken.
 fn Runner.drive(edit self, first: Reading) {
   @act_on(first)
