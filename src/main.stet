@@ -2,6 +2,7 @@
 import cli
 import error
 import io
+import sockets
 import system
 import ./account
 import ./course { Course }
@@ -62,7 +63,7 @@ fn run(command: Command) -> u8 {
 }
 
 fn conclude(firing: Firing) -> u8 {
-  io.write_stdout(account.summary(firing))
+  as_cleanup(() => io.write_stdout(account.summary(firing)))
   if firing.ending() == :fired { 0 } else { 3 }
 }
 
@@ -70,13 +71,21 @@ fn complain(exit_code: u8, message: Str) -> u8 {
   io.report(exit_code, "kiln: {system.unquoted_line(message)}")
 }
 
-fn main() -> u8 {
-  options = cli.read<Options>("kiln") catch e { return cli.report(e) }
-  run(options.command) catch failure {
+fn run_and_report(command: Command) -> u8 {
+  run(command) catch failure {
     match failure {
       BadSchedule { message } => complain(2, message)
-      io.Error(e) => complain(1, e.unquoted())
+      // A signal cancels any file call that's under way, which isn't worth reporting.
+      io.Error(e) => if e.reason is :canceled { 1 } else { complain(1, e.unquoted()) }
       error.Error(e) => complain(1, "{e}")
     }
   }
+}
+
+fn main() -> u8 {
+  options = cli.read<Options>("kiln") catch e { return cli.report(e) }
+  (exit_code, received) =
+    sockets.until_signal([:int, :term, :hup], 5s, () => run_and_report(options.command))
+  if received is some(signal) { Signals.exit_with_signal(signal) }
+  exit_code
 }

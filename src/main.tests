@@ -1,8 +1,9 @@
 // These tests run the real main on a simulated machine.
 import tasks
+import unix
 import server/scenarios {
-  CommandResult, main_host, move_clock, read_file, remove_file, run_command, start_command, wait,
-  write_file,
+  CommandResult, main_host, move_clock, read_file, remove_file, run_command, set_disk_fault,
+  start_command, wait, write_file,
 }
 import ./samples { glaze_file }
 
@@ -215,5 +216,43 @@ test "a missing or damaged firing is refused, and left as it is" {
     result = run_command("resume f")
     expect result.exit_code == 1 and result.stderr.starts_with("kiln: \"{file}\" is damaged: ")
     expect read_file(file) == damaged
+  })
+}
+
+fn elements_are_on() -> Bool { (read_file("f/kiln.json") else "").contains(`"target"`) }
+
+test "a signal switches the elements off, and the firing can be resumed" {
+  (signal, exit_code) = each((unix.SignalKind.int, 130), (:term, 143), (:hup, 129))
+  in_workshop(() => {
+    runner = start_command("fire short.txt f")
+    wait(5m + 15s)
+    expect elements_are_on()
+    runner.signal(signal)
+    expect runner.wait_for_exit(1s) == exit_code and runner.stderr() == ""
+    expect not elements_are_on()
+    expect runner.stdout().contains("Unfinished after 5m")
+    expect account_file().ends_with(runner.stdout())
+
+    expect resume_to_end().exit_code == 0 and not elements_are_on()
+  })
+}
+
+test "a runner that can't print switches the elements off" {
+  in_workshop(() => {
+    runner = start_command("fire short.txt f")
+    wait(1m)
+    runner.close_output()
+    expect runner.wait_for_exit(15m) == 1 and not elements_are_on()
+  })
+}
+
+test "a runner that can't save stops, and the firing can be resumed" {
+  in_workshop(() => {
+    runner = start_command("fire short.txt f")
+    wait(5m)
+    set_disk_fault(:full)
+    expect runner.wait_for_exit(1m) == 1 and runner.stderr().starts_with("kiln: f/firing.json: ")
+    set_disk_fault(:ok)
+    expect resume_to_end().exit_code == 0
   })
 }

@@ -14,7 +14,7 @@ const reading_interval = 30s
 
 type Runner { folder: Folder, kiln: Kiln, progress: Progress, events_told: Size }
 
-// Starts a firing, and returns it once it's over.
+// Starts a firing, and returns it once it's over or the task is canceled.
 pub fn fire(folder: Folder, plan: Plan, speed: Speed) -> Firing {
   io.make_folders(folder.path)
   _lock = folder.lock()
@@ -52,8 +52,22 @@ pub fn resume(folder: Folder) -> Firing {
   runner.progress.firing
 }
 
-// Goes on from a reading that the firing has already taken.
+// Goes on from a reading that the firing has already taken, until it's over or the task is
+// canceled. However that ends, the elements are switched off.
 fn Runner.drive(edit self, first: Reading) {
+  @keep_reading(first) catch failure {
+    // If this fails too, the kiln's last order lapses by itself.
+    as_cleanup(() => @kiln.switch_off()) catch _ {}
+    fail failure
+  }
+
+  as_cleanup(() => {
+    @kiln.switch_off()
+    @folder.save_account(@progress)
+  })
+}
+
+fn Runner.keep_reading(edit self, first: Reading) {
   @act_on(first)
   while not @progress.firing.is_over() and @wait_for_next_reading() {
     reading = @kiln.read()
@@ -75,12 +89,7 @@ fn Runner.drive(edit self, first: Reading) {
 fn Runner.act_on(edit self, reading: Reading) {
   @progress.last_reading = reading.stamp
   @folder.save(@progress)
-  if @progress.firing.is_over() {
-    @kiln.switch_off()
-  } else {
-    @kiln.set_target(reading, @progress.firing.course.target)
-  }
-
+  if not @progress.firing.is_over() { @kiln.set_target(reading, @progress.firing.course.target) }
   @tell_new_events()
 }
 
