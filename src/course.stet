@@ -86,17 +86,16 @@ fn within_limits(wanted: Ramp, limits: Limits) -> Ramp {
   Ramp { from: wanted.from, to, rate }
 }
 
-// Moves the target along its ramp, by as much as the time since the last reading allows. It never
-// runs away from a kiln that can't keep up, which would then race after it.
+// Moves the target along its ramp, by as much as the time since the last reading allows. A rise
+// starts from the kiln if that has fallen behind, or it would catch up at full power, even through
+// a slow band. A fall waits for a kiln that's still too hot.
 pub fn Course.steer(edit self, plan: Plan, temperature: Celsius, elapsed: Span) {
   require not @is_over(plan), elapsed <= longest_gap
-  spec was = old @target
-  spec start = if temperature < was - plan.limits.tolerance { temperature } else { was }
-  claim is_allowed_rise(plan.limits, start, @target, elapsed)
-  claim if @is_cooling(plan) { @target <= was }
+  claim is_allowed_rise(plan.limits, min(old @target, temperature), @target, elapsed)
+  claim if @is_cooling(plan) { @target <= old @target }
   claim self == Course { ..old self, target: @target }
 
-  if temperature < @target - plan.limits.tolerance { @target = temperature }
+  @target = min(@target, temperature)
   Ramp { from, to, rate } = @next_ramp(plan)
   change = Degrees.units(rate * elapsed.ms() / 3600)
   if to > from {

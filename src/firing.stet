@@ -88,11 +88,9 @@ pub fn Firing.follow(edit self, temperature: Celsius, elapsed: Span) {
     }
   }
 
-  // The target rises from where it was, or from the kiln if that has fallen behind.
+  // The target doesn't rise too fast, and nor does the kiln have to, to reach it.
   claim is_allowed_rise(@plan.limits, was.course.target, @course.target, elapsed)
-  claim if temperature < was.course.target - @plan.limits.tolerance and not @is_over() {
-    is_allowed_rise(@plan.limits, temperature, @course.target, elapsed)
-  }
+  claim is_allowed_rise(@plan.limits, temperature, @course.target, elapsed)
 
   claim is_never_reheated(was, self, temperature)
 

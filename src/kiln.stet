@@ -54,7 +54,8 @@ pub fn Kiln.time_between(self, earlier: Stamp, later: Stamp) -> Elapsed {
   Elapsed { ..real, time: real.time * @speed }
 }
 
-fn temperature_after(start: Celsius, target: Celsius?, time: Span) -> Celsius {
+// Returns the temperature this long after an order.
+pub fn temperature_after(start: Celsius, target: Celsius?, time: Span) -> Celsius {
   wanted = target else return drift(start, room, time)
 
   // The thermostat gets as near to the target as anything from no power to full power can.

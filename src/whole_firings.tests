@@ -1,0 +1,91 @@
+// Runs odd schedules against the simulated kiln, with outages anywhere. These tests look at what
+// happens to the tiles, and not at what the runner asks for.
+import ./firing { Firing }
+import ./kiln
+import ./plan { Allowance, Band, Limits, Plan, Stage }
+import ./stamp { Elapsed }
+import ./units { Celsius, Degrees, Rate }
+
+// The temperatures are low and few, so that firings are short and bands meet stages.
+type Level = Int where 3 <= it <= 15
+type Brisk = Rate where it >= 60
+type Minutes = Int where 0 <= it <= 120
+type Tolerance = Int where 1 <= it <= 30
+
+data Segment { level: Level, rate: Brisk, soak: Minutes }
+data SlowBand { low: Level, high: Level, rate: Brisk }
+data Break { after_readings: u8, away: Minutes }
+type Few<T> = List<T> where it.size <= 5
+
+fn plan_of(segments: [Segment], slow: [SlowBand], tolerance: Tolerance) -> Plan {
+  var stages: List<Stage> = [Stage { temperature: 100, rate: 9999 }]
+  for Segment { level, rate, soak } in segments {
+    temperature = Celsius(level * 10 + 5)
+    stages.push(Stage { temperature, rate })
+    if soak > 0 { stages.push(Stage { temperature, rate, soak: soak * 1m }) }
+  }
+
+  stages.push(Stage { temperature: 30, rate: 9999 })
+  limits = Limits {
+    bands: slow.map(band => {
+      Band { low: Celsius(band.low * 10), high: Celsius(band.high * 10), rate: band.rate }
+    }),
+    tolerance: Celsius(tolerance),
+    continue_within: Allowance { degrees: 5, time: 10m },
+    reheat_rate: 80,
+    give_up_past: Allowance { degrees: 40, time: 4h },
+  }
+
+  Plan.of(stages, limits) else panic("the last stage is the coolest")
+}
+
+fn check_firing(plan: Plan, breaks: [Break]) {
+  var firing = Firing.start(plan, 20), watched = List.filled(plan.stages.size, 0s)
+  var breaks_taken = 0, readings = 0
+  while not firing.is_over() {
+    expect firing.age < 48h  // It doesn't get stuck.
+    (before, stage, was_cooling) = (firing.temperature, firing.course.stage, firing.is_cooling())
+    if breaks.get(breaks_taken) is some(next) and next.after_readings == readings {
+      time = next.away * 1m
+      firing.resume(kiln.temperature_after(before, firing.course.target, time), Elapsed { time })
+      (breaks_taken, readings) = (breaks_taken + 1, 0)
+    } else {
+      firing.follow(kiln.temperature_after(before, firing.course.target, 30s), 30s)
+      readings += 1
+
+      off_by = max(
+        (before - plan.stages[stage].temperature).abs(),
+        (firing.temperature - plan.stages[stage].temperature).abs(),
+      )
+      if off_by <= plan.limits.tolerance { watched[stage] += 30s }
+      for band in plan.limits.bands {
+        in_band: Degrees = min(firing.temperature, band.high) - max(before, band.low)
+        expect in_band * 120 <= Degrees(band.rate)
+      }
+    }
+
+    if was_cooling { expect firing.temperature <= before }
+  }
+
+  for event in firing.events {
+    if event.what is :stage_ended(stage, soaked) { expect soaked <= watched[stage] }
+  }
+
+  if breaks.is_empty() { expect firing.ending() == :fired }
+  if firing.ending() == :fired {
+    for at, stage in plan.stages { expect watched[at] >= (stage.soak else 0s) }
+  }
+}
+
+test "the kiln keeps to the limits, is never reheated, gets its soaks, and ends" (
+  segments: Few<Segment>,
+  slow: Few<SlowBand>,
+  tolerance: Tolerance,
+  breaks: Few<Break>,
+) {
+  check_firing(plan_of(segments, slow, tolerance), breaks)
+}
+
+test "a kiln that lags within the tolerance doesn't race through a slow band" {
+  check_firing(plan_of([], [SlowBand { low: 3, high: 4, rate: 60 }], 4), [])
+}
