@@ -5,7 +5,7 @@ import server/scenarios {
   CommandResult, main_host, move_clock, read_file, remove_file, run_command, set_disk_fault,
   start_command, wait, write_file,
 }
-import ./samples { glaze_file }
+import ./samples { glaze_file, limit_lines }
 
 with scenarios
 
@@ -254,5 +254,22 @@ test "a runner that can't save stops, and the firing can be resumed" {
     expect runner.wait_for_exit(1m) == 1 and runner.stderr().starts_with("kiln: f/firing.json: ")
     set_disk_fault(:ok)
     expect resume_to_end().exit_code == 0
+  })
+}
+
+test "whatever fails, the firing isn't lost, and its soak is held in full" {
+  in_workshop(() => {
+    write_file("tiny.txt", "ramp to 31 at 150/h\nsoak 1m\nramp to 30 at 150/h\n{limit_lines}")
+    _ = simulate(() => run_command("fire tiny.txt f"))
+
+    is_saved = read_file("f/firing.json") is not none
+    expect is_saved or not elements_are_on()
+    if not is_saved { _ = run_command("fire tiny.txt f") }
+    expect resume_to_end().exit_code == 0
+
+    main_host().power_loss()
+    main_host().start()
+    expect account_file().contains("Stage 2 ended: soaked 1m")
+    expect run_command("account f") == CommandResult { stdout: account_file() }
   })
 }

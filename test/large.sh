@@ -1,0 +1,16 @@
+#!/bin/sh
+# Checks a schedule that's far longer than any potter's, with the built program, $PROGRAM.
+set -eu
+
+{
+  seq 30000 | sed 's/.*/ramp to 600 at 60\/h\nsoak 5m\nramp to 500 at 100\/h/'
+  echo 'heat at most 150/h'
+  echo 'tolerance 5 degrees'
+  echo 'continue within 15 degrees and 10m'
+  echo 'reheat at 80/h'
+  echo 'give up past 300 degrees or 3h'
+} > schedule.txt
+
+"$PROGRAM" check schedule.txt > out
+[ "$(wc -l < out)" -eq 90001 ]
+[ "$(tail -n 1 out)" = 'about 82508h in all' ]
