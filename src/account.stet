@@ -3,7 +3,7 @@ import ./course { Course, Step }
 import ./firing { Event, Firing, Resumption }
 import ./outage { Outage, Reason }
 import ./plan { Allowance, Plan }
-import ./units { Span, degrees_text, time_text }
+import ./units { Celsius, Span, degrees_text, time_text }
 
 // Returns an entry for each event, and then how things stand.
 pub fn whole(firing: Firing) -> Text { entries(firing.events, firing.plan) + summary(firing) }
@@ -43,15 +43,22 @@ pub fn summary(firing: Firing) -> Text {
 fn event_lines(event: Event, plan: Plan) -> List<Text> {
   match event.what {
     :started => ["Started. The schedule:"] + indented(Course { target: event.temperature }, plan)
-    :stage_ended(stage, soaked) => [stage_end_text(stage, soaked, plan)]
+    :stage_ended(stage, soaked) => [stage_end_text(stage, soaked, event.temperature, plan)]
     :resumed(resumption) => resumption_lines(resumption, plan)
   }
 }
 
-fn stage_end_text(stage: Size, soaked: Span, plan: Plan) -> Text {
+fn stage_end_text(stage: Size, soaked: Span, reading: Celsius, plan: Plan) -> Text {
   name = "Stage {stage + 1}"
   temperature = degrees_text(plan.stages[stage].temperature)
-  length = plan.stages[stage].soak else return "{name} ended: the ramp to {temperature} °C."
+  length = plan.stages[stage].soak else {
+    if plan.limits.is_at(reading, plan.stages[stage].temperature) {
+      return "{name} ended: the ramp to {temperature} °C."
+    }
+
+    return "{name} was overtaken: the kiln had already cooled past {temperature} °C."
+  }
+
   verb = if soaked < length { "was cut short" } else { "ended" }
   "{name} {verb}: soaked {time_text(soaked)} of {time_text(length)} at {temperature} °C."
 }
