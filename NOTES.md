@@ -17,3 +17,24 @@
 5. A kill or a power cut never loses the firing: the kiln is told nothing that hasn't been saved.
 6. A kiln that nobody is reading switches itself off.
 7. Two runners never drive one kiln.
+
+## Other rules
+- The kiln is read every 30 s of its time, and its target moves in one step at each reading.
+- Readings over 2 minutes apart are an outage, even if the runner never died. So is every restart.
+  At a high `--speed`, a slow disk can cause one.
+- The kiln holds its last target for 2 minutes from that reading, and then switches itself off.
+- Heat lost is measured from the stage's hottest reading, or from the stage's own temperature if
+  that's lower. If none was lost, there's no reheat.
+- An outage exactly at a limit is within it. Where the limits overlap, giving up wins.
+- A reheat is never faster than the stage's own ramp. A soak goes by the ramp before it.
+- A firing that's given up takes the final cooling's ramps from where the kiln is, without its soaks.
+- An outage in the final cooling never gives up. A soak there is held at the kiln's own temperature
+  if that's within the tolerance, and is otherwise cut short.
+- A ramp waits for a kiln that can't keep up, so a firing may take longer than its schedule says.
+- A schedule that breaks its own heating limits is refused, and not slowed down.
+- The schedule and limits are saved at the start, so editing the file doesn't change a firing.
+- Within one boot, setting the date changes nothing. After a reboot the date is trusted, unless it
+  puts the last reading after the boot.
+- A folder holds one firing, and `fire` never replaces it. Its kiln starts at 20 °C.
+- If the runner can't read the kiln, save or print, it stops and switches the elements off.
+- account.txt is rewritten at each event and at a clean stop. `kiln account` is always up to date.
