@@ -46,6 +46,7 @@ fn Happening.names_stage_below(self, count: Size) -> Bool {
 
 pub fn Firing.start(plan: Plan, temperature: Celsius) -> Firing {
   claim result.course == Course { stage: 0, soaked: 0s, target: temperature }
+  claim result.plan == plan and result.time_away == 0s and result.hottest == temperature
 
   events: List<Event> = [Event { at: 0s, temperature, what: :started }]
   Firing {
@@ -93,6 +94,8 @@ pub fn Firing.follow(edit self, temperature: Celsius, elapsed: Span) {
   claim is_allowed_rise(@plan.limits, temperature, @course.target, elapsed)
 
   claim is_never_reheated(was, self, temperature)
+  claim has_taken_reading(was, self, temperature)
+  claim @time_away == was.time_away and @course.is_given_up == was.course.is_given_up
 
   stage = @plan.stages[@course.stage]
   was_there = @plan.limits.is_at(@temperature, stage.temperature)
@@ -120,7 +123,14 @@ pub fn Firing.resume(edit self, temperature: Celsius, away: Elapsed) {
   // The revised schedule starts no higher than the kiln, which would otherwise race up to it.
   claim @course.target <= temperature
   claim is_never_reheated(was, self, temperature)
-  claim if @course.is_given_up and not was.course.is_given_up { @is_cooling() }
+  claim has_taken_reading(was, self, temperature)
+
+  claim @time_away == was.time_away + away.time
+  claim if is_beyond_saving(was, temperature, away) {
+    @course.is_given_up and @is_cooling()
+  } else {
+    @course.is_given_up == was.course.is_given_up
+  }
 
   (last_temperature, last_course) = (@temperature, @course)
   needed = min(@hottest, @plan.stages[@course.stage].temperature)
@@ -181,4 +191,26 @@ spec fn is_never_reheated(was: Firing, now: Firing, temperature: Celsius) -> Boo
   now.plan == was.plan
     and (if was.is_cooling() { now.is_cooling() and now.course.target <= was.course.target })
     and (if now.is_cooling() { now.course.target <= temperature })
+}
+
+// The firing remembers the reading, and the hottest one since its stage began. The final cooling
+// has no use for that.
+spec fn has_taken_reading(was: Firing, now: Firing, temperature: Celsius) -> Bool {
+  is_same_stage = now.course.stage == was.course.stage
+  hottest = if is_same_stage { max(was.hottest, temperature) } else { temperature }
+  now.temperature == temperature and (now.is_cooling() or now.hottest == hottest)
+}
+
+// How hot the stage had been, leaving out any heat above its own temperature.
+spec fn heat_reached(was: Firing) -> Celsius {
+  stage = was.plan.stages.get(was.course.stage) else return was.hottest
+  if stage.temperature < was.hottest { stage.temperature } else { was.hottest }
+}
+
+// Says whether the potter's limits say to give up after this outage.
+spec fn is_beyond_saving(was: Firing, temperature: Celsius, away: Elapsed) -> Bool {
+  limit = was.plan.limits.give_up_past
+  is_too_long = not away.is_known or was.time_away + away.time > limit.time
+  is_too_cold = temperature + limit.degrees < heat_reached(was)
+  not was.is_cooling() and (is_too_long or is_too_cold)
 }

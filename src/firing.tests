@@ -119,9 +119,29 @@ test "outages in a row are measured from the hottest reading" {
   expect firing.after_outage(900, 15m) == :give_up(:too_cold)
 }
 
+test "giving up goes by the time away in all, across readings and stages" {
+  var firing = glaze_at_stage(1)
+  expect firing.after_outage(540, 90m) == :carry_on
+  firing.follow_until(now => now.course.stage == 3)
+  expect firing.after_outage(1220, 90m) == :carry_on
+  expect firing.after_outage(1220, 1s) == :give_up(:too_long)
+}
+
+const dip = "ramp to 500 at 99/h\nramp to 300 at 99/h\nramp to 450 at 99/h\nramp to 80 at 99/h"
+
+test "on the rise after a dip, heat lost isn't measured from the earlier peak" {
+  var firing = Firing.start(plan_with(dip), 20)
+  firing.follow_until(now => now.course.stage == 2)
+  expect firing.after_outage(285, 5m) == :carry_on
+  expect firing.after_outage(250, 1h) == :reheat
+  expect firing.first_steps(2) == """
+    stage 3: heat from 250 to 300 °C at 80/h
+    stage 3: heat from 300 to 450 °C at 99/h
+    """
+}
+
 test "in a dip between two peaks, only the heat below the dip counts as lost" {
-  stages = "ramp to 500 at 99/h\nramp to 300 at 99/h\nramp to 450 at 99/h\nramp to 80 at 99/h"
-  var firing = Firing.start(plan_with(stages), 20)
+  var firing = Firing.start(plan_with(dip), 20)
   firing.follow_until(now => now.course.stage == 1)
   expect firing.after_outage(350, 90m) == :carry_on
   expect firing.first_steps(1) == "stage 2: cool from 350 to 300 °C at 99/h"
