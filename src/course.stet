@@ -38,6 +38,16 @@ pub spec fn is_allowed_rise(limits: Limits, from: Celsius, to: Celsius, time: Sp
   }
 }
 
+// Says whether the stage allows moving the target from `from` to where it is in this time. It's
+// never faster than the stage's own rate, up or down, and a reheat is gentle.
+pub spec fn Course.keeps_pace(self, plan: Plan, from: Celsius, time: Span) -> Bool {
+  stage = plan.stages.get(@stage) else return true
+  rise = (@target.units - from.units) * 3600
+  is_reheating = @reheat_to is some(top) and from < top
+  -stage.rate * time.ms() <= rise <= stage.rate * time.ms()
+    and (if is_reheating { rise <= plan.limits.reheat_rate * time.ms() })
+}
+
 pub fn Course.is_over(self, plan: Plan) -> Bool { @stage >= plan.stages.size }
 
 // This stays true once the firing is over.
@@ -47,7 +57,7 @@ pub fn Course.is_cooling(self, plan: Plan) -> Bool { @stage >= plan.cooling_stag
 // length if the target is already there.
 pub fn Course.next_ramp(self, plan: Plan) -> Ramp {
   require not @is_over(plan)
-  claim result.from == @target
+  claim result.from == @target and result.rate <= plan.stages[@stage].rate
   claim is_allowed(plan.limits, result.from, result.to, result.rate)
   claim if @is_cooling(plan) { result.to <= result.from }
   claim if @reheat_to is some(top) and result.from < min(top, result.to) {
@@ -92,6 +102,7 @@ fn within_limits(wanted: Ramp, limits: Limits) -> Ramp {
 pub fn Course.steer(edit self, plan: Plan, temperature: Celsius, elapsed: Span) {
   require not @is_over(plan), elapsed <= longest_gap
   claim is_allowed_rise(plan.limits, min(old @target, temperature), @target, elapsed)
+  claim @keeps_pace(plan, min(old @target, temperature), elapsed)
   claim if @is_cooling(plan) { @target <= old @target }
   claim self == Course { ..old self, target: @target }
 
@@ -110,6 +121,7 @@ pub fn Course.steer(edit self, plan: Plan, temperature: Celsius, elapsed: Span) 
 pub fn Course.pass_done_stages(edit self, plan: Plan, temperature: Celsius) {
   claim @stage >= old @stage and @target <= old @target and @is_given_up == old @is_given_up
   claim @soaked == if @stage == old @stage { old @soaked } else { 0s }
+  claim @reheat_to == if @stage == old @stage { old @reheat_to } else { none }
   claim if @is_cooling(plan) and not (old self).is_over(plan) { @target <= temperature }
   claim @stage <= max(old @stage, plan.stages.size)
   claim @target == old @target or @target == temperature
@@ -158,12 +170,21 @@ pub fn Course.schedule(self, plan: Plan) -> List<Step> {
     }
   }
 
+  // A reheat that's under way is shown as gentle.
+  claim every step in result {
+    if step.stage == @stage and @reheat_to is some(top) and step.from < min(top, step.to) {
+      step.pace is :ramp(rate) and rate <= plan.limits.reheat_rate
+    }
+  }
+
   claim every step in result {
     if @is_cooling(plan) or step.stage >= plan.cooling_stage { step.to <= step.from }
   }
 
   var ahead = self, steps = List<Step>()
   loop {
+    invariant ahead.stage >= @stage and if ahead.stage == @stage { ahead.reheat_to == @reheat_to }
+
     ahead.pass_done_stages(plan, ahead.target)
     if ahead.is_over(plan) { return steps }
 

@@ -92,6 +92,9 @@ pub fn Firing.follow(edit self, temperature: Celsius, elapsed: Span) {
   // The target doesn't rise too fast, and nor does the kiln have to, to reach it.
   claim is_allowed_rise(@plan.limits, was.course.target, @course.target, elapsed)
   claim is_allowed_rise(@plan.limits, temperature, @course.target, elapsed)
+  claim @course.keeps_pace(@plan, min(was.course.target, temperature), elapsed)
+  claim @course.reheat_to
+    == if @course.stage == was.course.stage { was.course.reheat_to } else { none }
 
   claim is_never_reheated(was, self, temperature)
   claim has_taken_reading(was, self, temperature)
@@ -131,6 +134,16 @@ pub fn Firing.resume(edit self, temperature: Celsius, away: Elapsed) {
   } else {
     @course.is_given_up == was.course.is_given_up
   }
+
+  // A reheat wins back just the heat that was lost, and ends with its stage.
+  claim @course.reheat_to
+    == if @course.stage != was.course.stage {
+      none
+    } else if needs_reheat(was, temperature, away) {
+      some(heat_reached(was))
+    } else {
+      was.course.reheat_to
+    }
 
   (last_temperature, last_course) = (@temperature, @course)
   needed = min(@hottest, @plan.stages[@course.stage].temperature)
@@ -213,4 +226,11 @@ spec fn is_beyond_saving(was: Firing, temperature: Celsius, away: Elapsed) -> Bo
   is_too_long = not away.is_known or was.time_away + away.time > limit.time
   is_too_cold = temperature + limit.degrees < heat_reached(was)
   not was.is_cooling() and (is_too_long or is_too_cold)
+}
+
+// Says whether this outage cost heat, and was past the potter's limits for just continuing.
+spec fn needs_reheat(was: Firing, temperature: Celsius, away: Elapsed) -> Bool {
+  limit = was.plan.limits.continue_within
+  is_serious = away.time > limit.time or temperature + limit.degrees < heat_reached(was)
+  not was.is_cooling() and temperature < heat_reached(was) and is_serious
 }

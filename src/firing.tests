@@ -140,6 +140,23 @@ test "on the rise after a dip, heat lost isn't measured from the earlier peak" {
     """
 }
 
+test "a reheat ends with its stage, and doesn't slow a later rise" {
+  var firing = Firing.start(plan_with(dip), 480)
+  expect firing.after_outage(400, 1h) == :reheat
+  firing.follow_until(now => now.course.stage == 2)
+  expect firing.first_steps(1) == "stage 3: heat from 300.8 to 450 °C at 99/h"
+}
+
+test "the target rises gently in a reheat, even after a further outage that's slight" {
+  var firing = glaze_after_8m_of_soak()
+  expect firing.after_outage(1200, 15m) == :reheat
+  firing.follow(1200, 90s)
+  expect firing.course.target == 1202
+  expect firing.after_outage(1210, 3m) == :carry_on
+  firing.follow(1210, 90s)
+  expect firing.course.target == 1212
+}
+
 test "in a dip between two peaks, only the heat below the dip counts as lost" {
   var firing = Firing.start(plan_with(dip), 20)
   firing.follow_until(now => now.course.stage == 1)
