@@ -1,5 +1,6 @@
 // Reads the potter's schedule file. README.md describes its lines.
 import time
+import ./course { is_allowed }
 import ./plan { Allowance, Band, Limits, Plan, Stage }
 import ./units { Celsius, Rate, Span }
 
@@ -34,6 +35,8 @@ data Draft {
 }
 
 pub fn parse(text: Str) -> Plan {
+  claim if succeeds { keeps_limits(result.stages, result.limits) }
+
   var draft = Draft {}
   for index, line in text.trim_prefix("\u{feff}").lines() {
     draft.add(line.cut('#').0.words().list(), index + 1) catch BadLine { problem } {
@@ -42,7 +45,7 @@ pub fn parse(text: Str) -> Plan {
   }
 
   limits = draft.limits()
-  draft.check_ramps(limits.bands)
+  draft.check_ramps(limits)
   Plan.of(draft.stages, limits) else fail Mistake {
     line: none,
     problem: "the last ramp has to cool the kiln, as in 'ramp to 80 at 100/h'",
@@ -106,10 +109,12 @@ fn Draft.limits(self) -> Limits {
 }
 
 // A ramp that breaks the potter's own limits is probably a slip, so it's refused and not slowed.
-fn Draft.check_ramps(self, bands: [Band]) {
+fn Draft.check_ramps(self, limits: Limits) {
+  claim succeeds == keeps_limits(@stages, limits)
+
   for at, stage in @stages {
     from: Celsius = if at == 0 { units.room } else { @stages[at - 1].temperature }
-    crossed = bands.filter(band => band.is_crossed(from, stage.temperature))
+    crossed = limits.bands.filter(band => band.is_crossed(from, stage.temperature))
     if crossed.min_by(band => band.rate) is some(slowest) and slowest.rate < stage.rate {
       where_it_begins = units.degrees_text(max(from, slowest.low))
       fail Mistake {
@@ -117,6 +122,14 @@ fn Draft.check_ramps(self, bands: [Band]) {
         problem: "{stage.rate}/h is over the limit of {slowest.rate}/h at {where_it_begins} °C",
       }
     }
+  }
+}
+
+// Says whether the potter allows each stage's rate, all the way up from the stage before it.
+spec fn keeps_limits(stages: [Stage], limits: Limits) -> Bool {
+  every at, stage in stages {
+    from: Celsius = if at == 0 { units.room } else { stages[at - 1].temperature }
+    is_allowed(limits, from, stage.temperature, stage.rate)
   }
 }
 

@@ -62,6 +62,23 @@ test "a bad line is refused, with its number" {
   expect complaint("{lines}\n{limit_lines}") == expected
 }
 
+test "a ramp has to keep to the slowest band that it crosses, wherever the file gives that" {
+  (stages, expected) = each(
+    ("ramp to 700 at 50/h", "line 1: 50/h is over the limit of 40/h at 650 °C"),
+    ("ramp to 700 at 40/h", "none"),
+    ("ramp to 650 at 60/h", "none"),
+    ("ramp to 660 at 40/h\nramp to 700 at 150/h", "none"),
+    ("ramp to 700 at 40/h\nramp to 500 at 999/h", "none"),
+    (
+      "ramp to 700 at 40/h\nramp to 655 at 99/h\nramp to 700 at 41/h",
+      "line 3: 41/h is over the limit of 40/h at 655 °C",
+    ),
+  )
+  band = "heat at most 40/h from 650 to 660"
+  limits = each("{band}\n{limit_lines}", "{limit_lines}\n{band}")
+  expect complaint("{stages}\nramp to 80 at 100/h\n{limits}") == expected
+}
+
 test "each limit has to be given" {
   left_out = each("heat at most 150/h", "tolerance", "continue", "reheat", "give up")
   text = glaze_file.utf8_lossy().replace("\n{left_out}", "\n#")
