@@ -50,6 +50,9 @@ pub fn Kiln.switch_off(self) {
 
 // Returns the time that the kiln has been through, which is the real time at a speed of 1.
 pub fn Kiln.time_between(self, earlier: Stamp, later: Stamp) -> Elapsed {
+  claim result.is_known == later.since(earlier).is_known
+  claim result.time == later.since(earlier).time * @speed
+
   real = later.since(earlier)
   Elapsed { ..real, time: real.time * @speed }
 }

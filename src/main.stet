@@ -12,13 +12,42 @@ import ./kiln { Kiln, Speed }
 import ./plan { Plan }
 import ./plan_file
 import ./runner
-import ./units
+import ./stamp { Elapsed }
+import ./units { Celsius }
 
 // The kiln is only ever given the target that has just been saved.
 claim before Kiln.set_target(_, reading, target) {
   last Folder.save(_, saved) returned _
     and saved.firing.course.target == target
     and saved.last_reading == reading.stamp
+}
+
+// What's saved has taken the latest reading, so the next gap is measured from there.
+claim before Folder.save(_, saved) {
+  last Kiln.read returned reading
+    and saved.last_reading == reading.stamp
+    and saved.firing.temperature == reading.temperature
+}
+
+// The firing only hears of the latest reading, with the time from the one before it. If that time
+// isn't known, it's an outage.
+claim before Firing.follow(_, temperature, time) {
+  is_latest_reading(temperature, Elapsed { time, is_known: true })
+}
+
+claim before Firing.resume(_, temperature, away) { is_latest_reading(temperature, away) }
+
+spec fn is_latest_reading(temperature: Celsius, elapsed: Elapsed) -> Bool {
+  last Kiln.read returned reading
+    and reading.temperature == temperature
+    and last Kiln.time_between(_, earlier, later) returned measured
+    and measured == elapsed
+    and later == reading.stamp
+    and if Folder.save called {
+      last Folder.save(_, saved) returned _ and saved.last_reading == earlier
+    } else {
+      last Folder.load returned loaded and loaded.last_reading == earlier
+    }
 }
 
 // Runs a kiln schedule, and picks it up again after an outage.

@@ -111,6 +111,19 @@ test "setting the date doesn't hurry a soak, or make an outage" {
   })
 }
 
+test "a gap of unknown length is an outage, even if it looks short and the runner never died" {
+  in_workshop(() => {
+    // A machine that has just booted can only vouch for the minute that it has been up.
+    runner = start_command("fire short.txt f")
+    wait(45s)
+    write_file(boot_id, "second boot\n")
+    move_clock(-1h)
+    expect runner.wait_for_exit(1h) == 3
+    expect account_file().contains("OUTAGE: no readings for at least 1m.")
+    expect account_file().contains("Giving up: the clock has gone back")
+  })
+}
+
 // Starts the short firing, and cuts the power after this long.
 fn fire_and_cut_power(after: Duration) {
   _ = start_command("fire short.txt f")

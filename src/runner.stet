@@ -70,6 +70,8 @@ fn Runner.drive(edit self, first: Reading) {
 fn Runner.keep_reading(edit self, first: Reading) {
   @act_on(first)
   while not @progress.firing.is_over() and @wait_for_next_reading() {
+    invariant last Folder.save(_, saved) returned _ and saved.last_reading == @progress.last_reading
+
     reading = @kiln.read()
     elapsed = @kiln.time_between(@progress.last_reading, reading.stamp)
 

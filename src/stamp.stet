@@ -10,6 +10,8 @@ pub data Stamp { boot: Text, uptime: Span, date: Moment }
 pub data Elapsed { time: Span, is_known: Bool = true }
 
 pub fn now() -> Stamp {
+  claim before Process.read_clock(clock) { clock is :since_boot }
+
   boot = io.read_text("/proc/sys/kernel/random/boot_id")
   uptime = Process.read_clock(:since_boot) / 1000 * 1us
   Stamp { boot: boot.trim(), uptime, date: Clock.now() }
@@ -21,7 +23,13 @@ pub fn Stamp.since(self, earlier: Stamp) -> Elapsed {
     result == Elapsed { time: @uptime - earlier.uptime, is_known: true }
   }
 
-  claim if @boot != earlier.boot { result.time >= @uptime }
+  claim if @boot == earlier.boot and @uptime < earlier.uptime { not result.is_known }
+
+  // After a reboot the date is trusted, unless it puts the earlier stamp after the boot.
+  claim if @boot != earlier.boot {
+    result.is_known == (@date - earlier.date >= @uptime)
+      and result.time == max(@date - earlier.date, @uptime)
+  }
 
   if @boot == earlier.boot {
     // An uptime only goes back if the runner was moved to a container with a clock of its own.
