@@ -1,5 +1,7 @@
 // A firing's progress, and what each reading of the kiln does to it. Nothing here touches the
 // clock or the disk, and all times are the kiln's.
+part history
+
 import json { Json }
 import ./course { Course, is_allowed_rise }
 import ./outage { Decision, Outage }
@@ -31,8 +33,14 @@ pub type Firing {
   // Outages are measured from the stage's hottest reading, so a run of small losses adds up.
   hottest: Celsius,
 }
-  // This is tested as a saved firing is read, so a damaged one is refused there.
+  // These are tested as a saved firing is read, so a damaged one is refused there.
   claim every event in @events { event.what.names_stage_below(@plan.stages.size) }
+  claim @events.size > 0 and @events[0].what is :started
+  claim every at in 1..@events.size { @events[at].follows(@events[at - 1], @plan) }
+  claim @events.last() is some(latest) and latest.leads_to(@course.stage, @course.soaked, 0s, @age)
+  claim @course.is_given_up == @events.any(event => event.what.gives_up())
+  claim @time_away == total_away(@events)
+  claim @temperature <= @hottest
 
 pub Firing is Json
 
@@ -103,9 +111,9 @@ pub fn Firing.follow(edit self, temperature: Celsius, elapsed: Span) {
   stage = @plan.stages[@course.stage]
   was_there = @plan.limits.is_at(@temperature, stage.temperature)
   is_there = @plan.limits.is_at(temperature, stage.temperature)
+  @take_reading(temperature, elapsed)
   if stage.soak is not none and was_there and is_there { @course.soaked += elapsed }
 
-  @take_reading(temperature, elapsed)
   @pass_done_stages()
   if not @is_over() { @course.steer(@plan, temperature, elapsed) }
 }
@@ -147,10 +155,9 @@ pub fn Firing.resume(edit self, temperature: Celsius, away: Elapsed) {
 
   (last_temperature, last_course) = (@temperature, @course)
   needed = min(@hottest, @plan.stages[@course.stage].temperature)
-  @time_away += away.time
   facts = Outage {
     away,
-    total_away: @time_away,
+    total_away: @time_away + away.time,
     heat_lost: needed - temperature,
     was_cooling: @is_cooling(),
   }
@@ -163,9 +170,11 @@ pub fn Firing.resume(edit self, temperature: Celsius, away: Elapsed) {
     :give_up(_) => Course { stage: @plan.cooling_stage, target: temperature, is_given_up: true }
   }
 
-  @course = revised
+  resumption = Resumption { last_temperature, last_course, outage: facts, decision, revised }
   @take_reading(temperature, away.time)
-  @note(:resumed(Resumption { last_temperature, last_course, outage: facts, decision, revised }))
+  @time_away = facts.total_away
+  @course = revised
+  @events.push(Event { at: @age, temperature, what: :resumed(resumption) })
   @pass_done_stages()
 }
 
@@ -180,14 +189,9 @@ fn Firing.pass_done_stages(edit self) {
   @course.pass_done_stages(@plan, @temperature)
   if @course.stage != before.stage { @hottest = @temperature }
   for stage in before.stage..@course.stage {
-    @note(:stage_ended(stage, if stage == before.stage { before.soaked } else { 0s }))
+    soaked: Span = if stage == before.stage { before.soaked } else { 0s }
+    @events.push(Event { at: @age, temperature: @temperature, what: :stage_ended(stage, soaked) })
   }
-}
-
-fn Firing.note(edit self, take what: Happening) {
-  proved require what.names_stage_below(@plan.stages.size)
-
-  @events.push(Event { at: @age, temperature: @temperature, what })
 }
 
 // The time between two readings counts toward a soak only if both were at its temperature.

@@ -232,6 +232,19 @@ test "a missing or damaged firing is refused, and left as it is" {
   })
 }
 
+test "a firing whose stage was changed isn't taken for one that's further on, or over" {
+  in_workshop(() => {
+    runner = start_command("fire glaze.txt f")
+    wait(1m)
+    runner.signal(:kill)
+    saved = read_file("f/firing.json") else panic("the firing was saved")
+    write_file("f/firing.json", saved.replace(`"stage":0`, `"stage":` + each("4", "7", "9")))
+    result = run_command(each("resume f", "account f"))
+    expect result.exit_code == 1 and result.stdout == ""
+    expect result.stderr.starts_with(`kiln: "f/firing.json" is damaged: `)
+  })
+}
+
 fn elements_are_on() -> Bool { (read_file("f/kiln.json") else "").contains(`"target"`) }
 
 test "a signal switches the elements off, and the firing can be resumed" {

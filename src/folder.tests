@@ -1,0 +1,56 @@
+import ./account
+
+// The first release saved these, for the short firing in main.tests.
+const reheated: [u8] = embed "golden/reheated.json"
+const given_up: [u8] = embed "golden/given_up.json"
+
+test "firings that the first release saved are still read" {
+  expect account.summary(json.decode_saved<Progress>(reheated).firing) == """
+
+    Unfinished after 40m40s, at 70 °C in stage 2 with 6m6s of 10m soaked.
+    1 outage, with 20m18s away.
+
+    """
+  expect json.decode_saved<Progress>(given_up).firing.ending() == :given_up
+}
+
+fn is_refused(saved: [u8], good: Str, bad: Str) -> Bool {
+  _ = json.decode_saved<Progress>(saved.replace(good, bad)) catch _ { return true }
+  false
+}
+
+test "a firing is refused if it doesn't stand where its events left it" {
+  expect is_refused(
+    reheated,
+    `"course":{"stage":1`,
+    `"course":{"stage":` + each("0", "2", "3", "9"),
+  )
+}
+
+test "a firing is refused if it has more soak time than there were readings for" {
+  // It had soaked for 182.7966 s before the outage, and has been read for 398.0712 s since.
+  expect not is_refused(reheated, "366.6084", "580.8678")
+  expect is_refused(reheated, "366.6084", "580.8679")
+  expect is_refused(reheated, "366.6084", "182")
+  expect is_refused(reheated, "182.7966", "183")
+  expect is_refused(
+    reheated,
+    `"revised":{"stage":1,"soaked":182`,
+    `"revised":{"stage":1,"soaked":282`,
+  )
+}
+
+test "a firing is refused if its records disagree" {
+  (saved, good, bad) = each(
+    (reheated, `"time_away":1218.651`, `"time_away":0`),
+    (reheated, `"hottest":70`, `"hottest":60`),
+    (reheated, `"age":2440`, `"age":1440`),
+    (reheated, `false},"temperature"`, `true},"temperature"`),
+    (reheated, `"decision":"reheat"`, `"decision":{"give_up":"too_cold"}`),
+    (reheated, `{"at":0,"temperature":20.000,"what":"started"},`, ""),
+    (reheated, `{"stage_ended":[0,0]}`, `"started"`),
+    (given_up, `true},"temperature"`, `false},"temperature"`),
+    (given_up, `{"give_up":"too_cold"}`, `"reheat"`),
+  )
+  expect is_refused(saved, good, bad)
+}

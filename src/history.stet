@@ -1,0 +1,53 @@
+// What makes a firing's events a possible history. Every firing is proved to keep to this, so a
+// saved one that doesn't has been damaged.
+part of firing
+
+// Says whether this event can come straight after the earlier one.
+fn Event.follows(self, earlier: Event, plan: Plan) -> Bool {
+  match @what {
+    :started => false
+    :stage_ended(stage, soaked) => {
+      length = plan.stages.get(stage)?.soak else 0s
+      earlier.leads_to(stage, soaked, 0s, @at) and (stage >= plan.cooling_stage or soaked >= length)
+    }
+    :resumed(Resumption { last_course, outage, revised, .. }) => {
+      is_revision = if @what.gives_up() {
+        last_course.stage < revised.stage == plan.cooling_stage and revised.soaked == 0s
+      } else {
+        revised.stage == last_course.stage and revised.soaked == last_course.soaked
+      }
+
+      is_revision and earlier.leads_to(last_course.stage, last_course.soaked, outage.away.time, @at)
+    }
+  }
+}
+
+// Says whether the firing can stand here at the time `at`, with no event since this one. It's in
+// the same stage, and has gained no more soak time than has passed, leaving out the time away.
+fn Event.leads_to(self, stage: Size, soaked: Span, away: Span, at: Span) -> Bool {
+  gained = soaked - @what.soaked_after()
+  @what.is_followed_by(stage) and gained >= 0s and @at + gained + away <= at
+}
+
+// Says whether this leaves the firing in the given stage.
+fn Happening.is_followed_by(self, stage: Size) -> Bool {
+  match self {
+    :started => stage == 0
+    :stage_ended(ended, _) => stage - 1 == ended
+    :resumed(resumption) => stage == resumption.revised.stage
+  }
+}
+
+fn Happening.soaked_after(self) -> Span {
+  if self is :resumed(resumption) { resumption.revised.soaked } else { 0s }
+}
+
+fn Happening.gives_up(self) -> Bool {
+  self is :resumed(resumption) and resumption.decision is :give_up(_)
+}
+
+// Returns the total that the latest outage recorded.
+fn total_away(events: [Event]) -> Span {
+  latest = events.last_where(event => event.what is :resumed(_))
+  if latest?.what is some(:resumed(resumption)) { resumption.outage.total_away } else { 0s }
+}
