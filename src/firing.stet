@@ -72,8 +72,23 @@ pub fn Firing.is_cooling(self) -> Bool { @course.is_cooling(@plan) }
 
 // Returns none until the firing is over.
 pub fn Firing.ending(self) -> Ending? {
+  claim (result is none) == (@course.stage < @plan.stages.size)
+  claim (result == :given_up) == (@is_over() and @course.is_given_up)
+
+  // No firing is called fired unless it recorded each of its soaks as held in full.
+  claim if result == :fired {
+    every at, stage in @plan.stages {
+      if stage.soak is some(length) {
+        any event in @events {
+          event.what is :stage_ended(ended, soaked) and ended == at and soaked >= length
+        }
+      }
+    }
+  }
+
   if not @is_over() { return none }
   if @course.is_given_up { return :given_up }
+  proof every_stage_ended(self, @events.size - 1, @course.stage)
   is_cut_short = @events.any(event => {
     event.what is :stage_ended(stage, soaked)
       and @plan.stages[stage].soak is some(length)
@@ -91,6 +106,7 @@ pub fn Firing.follow(edit self, temperature: Celsius, elapsed: Span) {
   spec earned = was.course.soaked + soak_earned(was, temperature, elapsed)
 
   claim @course.soaked == if @course.stage == was.course.stage { earned } else { 0s }
+  claim records_soak_time(was, self, earned)
   claim every stage in was.course.stage..min(@course.stage, @plan.cooling_stage) {
     if @plan.stages[stage].soak is some(length) {
       length <= if stage == was.course.stage { earned } else { 0s }
@@ -124,6 +140,7 @@ pub fn Firing.resume(edit self, temperature: Celsius, away: Elapsed) {
   spec was = old self
 
   claim @course.soaked == if @course.stage == was.course.stage { was.course.soaked } else { 0s }
+  claim records_soak_time(was, self, was.course.soaked)
   claim @course.is_given_up
     or every stage in was.course.stage..min(@course.stage, @plan.cooling_stage) {
       if @plan.stages[stage].soak is some(length) {
@@ -201,6 +218,18 @@ spec fn soak_earned(was: Firing, temperature: Celsius, elapsed: Span) -> Duratio
   high = stage.temperature + was.plan.limits.tolerance
   is_held = low <= was.temperature <= high and low <= temperature <= high
   if stage.soak is not none and is_held { elapsed } else { 0s }
+}
+
+// Past events stay as they were, and a stage that ends is recorded with the soak time that it
+// earned.
+spec fn records_soak_time(was: Firing, now: Firing, earned: Duration) -> Bool {
+  now.events.size >= was.events.size and every at, event in now.events {
+    if at < was.events.size {
+      event == was.events[at]
+    } else if event.what is :stage_ended(stage, soaked) {
+      soaked == if stage == was.course.stage { earned } else { 0s }
+    }
+  }
 }
 
 // The final cooling has no way back, and its target is never above the kiln or the last target.

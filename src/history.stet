@@ -51,3 +51,18 @@ fn total_away(events: [Event]) -> Span {
   latest = events.last_where(event => event.what is :resumed(_))
   if latest?.what is some(:resumed(resumption)) { resumption.outage.total_away } else { 0s }
 }
+
+// Only giving up skips a stage, so otherwise each one that has been passed has its event.
+proof fn every_stage_ended(firing: Firing, latest: Size, reached: Size) {
+  require not firing.course.is_given_up and latest < firing.events.size
+  require firing.events[latest].what.is_followed_by(reached)
+  claim every stage in 0..reached {
+    any event in firing.events { event.what is :stage_ended(ended, _) and ended == stage }
+  }
+
+  match firing.events[latest].what {
+    :started => {}
+    :stage_ended(stage, _) => every_stage_ended(firing, latest - 1, stage)
+    :resumed(_) => every_stage_ended(firing, latest - 1, reached)
+  }
+}

@@ -92,6 +92,8 @@ fn run(command: Command) -> u8 {
 }
 
 fn conclude(firing: Firing) -> u8 {
+  claim if succeeds { (result == 0) == (firing.ending() == :fired) }
+
   as_cleanup(() => io.write_stdout(account.summary(firing)))
   if firing.ending() == :fired { 0 } else { 3 }
 }

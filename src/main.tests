@@ -181,6 +181,16 @@ test "a firing that's resumed in its final cooling isn't reheated" {
   })
 }
 
+test "a soak in the final cooling that's cut short ends with 3" {
+  in_workshop(() => {
+    write_file("short.txt", "{short_file}\nsoak 30m")
+    fire_and_cut_power(45m)
+    wait(30m)
+    result = resume_to_end()
+    expect result.exit_code == 3 and result.stdout.contains("Stage 4 was cut short")
+  })
+}
+
 test "a reboot that sets the date back gives the firing up" {
   in_workshop(() => {
     fire_and_cut_power(15m)
