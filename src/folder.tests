@@ -54,3 +54,15 @@ test "a firing is refused if its records disagree" {
   )
   expect is_refused(saved, good, bad)
 }
+
+test "a plan is refused if it could never end, soaks without a ramp, or lacks a heating limit" {
+  (good, bad) = each(
+    (`"temperature":70.000,"rate"`, `"temperature":1970.000,"rate"`),
+    (`"temperature":67.000,"rate"`, `"temperature":7.000,"rate"`),
+    (`70.000,"rate":300,"soak"`, `90.000,"rate":300,"soak"`),
+    (`"rate":300,"soak"`, `"rate":900,"soak"`),
+    (`"high":2000.000`, `"high":20.000`),
+    (`{"low":0.000,"high":2000.000,"rate":300}`, ""),
+  )
+  expect is_refused(reheated, good, bad)
+}

@@ -2,6 +2,13 @@
 import json { Json }
 import ./units { Celsius, Rate, Span }
 
+// The room is at 20 °C, and the kiln's elements can't do much above 1320 °C. A stage outside this
+// range might never end.
+pub const lowest_stage = 30
+pub const highest_stage = 1320
+
+pub const highest_temperature = 2000
+
 // A ramp goes to its temperature at its rate. A soak holds the temperature that the ramp before it
 // reached, and has that ramp's rate, to get back there by if the kiln has strayed.
 pub data Stage { temperature: Celsius, rate: Rate, soak: Span? = none }
@@ -26,10 +33,27 @@ pub type Plan {
   pub readonly limits: Limits,
   pub readonly cooling_stage: Size,  // where the final cooling begins
 }
+  // These are tested as a saved plan is read.
+  claim are_stages_sound(@stages) and @limits.cover_every_temperature()
   claim falls_for_good(@stages, @cooling_stage)
   claim every earlier in 0..@cooling_stage { not falls_for_good(@stages, earlier) }
 
 pub Plan is Json
+
+// Says whether the kiln can reach this stage, and a soak holds what the stage before it reached.
+pub fn Stage.can_follow(self, previous: Stage?) -> Bool {
+  lowest_stage <= @temperature <= highest_stage
+    and (@soak is none
+      or previous is some(ramp) and ramp.temperature == @temperature and ramp.rate == @rate)
+}
+
+pub fn are_stages_sound(stages: [Stage]) -> Bool {
+  every at, stage in stages { stage.can_follow(stages.get(at - 1)) }
+}
+
+fn Limits.cover_every_temperature(self) -> Bool {
+  @bands.any(band => band.low == 0 and band.high == highest_temperature)
+}
 
 // Says whether this stage lowers the temperature, and no later one raises it.
 fn falls_for_good(stages: [Stage], at: Size) -> Bool {
@@ -42,6 +66,7 @@ fn falls_for_good(stages: [Stage], at: Size) -> Bool {
 
 // Returns none if the stages have no final cooling.
 pub fn Plan.of(stages: [Stage], limits: Limits) -> Plan? {
+  proved require are_stages_sound(stages) and limits.cover_every_temperature()
   claim (result is none) == every at in 0..stages.size { not falls_for_good(stages, at) }
   claim if result is some(plan) { plan.stages == stages and plan.limits == limits }
 

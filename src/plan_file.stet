@@ -1,15 +1,11 @@
 // Reads the potter's schedule file. README.md describes its lines.
 import time
 import ./course { is_allowed }
-import ./plan { Allowance, Band, Limits, Plan, Stage }
+import ./plan {
+  Allowance, Band, Limits, Plan, Stage, are_stages_sound, highest_stage, highest_temperature,
+  lowest_stage,
+}
 import ./units { Celsius, Rate, Span }
-
-// The room is at 20 °C, and the kiln's elements can't do much above 1320 °C. A stage outside this
-// range might never end.
-const lowest_stage = 30
-const highest_stage = 1320
-
-const highest_temperature = 2000
 
 // `line` is none for a mistake in the file as a whole.
 pub data Mistake { line: Int?, problem: Text }
@@ -23,7 +19,7 @@ Mistake is Shown {
 data BadLine { problem: Text }
 
 // What the file has said so far.
-data Draft {
+type Draft {
   stages: List<Stage> = [],
   stage_lines: List<Int> = [],
   bands: List<Band> = [],
@@ -33,6 +29,7 @@ data Draft {
   reheat_rate: Rate? = none,
   give_up_past: Allowance? = none,
 }
+  claim are_stages_sound(@stages)
 
 pub fn parse(text: Str) -> Plan {
   claim if succeeds { keeps_limits(result.stages, result.limits) }
@@ -92,6 +89,8 @@ fn Draft.add(edit self, words: [Str], line: Int) {
 }
 
 fn Draft.add_stage(edit self, stage: Stage, line: Int) {
+  proved require stage.can_follow(@stages.last())
+
   @stages.push(stage)
   @stage_lines.push(line)
 }

@@ -29,7 +29,7 @@ fn plan_of(segments: [Segment], slow: [SlowBand], tolerance: Tolerance) -> Plan 
   limits = Limits {
     bands: slow.map(band => {
       Band { low: Celsius(band.low * 10), high: Celsius(band.high * 10), rate: band.rate }
-    }),
+    }) + [Band { low: 0, high: 2000, rate: 9999 }],
     tolerance: Celsius(tolerance),
     continue_within: Allowance { degrees: 5, time: 10m },
     reheat_rate: 80,
