@@ -51,7 +51,19 @@ pub spec fn Course.keeps_pace(self, plan: Plan, from: Celsius, time: Span) -> Bo
 pub fn Course.is_over(self, plan: Plan) -> Bool { @stage >= plan.stages.size }
 
 // This stays true once the firing is over.
-pub fn Course.is_cooling(self, plan: Plan) -> Bool { @stage >= plan.cooling_stage }
+pub fn Course.is_cooling(self, plan: Plan) -> Bool {
+  // The other claims rest on this, so it's stated afresh: a fall has begun that no rise follows.
+  spec stages = plan.stages
+  claim result == any fall in 1..stages.size {
+    fall <= @stage
+      and stages[fall].temperature < stages[fall - 1].temperature
+      and not any rise in fall..stages.size {
+        stages[rise].temperature > stages[rise - 1].temperature
+      }
+  }
+
+  @stage >= plan.cooling_stage
+}
 
 // Returns the next stretch toward the stage's temperature that can be taken at one rate. It has no
 // length if the target is already there.
@@ -170,6 +182,11 @@ pub fn Course.schedule(self, plan: Plan) -> List<Step> {
     }
   }
 
+  // It leaves out no soak time that's still owed before the final cooling.
+  claim every stage in @stage..plan.cooling_stage {
+    has_soak(result, stage, @soak_owed(plan, stage))
+  }
+
   // A reheat that's under way is shown as gentle.
   claim every step in result {
     if step.stage == @stage and @reheat_to is some(top) and step.from < min(top, step.to) {
@@ -184,6 +201,10 @@ pub fn Course.schedule(self, plan: Plan) -> List<Step> {
   var ahead = self, steps = List<Step>()
   loop {
     invariant ahead.stage >= @stage and if ahead.stage == @stage { ahead.reheat_to == @reheat_to }
+    invariant every stage in @stage..plan.cooling_stage {
+      owed = @soak_owed(plan, stage)
+      ahead.soak_owed(plan, stage) == owed or has_soak(steps, stage, owed)
+    }
 
     ahead.pass_done_stages(plan, ahead.target)
     if ahead.is_over(plan) { return steps }
@@ -196,6 +217,17 @@ pub fn Course.schedule(self, plan: Plan) -> List<Step> {
       steps.push(Step { stage: ahead.stage, from, to, pace: :ramp(rate) })
       ahead.target = to
     }
+  }
+}
+
+spec fn Course.soak_owed(self, plan: Plan, stage: Int) -> Duration {
+  length = plan.stages.get(stage)?.soak else 0s
+  if stage < @stage { 0s } else if stage == @stage { length - @soaked } else { length }
+}
+
+spec fn has_soak(steps: [Step], stage: Int, owed: Duration) -> Bool {
+  owed <= 0s or any step in steps {
+    step.stage == stage and step.pace is :soak(time) and time == owed
   }
 }
 
