@@ -44,8 +44,10 @@ pub fn Kiln.set_target(self, reading: Reading, target: Celsius) {
   io.save(@file, json.encode(Order { reading, target }))
 }
 
-pub fn Kiln.switch_off(self) {
-  io.save(@file, json.encode(Order { reading: @read(), target: none }))
+// A kiln that can't be read still has to go off, so the order then dates from its last reading.
+pub fn Kiln.switch_off(self, last_reading: Reading) {
+  reading = @read() catch _ { last_reading }
+  io.save(@file, json.encode(Order { reading, target: none }))
 }
 
 // Returns the time that the kiln has been through, which is the real time at a speed of 1.

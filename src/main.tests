@@ -282,6 +282,20 @@ test "a runner that can't print switches the elements off" {
   })
 }
 
+test "a runner that can't read the kiln switches the elements off, and can be resumed" {
+  in_workshop(() => {
+    runner = start_command("fire short.txt f")
+    wait(5m + 15s)
+    remove_file(boot_id)
+    expect runner.wait_for_exit(1m) == 1 and runner.stderr().contains("boot_id")
+    expect not elements_are_on()
+
+    write_file(boot_id, "first boot\n")
+    result = resume_to_end()
+    expect result.exit_code == 0 and result.stdout.contains("Continuing: it lost 0 degrees")
+  })
+}
+
 test "a runner that can't save stops, and the firing can be resumed" {
   in_workshop(() => {
     runner = start_command("fire short.txt f")

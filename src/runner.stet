@@ -55,15 +55,24 @@ pub fn resume(folder: Folder) -> Firing {
 // Goes on from a reading that the firing has already taken, until it's over or the task is
 // canceled. However that ends, the elements are switched off.
 fn Runner.drive(edit self, first: Reading) {
+  claim Kiln.switch_off called
+
   @keep_reading(first) catch failure {
     // If this fails too, the kiln's last order lapses by itself.
-    as_cleanup(() => @kiln.switch_off()) catch _ {}
+    as_cleanup(() => @switch_off()) catch _ {}
     fail failure
   }
 
   as_cleanup(() => {
-    @kiln.switch_off()
+    @switch_off()
     @folder.save_account(@progress)
+  })
+}
+
+fn Runner.switch_off(self) {
+  @kiln.switch_off(Reading {
+    temperature: @progress.firing.temperature,
+    stamp: @progress.last_reading,
   })
 }
 
