@@ -34,6 +34,13 @@ fn Folder.no_firing(self) -> error.Error { error.other("there's no firing in {@p
 pub fn Folder.has_firing(self) -> Bool { io.exists(@progress_file()) }
 
 pub fn Folder.load(self) -> Progress {
+  // Whatever `save` wrote is read back as it was, and never refused as damaged.
+  claim every io.read(path, _) returned saved {
+    path == @progress_file() and every progress: Progress {
+      if json.spells(saved, progress) { succeeds and result == progress }
+    }
+  }
+
   saved = io.read(@progress_file()) catch io.Error { reason: :missing, .. } { fail @no_firing() }
 
   json.decode_saved<Progress>(saved) catch e {
@@ -42,7 +49,11 @@ pub fn Folder.load(self) -> Progress {
 }
 
 pub fn Folder.save(self, progress: Progress) {
-  claim if succeeds { io.save returned _ }
+  claim if succeeds {
+    any io.save(path, saved, is_durable) returned _ {
+      path == @progress_file() and json.spells(saved, progress) and is_durable
+    }
+  }
 
   io.save(@progress_file(), json.encode(progress))
 }

@@ -41,6 +41,8 @@ pub fn Kiln.read(self) -> Reading {
 }
 
 pub fn Kiln.set_target(self, reading: Reading, target: Celsius) {
+  claim before io.save(_, order, _) { json.spells(order, Order { reading, target }) }
+
   io.save(@file, json.encode(Order { reading, target }))
 }
 

@@ -22,6 +22,17 @@ claim before Kiln.set_target(_, reading, target) {
     and saved.last_reading == reading.stamp
 }
 
+// Nothing else writes a file, so there's no other way to change the progress or the kiln.
+claim never uses files except [
+  files.read,
+  io.make_folders,
+  Folder.lock,
+  Folder.save,
+  Folder.save_account,
+  Kiln.set_target,
+  Kiln.switch_off,
+]
+
 // What's saved has taken the latest reading, so the next gap is measured from there.
 claim before Folder.save(_, saved) {
   last Kiln.read returned reading
