@@ -222,6 +222,29 @@ test "a firing that's running can be looked at, but not resumed" {
   })
 }
 
+test "of three runners that resume together, only one drives the kiln" {
+  in_workshop(() => {
+    write_file("short.txt", "ramp to 31 at 150/h\nramp to 30 at 150/h\n{limit_lines}")
+    fire_and_cut_power(4m)
+    results = simulate(only: [], () => tasks.map_index(3, _ => resume_to_end()))
+    expect results.map(result => result.exit_code).sorted() == [0, 1, 1]
+    expect results.count(result => result.stderr.contains("another runner is driving")) == 2
+    expect account_file().contains("\n1 outage, ")
+  })
+}
+
+test "a resumed runner keeps others out for as long as it runs, even while it's frozen" {
+  in_workshop(() => {
+    fire_and_cut_power(1m)
+    runner = start_command("resume f")
+    wait(5m + 15s)
+    if each(false, true) { runner.signal(:stop) }
+    wait(10m)
+    expect run_command(each("resume f", "fire short.txt f"))
+      == CommandResult { exit_code: 1, stderr: "kiln: another runner is driving the kiln in f\n" }
+  })
+}
+
 test "a missing or damaged firing is refused, and left as it is" {
   in_workshop(() => {
     expect run_command("resume f")

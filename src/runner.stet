@@ -12,12 +12,16 @@ import ./units { longest_gap }
 
 const reading_interval = 30s
 
-type Runner { folder: Folder, kiln: Kiln, progress: Progress, events_told: Size }
+// A runner owns the folder's lock, so it can't be let go while the kiln is being driven.
+type Runner { _lock: io.Lock, folder: Folder, kiln: Kiln, progress: Progress, events_told: Size }
 
 // Starts a firing, and returns it once it's over or the task is canceled.
 pub fn fire(folder: Folder, plan: Plan, speed: Speed) -> Firing {
+  claim before Folder.has_firing(_) { Folder.lock(folder) returned _ }
+  claim before Folder.save(_, _) { Folder.has_firing(folder) returned false }
+
   io.make_folders(folder.path)
-  _lock = folder.lock()
+  lock = folder.lock()
   if folder.has_firing() {
     fail error.other("there's already a firing in {folder.path.display()}")
   }
@@ -26,7 +30,7 @@ pub fn fire(folder: Folder, plan: Plan, speed: Speed) -> Firing {
   reading = kiln.read()
   firing = Firing.start(plan, reading.temperature)
   progress = Progress { began: reading.stamp.date, speed, last_reading: reading.stamp, firing }
-  var runner = Runner { folder, kiln, progress, events_told: 0 }
+  var runner = Runner { _lock: lock, folder, kiln, progress, events_told: 0 }
   runner.drive(reading)
   runner.progress.firing
 }
@@ -34,8 +38,9 @@ pub fn fire(folder: Folder, plan: Plan, speed: Speed) -> Firing {
 // Picks up a firing where its last runner left it. However short the break was, it's an outage.
 pub fn resume(folder: Folder) -> Firing {
   claim before Firing.follow(_, _, _) { Firing.resume called }
+  claim before Folder.load(_) { Folder.lock(folder) returned _ }
 
-  _lock = folder.lock()
+  lock = folder.lock()
   var progress = folder.load()
   if progress.firing.is_over() {
     folder.save_account(progress)  // The last runner may have been killed just before this.
@@ -47,7 +52,7 @@ pub fn resume(folder: Folder) -> Firing {
   reading = kiln.read()
   away = kiln.time_between(progress.last_reading, reading.stamp)
   progress.firing.resume(reading.temperature, away)
-  var runner = Runner { folder, kiln, progress, events_told }
+  var runner = Runner { _lock: lock, folder, kiln, progress, events_told }
   runner.drive(reading)
   runner.progress.firing
 }
