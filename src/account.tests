@@ -74,6 +74,12 @@ test "each decision is explained, and so is how the firing ended" {
   expect summary(firing).contains(ending)
 }
 
+test "giving up for too long away names the total" {
+  var firing = fired_for(70m)
+  for _ in 0..2 { firing.resume(130, Elapsed { time: 2h }) }
+  expect whole(firing).contains("Giving up: the time away comes to 4h, and the limit is 3h.")
+}
+
 test "an unfinished firing says where it stands" {
   expect summary(fired_for(65m))
     == "\nUnfinished after 1h5m, at 140 °C in stage 2 with 4m30s of 20m soaked.\n"

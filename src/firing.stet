@@ -150,6 +150,8 @@ pub fn Firing.resume(edit self, temperature: Celsius, away: Elapsed) {
 
   // The revised schedule starts no higher than the kiln, which would otherwise race up to it.
   claim @course.target <= temperature
+  claim @course.target
+    == if was.is_cooling() { min(was.course.target, temperature) } else { temperature }
   claim is_never_reheated(was, self, temperature)
   claim has_taken_reading(was, self, temperature)
 

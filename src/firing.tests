@@ -140,6 +140,19 @@ test "on the rise after a dip, heat lost isn't measured from the earlier peak" {
     """
 }
 
+test "a dip waits for a kiln that can't cool so fast, and isn't over until the kiln is down" {
+  var firing = Firing.start(plan_with(dip), 500)
+  firing.follow_until(now => now.course.stage == 1)
+  for _ in 0..100 { firing.follow(500, 30s) }
+  expect 494 <= firing.course.target < 495
+
+  firing.follow_until(now => now.course.target == 300)
+  firing.follow(305.001, 30s)
+  expect firing.course.stage == 1
+  firing.follow(305, 30s)
+  expect firing.course.stage == 2
+}
+
 test "a reheat ends with its stage, and doesn't slow a later rise" {
   var firing = Firing.start(plan_with(dip), 480)
   expect firing.after_outage(400, 1h) == :reheat

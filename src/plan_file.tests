@@ -53,6 +53,16 @@ test "a bad line is refused, with its number" {
       "line 2: the kiln is already at 99 °C. To hold it there, use 'soak'",
     ),
     ("heat at most 9/h from 600 to 540", "line 1: the lower temperature has to come first"),
+    ("heat at most 9/h from 600 to 600", "line 1: the lower temperature has to come first"),
+    ("tolerance 0 degrees", "line 1: expected whole degrees from 1 to 2000, but found '0'"),
+    (
+      "ramp to 99 at 9/h\nsoak 0s",
+      "line 2: expected a time of 1s or more, such as 1h30m, but found '0s'",
+    ),
+    ("heat at most 9/h", "line 2: this limit has already been given"),
+    ("tolerance 9 degrees", "line 4: this limit has already been given"),
+    ("continue within 9 degrees and 9m", "line 5: this limit has already been given"),
+    ("give up past 9 degrees or 9m", "line 7: this limit has already been given"),
     ("reheat at 9/h", "line 6: this limit has already been given"),
     ("ramp to 500 at 151/h", "line 1: 151/h is over the limit of 150/h at 20 °C"),
     ("ramp to 541 at 200/h", "line 1: 200/h is over the limit of 60/h at 540 °C"),
