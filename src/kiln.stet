@@ -48,6 +48,18 @@ pub fn Kiln.set_target(self, reading: Reading, target: Celsius) {
 
 // A kiln that can't be read still has to go off, so the order then dates from its last reading.
 pub fn Kiln.switch_off(self, last_reading: Reading) {
+  claim if succeeds {
+    any io.save(path, order, is_durable) returned _ {
+      path == @file
+        and is_durable
+        and if Kiln.read failed {
+          json.spells(order, Order { reading: last_reading, target: none })
+        } else {
+          last Kiln.read returned reading and json.spells(order, Order { reading, target: none })
+        }
+    }
+  }
+
   reading = @read() catch _ { last_reading }
   io.save(@file, json.encode(Order { reading, target: none }))
 }

@@ -18,6 +18,7 @@ import ./units { Celsius }
 // The kiln is only ever given the target that has just been saved.
 claim before Kiln.set_target(_, reading, target) {
   last Folder.save(_, saved) returned _
+    and not saved.firing.is_over()
     and saved.firing.course.target == target
     and saved.last_reading == reading.stamp
 }

@@ -1,4 +1,5 @@
 // These tests run the real main on a simulated machine.
+import sim
 import tasks
 import unix
 import server/scenarios {
@@ -64,6 +65,13 @@ test "a schedule that's missing or wrong ends with 2" {
   })
 }
 
+test "a bad command line ends with 2, and starts nothing" {
+  in_workshop(() => {
+    result = run_command(each("bake", "fire short.txt", "fire short.txt f --speed 3601"))
+    expect result.exit_code == 2 and read_file("f/firing.json") is none
+  })
+}
+
 test "a firing runs to its end, and prints the account that it writes" {
   in_workshop(() => {
     result = run_command("fire short.txt f --speed 60")
@@ -96,6 +104,27 @@ test "a runner that's frozen has an outage" {
     expect runner.wait_for_exit(2h) == 0
     expect account_file().contains("OUTAGE: no readings for 30m")
     expect account_file().contains("Reheating gently")
+  })
+}
+
+test "a late reading is an outage only if it's over two minutes after the last" {
+  (pause, is_outage) = each((104s, false), (106s, true))
+  in_workshop(() => {
+    runner = start_command("fire short.txt f")
+    wait(5m + 15s)
+    main_host().pause(pause)
+    expect runner.wait_for_exit(1h) == 0
+    expect account_file().contains("OUTAGE") == is_outage
+  })
+}
+
+test "the time that a save takes doesn't put off the next reading" {
+  in_workshop(() => {
+    _ = start_command("fire short.txt f")
+    wait(15s)
+    set_disk_fault(:slow(1s))
+    wait(5m + 10s)
+    expect run_command("account f").stdout.contains("Unfinished after 5m,")
   })
 }
 
@@ -154,6 +183,20 @@ test "what a resumed firing does depends on how long it was left" {
     expect result.stdout.contains(verdict)
     expect account_file().ends_with(result.stdout)
     expect run_command("account f") == CommandResult { stdout: account_file() }
+  })
+}
+
+test "an outage goes by the firing's speed, both for its length and for the heat lost" {
+  sim.set_max_delay(0ms)  // The speed would multiply the time that the fakes take.
+  (speed, away) = (each(1, 60), 1h + 10.5s)
+  in_workshop(() => {
+    runner = start_command("fire short.txt f --speed {speed}")
+    wait((14m + 45s) / speed)
+    runner.signal(:kill)
+    wait(away / speed)
+    result = resume_to_end()
+    expect result.stdout.contains("59.2 °C  OUTAGE: no readings for 1h25s.")
+    expect result.exit_code == 0
   })
 }
 
@@ -275,6 +318,18 @@ test "a firing whose stage was changed isn't taken for one that's further on, or
     result = run_command(each("resume f", "account f"))
     expect result.exit_code == 1 and result.stdout == ""
     expect result.stderr.starts_with(`kiln: "f/firing.json" is damaged: `)
+  })
+}
+
+test "a kiln that can't be read isn't taken for a cold one" {
+  in_workshop(() => {
+    fire_and_cut_power(12m)
+    saved = read_file("f/firing.json")
+    remove_file("f/kiln.json")
+    write_file("f/kiln.json/in the way", "")
+    result = run_command("resume f")
+    expect result.exit_code == 1 and result.stderr.starts_with("kiln: f/kiln.json: ")
+    expect read_file("f/firing.json") == saved
   })
 }
 

@@ -82,6 +82,10 @@ fn Runner.switch_off(self) {
 }
 
 fn Runner.keep_reading(edit self, first: Reading) {
+  claim before Firing.follow(_, _, time) { time <= 2m }
+  claim before Firing.resume(_, _, away) { not away.is_known or away.time > 2m }
+  claim Kiln.switch_off never called
+
   @act_on(first)
   while not @progress.firing.is_over() and @wait_for_next_reading() {
     invariant last Folder.save(_, saved) returned _ and saved.last_reading == @progress.last_reading
