@@ -115,6 +115,8 @@ fn Draft.check_ramps(self, limits: Limits) {
     from: Celsius = if at == 0 { units.room } else { @stages[at - 1].temperature }
     crossed = limits.bands.filter(band => band.is_crossed(from, stage.temperature))
     if crossed.min_by(band => band.rate) is some(slowest) and slowest.rate < stage.rate {
+      // A ramp that crosses a band has a temperature in it, which the claim needs pointing out.
+      proof is_too_fast(limits, from, stage, slowest, max(from, slowest.low))
       where_it_begins = units.degrees_text(max(from, slowest.low))
       fail Mistake {
         line: @stage_lines[at],
@@ -130,6 +132,12 @@ spec fn keeps_limits(stages: [Stage], limits: Limits) -> Bool {
     from: Celsius = if at == 0 { units.room } else { stages[at - 1].temperature }
     is_allowed(limits, from, stage.temperature, stage.rate)
   }
+}
+
+proof fn is_too_fast(limits: Limits, from: Celsius, stage: Stage, band: Band, at: Celsius) {
+  require limits.bands.has(band) and band.rate < stage.rate
+  require from <= at < stage.temperature and band.low <= at < band.high
+  claim not is_allowed(limits, from, stage.temperature, stage.rate)
 }
 
 table example_of(first_word: Str) -> Str {
