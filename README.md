@@ -49,23 +49,41 @@ comment. The last ramp has to cool the kiln, and every limit but the second has 
 
 ## What's proved
 - **Soak time.** Resuming adds none. Otherwise a soak gains exactly the time between two readings,
-  and only if they're at most two minutes apart and both within the tolerance. A restarted runner
-  always resumes first. Measuring the time between readings is only tested.
+  and only if they're at most two minutes apart and both within the tolerance. A longer gap, one of
+  unknown length and a restart are always outages. Each gap is measured from the last saved reading,
+  by the uptime within one boot and by the date across a reboot. Reading those clocks is only tested.
 - **Heating.** A revised schedule starts no higher than the kiln, has no jumps, and keeps to every
   heating limit at every temperature on its way. At each reading, the target is no further above
-  the last target, or above the kiln, than those limits allow in the time since the last reading.
-- **The final cooling.** No reading or outage takes a firing out of it. During it the target never
-  rises and is never above the latest reading, and a revised schedule has no heating.
-- **Whole soaks.** No soak before the final cooling ends early, unless the firing is given up.
-- **Giving up.** Before the final cooling, the decision is to give up exactly when the heat lost or
-  the total time away is past the potter's limit, or the time is unknown. Working out those amounts,
-  acting on the decision, and choosing between continuing and reheating are only tested.
-- **Saving.** The kiln is only given the target that has just been saved. That it's still there
-  after a power cut, and is read back, is only tested.
+  the last target, or above the kiln, than those limits and the stage's own rate allow in the time
+  since the last reading. That it moves as fast as it may is only tested.
+- **The final cooling.** It begins at the first fall that no rise follows, and no reading or outage
+  takes a firing out of it. During it the target never rises and is never above the latest reading,
+  and a revised schedule has no heating.
+- **Whole soaks.** No soak before the final cooling ends early, unless the firing is given up, and a
+  revised schedule has all the time that's still owed to those. A firing only counts as fired, for
+  exit code 0, if every soak earned its whole time.
+- **After an outage.** Before the final cooling, the firing is given up exactly when the heat lost
+  or the total time away is past the potter's limit, or the time is unknown. Otherwise it begins a
+  reheat exactly when it lost heat and the outage is past a limit for continuing. Heat lost is
+  measured from that stage's hottest reading, or its own temperature if that's lower. A reheat keeps
+  to the reheating rate until that heat is back, and ends with its stage.
+- **The schedule.** One that's accepted keeps to its own heating limits, and that check refuses no
+  other. That the file's lines are read as the potter meant them is only tested.
+- **Saving.** The kiln is only given the target that has just been saved. The progress is saved
+  with a sync, and whatever was saved is read back as it was and never refused. `fire` only saves if
+  it found no firing. That the file is whole after a kill or a power cut is only tested.
+- **Stopping.** Once a runner drives the kiln, it tries to switch the elements off before it ends or
+  fails, even if the kiln can't be read. After a kill or a panic, that's left to the kiln.
+
+## What's checked at run time
+A saved firing is refused as it's read if its stage, soak time, time away or giving up doesn't agree
+with its own events. So is one whose plan has a stage out of the kiln's reach, a soak without its
+ramp, or no overall heating limit. There's no checksum, so a change that still makes sense, such as
+another rate or soak length, isn't noticed.
 
 ## What's only tested
-Reading the schedule, the clocks, the simulated kiln and its switching off, the lock that keeps a
-second runner out, signals, the wording of the account, and that a firing ends. The tests run
-generated schedules with outages anywhere, and run the whole program on a simulated machine with
-kills, power cuts and a failing disk. test/run.sh uses real signals. Saved files are checked as
-they're read, and one that doesn't make sense is refused.
+The simulated kiln and its switching itself off, the lock that keeps a second runner out, signals,
+the account and the schedules as it words them, and that a firing ends. The tests run generated
+schedules with outages anywhere, and run the whole program on a simulated machine with kills, power
+cuts, a failing disk and runners that start together. test/run.sh uses real signals. A real suspend
+or reboot isn't tried.
