@@ -82,8 +82,8 @@ ramp, or no overall heating limit. There's no checksum, so a change that still m
 another rate or soak length, isn't noticed.
 
 ## What's only tested
-The simulated kiln and its switching itself off, the lock that keeps a second runner out, signals,
-the account and the schedules as it words them, and that a firing ends. The tests run generated
-schedules with outages anywhere, and run the whole program on a simulated machine with kills, power
-cuts, a failing disk and runners that start together. test/run.sh uses real signals. A real suspend
-or reboot isn't tried.
+When a ramp counts as done, the simulated kiln and its switching itself off, the lock that keeps a
+second runner out, signals, the exit codes of failures, the account and the schedules as it words
+them, and that a firing ends. The tests run generated schedules with outages anywhere, and run the
+whole program on a simulated machine with kills, power cuts, a failing disk and runners that start
+together. test/run.sh uses real signals. A real suspend or reboot isn't tried.
