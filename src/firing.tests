@@ -1,4 +1,5 @@
 import ./account
+import ./kiln
 import ./samples { glaze, plan_with }
 
 // Follows the firing with a kiln that's always where it was told to be.
@@ -45,6 +46,14 @@ test "a kiln that falls behind is brought back at the allowed rate" {
   var firing = glaze_at_stage(3)
   firing.follow(550, 1m)
   expect firing.course.target == 551
+}
+
+test "after a late reading, the kiln doesn't race to make up the time" {
+  (stage, most_in_30s) = each((1, Celsius(0.5)), (4, 1.25))  // These are 60/h up, and 150/h down.
+  var firing = glaze_at_stage(stage)
+  firing.follow(firing.course.target, 2m)
+  next = kiln.temperature_after(firing.temperature, firing.course.target, 30s)
+  expect (next - firing.temperature).abs() == most_in_30s
 }
 
 test "a falling ramp waits for a kiln that can't cool so fast" {
