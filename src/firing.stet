@@ -7,7 +7,7 @@ import ./course { Course, is_allowed_rise }
 import ./outage { Decision, Outage }
 import ./plan { Plan }
 import ./stamp { Elapsed }
-import ./units { Celsius, Span, longest_gap }
+import ./units { Celsius, Span, longest_gap, reading_interval }
 
 pub data Event { at: Span, temperature: Celsius, what: Happening }
 
@@ -113,10 +113,12 @@ pub fn Firing.follow(edit self, temperature: Celsius, elapsed: Span) {
     }
   }
 
-  // The target doesn't rise too fast, and nor does the kiln have to, to reach it.
-  claim is_allowed_rise(@plan.limits, was.course.target, @course.target, elapsed)
-  claim is_allowed_rise(@plan.limits, temperature, @course.target, elapsed)
-  claim @course.keeps_pace(@plan, min(was.course.target, temperature), elapsed)
+  // The target doesn't rise too fast, and nor does the kiln have to, to reach it by the next
+  // reading. That may be on time even if this one was late.
+  spec time = min(elapsed, reading_interval)
+  claim is_allowed_rise(@plan.limits, was.course.target, @course.target, time)
+  claim is_allowed_rise(@plan.limits, temperature, @course.target, time)
+  claim @course.keeps_pace(@plan, min(was.course.target, temperature), time)
   claim @course.reheat_to
     == if @course.stage == was.course.stage { was.course.reheat_to } else { none }
 

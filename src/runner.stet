@@ -8,9 +8,7 @@ import ./folder { Folder, Progress }
 import ./kiln { Kiln, Reading, Speed }
 import ./plan { Plan }
 import ./stamp
-import ./units { longest_gap }
-
-const reading_interval = 30s
+import ./units { longest_gap, reading_interval }
 
 // A runner owns the folder's lock, so it can't be let go while the kiln is being driven.
 type Runner { _lock: io.Lock, folder: Folder, kiln: Kiln, progress: Progress, events_told: Size }

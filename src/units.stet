@@ -15,6 +15,9 @@ pub type Rate = Int where 1 <= it <= 9999
 // A length of time that can be saved.
 pub type Span = time.Seconds where it >= 0s
 
+// A reading may come late, but never sooner than this after the last one.
+pub const reading_interval = 30s
+
 // Two readings that are further apart than this have an outage between them.
 pub const longest_gap = 2m
 

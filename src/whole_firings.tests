@@ -10,6 +10,7 @@ import ./units { Celsius, Degrees, Rate }
 type Level = Int where 3 <= it <= 15
 type Brisk = Rate where it >= 60
 type Minutes = Int where 0 <= it <= 120
+type Gap = Int where 30 <= it <= 120  // in seconds, between two readings with no outage
 type Tolerance = Int where 1 <= it <= 30
 
 data Segment { level: Level, rate: Brisk, soak: Minutes }
@@ -39,7 +40,8 @@ fn plan_of(segments: [Segment], slow: [SlowBand], tolerance: Tolerance) -> Plan 
   Plan.of(stages, limits) else panic("the last stage is the coolest")
 }
 
-fn check_firing(plan: Plan, breaks: [Break]) {
+// Each run of 16 readings begins with the given gaps, and the rest are on time.
+fn check_firing(plan: Plan, breaks: [Break], gaps: [Gap]) {
   var firing = Firing.start(plan, 20), watched = List.filled(plan.stages.size, 0s)
   var breaks_taken = 0, readings = 0
   while not firing.is_over() {
@@ -50,17 +52,19 @@ fn check_firing(plan: Plan, breaks: [Break]) {
       firing.resume(kiln.temperature_after(before, firing.course.target, time), Elapsed { time })
       (breaks_taken, readings) = (breaks_taken + 1, 0)
     } else {
-      firing.follow(kiln.temperature_after(before, firing.course.target, 30s), 30s)
+      seconds = gaps.get(readings % 16) else 30
+      gap = seconds * 1s
+      firing.follow(kiln.temperature_after(before, firing.course.target, gap), gap)
       readings += 1
 
       off_by = max(
         (before - plan.stages[stage].temperature).abs(),
         (firing.temperature - plan.stages[stage].temperature).abs(),
       )
-      if off_by <= plan.limits.tolerance { watched[stage] += 30s }
+      if off_by <= plan.limits.tolerance { watched[stage] += gap }
       for band in plan.limits.bands {
         in_band: Degrees = min(firing.temperature, band.high) - max(before, band.low)
-        expect in_band * 120 <= Degrees(band.rate)
+        expect in_band * 3600 <= Degrees(band.rate) * seconds
       }
     }
 
@@ -82,10 +86,11 @@ test "the kiln keeps to the limits, is never reheated, gets its soaks, and ends"
   slow: Few<SlowBand>,
   tolerance: Tolerance,
   breaks: Few<Break>,
+  gaps: Few<Gap>,
 ) {
-  check_firing(plan_of(segments, slow, tolerance), breaks)
+  check_firing(plan_of(segments, slow, tolerance), breaks, gaps)
 }
 
 test "a kiln that lags within the tolerance doesn't race through a slow band" {
-  check_firing(plan_of([], [SlowBand { low: 3, high: 4, rate: 60 }], 4), [])
+  check_firing(plan_of([], [SlowBand { low: 3, high: 4, rate: 60 }], 4), [], [])
 }
