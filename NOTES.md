@@ -19,7 +19,8 @@
 7. Two runners never drive one kiln.
 
 ## Other rules
-- The kiln is read every 30 s of its time, and its target moves in one step at each reading.
+- The kiln is read every 30 s of its time, and its target moves in one step at each reading. A
+  step is never more than 30 s of its ramp, so late readings make a ramp take longer.
 - Readings over 2 minutes apart are an outage, even if the runner never died. So is every restart.
   At a high `--speed`, a slow disk can cause one.
 - The kiln holds its last target for 2 minutes from that reading, and then switches itself off.

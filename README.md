@@ -10,18 +10,18 @@ Build it with `stet release -o out/kiln`. This kills a firing during its top soa
 for 20 of its minutes, and resumes it. It takes a minute and a half.
 
     out/kiln check examples/glaze.txt
-    timeout -s KILL 33 out/kiln fire examples/glaze.txt tmp/demo --speed 1200
+    timeout -s KILL 33.5 out/kiln fire examples/glaze.txt tmp/demo --speed 1200
     sleep 1
     out/kiln resume tmp/demo
     out/kiln account tmp/demo
 
 The account then has an entry much like this:
 
-     11:20  1132.4 °C  OUTAGE: no readings for 20m11s.
-                       It was at 1220 °C, in stage 4 with 18m23s of 20m soaked.
+     11:30  1132.4 °C  OUTAGE: no readings for 20m11s.
+                       It was at 1220 °C, in stage 4 with 9m17s of 20m soaked.
                        Reheating gently: it lost 87.6 degrees.
                          stage 4: heat from 1132.4 to 1220 °C at 80/h
-                         stage 4: soak at 1220 °C for 1m36s
+                         stage 4: soak at 1220 °C for 10m42s
                          stage 5: cool from 1220 to 1000 °C at 150/h
                          ...
 
@@ -55,7 +55,8 @@ comment. The last ramp has to cool the kiln, and every limit but the second has 
 - **Heating.** A revised schedule starts no higher than the kiln, has no jumps, and keeps to every
   heating limit at every temperature on its way. At each reading, the target is no further above
   the last target, or above the kiln, than those limits and the stage's own rate allow in the time
-  since the last reading. That it moves as fast as it may is only tested.
+  since the last reading, or in 30 s if that's less. That the next reading comes no sooner, and
+  that the target rises as fast as it may, are only tested.
 - **The final cooling.** It begins at the first fall that no rise follows, and no reading or outage
   takes a firing out of it. During it the target never rises and is never above the latest reading,
   and a revised schedule has no heating.

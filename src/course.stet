@@ -1,7 +1,7 @@
 // Where a firing is in its plan, and the way on from there. The runner and the schedule that's
 // shown to the potter both take their ramps from `next_ramp`, so they can't disagree.
 import ./plan { Limits, Plan }
-import ./units { Celsius, Degrees, Rate, Span, longest_gap }
+import ./units { Celsius, Degrees, Rate, Span, reading_interval }
 
 pub data Course {
   stage: Size = 0,             // this is the number of stages once the firing is over
@@ -108,19 +108,21 @@ fn within_limits(wanted: Ramp, limits: Limits) -> Ramp {
   Ramp { from: wanted.from, to, rate }
 }
 
-// Moves the target along its ramp, by as much as the time since the last reading allows. A rise
-// starts from the kiln if that has fallen behind, or it would catch up at full power, even through
-// a slow band. A fall waits for a kiln that's still too hot.
+// Moves the target along its ramp, by as much as the time since the last reading allows. Nothing is
+// ever caught up on, which the kiln would do at full power, even through a slow band. So a rise
+// starts from the kiln if that has fallen behind, and a late reading counts as one that's on time.
+// A fall waits for a kiln that's still too hot.
 pub fn Course.steer(edit self, plan: Plan, temperature: Celsius, elapsed: Span) {
-  require not @is_over(plan), elapsed <= longest_gap
-  claim is_allowed_rise(plan.limits, min(old @target, temperature), @target, elapsed)
-  claim @keeps_pace(plan, min(old @target, temperature), elapsed)
+  require not @is_over(plan)
+  spec time = min(elapsed, reading_interval)
+  claim is_allowed_rise(plan.limits, min(old @target, temperature), @target, time)
+  claim @keeps_pace(plan, min(old @target, temperature), time)
   claim if @is_cooling(plan) { @target <= old @target }
   claim self == Course { ..old self, target: @target }
 
   @target = min(@target, temperature)
   Ramp { from, to, rate } = @next_ramp(plan)
-  change = Degrees.units(rate * elapsed.ms() / 3600)
+  change = Degrees.units(rate * min(elapsed, reading_interval).ms() / 3600)
   if to > from {
     @target = min(from + change, to)
   } else if plan.limits.is_at(temperature, from) {

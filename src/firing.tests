@@ -44,8 +44,8 @@ test "soak time counts only between two readings that are both within the tolera
 
 test "a kiln that falls behind is brought back at the allowed rate" {
   var firing = glaze_at_stage(3)
-  firing.follow(550, 1m)
-  expect firing.course.target == 551
+  firing.follow(550, 30s)
+  expect firing.course.target == 550.5
 }
 
 test "after a late reading, the kiln doesn't race to make up the time" {
@@ -172,11 +172,11 @@ test "a reheat ends with its stage, and doesn't slow a later rise" {
 test "the target rises gently in a reheat, even after a further outage that's slight" {
   var firing = glaze_after_8m_of_soak()
   expect firing.after_outage(1200, 15m) == :reheat
-  firing.follow(1200, 90s)
-  expect firing.course.target == 1202
+  firing.follow(1200, 27s)
+  expect firing.course.target == 1200.6
   expect firing.after_outage(1210, 3m) == :carry_on
-  firing.follow(1210, 90s)
-  expect firing.course.target == 1212
+  firing.follow(1210, 27s)
+  expect firing.course.target == 1210.6
 }
 
 test "in a dip between two peaks, only the heat below the dip counts as lost" {
