@@ -224,6 +224,23 @@ test "a firing that's resumed in its final cooling isn't reheated" {
   })
 }
 
+test "a firing that's given up cools, even if its runner is killed again and again" {
+  in_workshop(() => {
+    write_file("short.txt", short_file.replace("or 3h", "or 1m"))
+    fire_and_cut_power(14m + 45s)
+
+    // No runner lives to take a second reading, and no order lapses.
+    for _ in 0..50 {
+      runner = start_command("resume f")
+      wait(25s)
+      runner.signal(:kill)
+      wait(5s)
+    }
+
+    expect run_command("account f").stdout.contains("\nGiven up, and cooled after")
+  })
+}
+
 test "a soak in the final cooling that's cut short ends with 3" {
   in_workshop(() => {
     write_file("short.txt", "{short_file}\nsoak 30m")
