@@ -123,6 +123,7 @@ pub fn Firing.follow(edit self, temperature: Celsius, elapsed: Span) {
     == if @course.stage == was.course.stage { was.course.reheat_to } else { none }
 
   claim is_never_reheated(was, self, temperature)
+  claim keeps_cooling(was, self, temperature, elapsed)
   claim has_taken_reading(was, self, temperature)
   claim @time_away == was.time_away and @course.is_given_up == was.course.is_given_up
 
@@ -155,6 +156,7 @@ pub fn Firing.resume(edit self, temperature: Celsius, away: Elapsed) {
   claim @course.target
     == if was.is_cooling() { min(was.course.target, temperature) } else { temperature }
   claim is_never_reheated(was, self, temperature)
+  claim keeps_cooling(was, self, temperature, away.time)
   claim has_taken_reading(was, self, temperature)
 
   claim @time_away == was.time_away + away.time
@@ -241,6 +243,17 @@ spec fn is_never_reheated(was: Firing, now: Firing, temperature: Celsius) -> Boo
   now.plan == was.plan
     and (if was.is_cooling() { now.is_cooling() and now.course.target <= was.course.target })
     and (if now.is_cooling() { now.course.target <= temperature })
+}
+
+// In the final cooling, every reading takes a kiln that has kept up further down its ramp, whatever
+// came before that reading. So nothing can hold the tiles at their peak.
+spec fn keeps_cooling(was: Firing, now: Firing, temperature: Celsius, elapsed: Span) -> Bool {
+  stage = now.plan.stages.get(now.course.stage) else return true
+  has_kept_up = temperature <= was.course.target + was.plan.limits.tolerance
+  fall = stage.rate * min(elapsed, reading_interval).ms() / 3600
+  if was.is_cooling() and has_kept_up {
+    now.course.target.units <= max(was.course.target.units - fall, stage.temperature.units)
+  }
 }
 
 // The firing remembers the reading, and the hottest one since its stage began. The final cooling
