@@ -29,8 +29,8 @@
 - An outage exactly at a limit is within it. Where the limits overlap, giving up wins.
 - A reheat is never faster than the stage's own ramp. A soak goes by the ramp before it.
 - A firing that's given up takes the final cooling's ramps from where the kiln is, without its soaks.
-- An outage in the final cooling never gives up. A soak there is held at the kiln's own temperature
-  if that's within the tolerance, and is otherwise cut short.
+- An outage in the final cooling never gives up, and its ramp takes a step at once. A soak there is
+  held at the kiln's own temperature if that's within the tolerance, and is otherwise cut short.
 - A ramp waits for a kiln that can't keep up, so a firing may take longer than its schedule says.
 - A schedule that breaks its own heating limits is refused, and not slowed down.
 - The schedule and limits are saved at the start, so editing the file doesn't change a firing.

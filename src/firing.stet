@@ -153,8 +153,13 @@ pub fn Firing.resume(edit self, temperature: Celsius, away: Elapsed) {
 
   // The revised schedule starts no higher than the kiln, which would otherwise race up to it.
   claim @course.target <= temperature
-  claim @course.target
-    == if was.is_cooling() { min(was.course.target, temperature) } else { temperature }
+  claim if was.is_cooling() {
+    from = min(was.course.target, temperature)
+    @course.keeps_pace(@plan, from, min(away.time, reading_interval))
+  } else {
+    @course.target == temperature
+  }
+
   claim is_never_reheated(was, self, temperature)
   claim keeps_cooling(was, self, temperature, away.time)
   claim has_taken_reading(was, self, temperature)
@@ -199,6 +204,9 @@ pub fn Firing.resume(edit self, temperature: Celsius, away: Elapsed) {
   @course = revised
   @events.push(Event { at: @age, temperature, what: :resumed(resumption) })
   @pass_done_stages()
+
+  // Otherwise a runner that kept dying before its second reading would hold the kiln where it is.
+  if facts.was_cooling and not @is_over() { @course.steer(@plan, temperature, away.time) }
 }
 
 fn Firing.take_reading(edit self, temperature: Celsius, elapsed: Span) {

@@ -202,7 +202,7 @@ test "an outage in the final cooling drops a soak that only reheating could fini
   firing.follow_until(now => now.course.soaked == 10m)
   expect firing.after_outage(990, 5m) == :keep_cooling
   expect firing.events.last()?.what == :stage_ended(5, 10m)
-  expect firing.first_steps(1) == "stage 7: cool from 990 to 80 °C at 100/h"
+  expect firing.first_steps(1) == "stage 7: cool from 989.2 to 80 °C at 100/h"  // one step on
 }
 
 test "a kiln that has gone cold ends the firing at once" {
