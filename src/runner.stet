@@ -18,6 +18,15 @@ pub fn fire(folder: Folder, plan: Plan, speed: Speed) -> Firing {
   claim before Folder.has_firing(_) { Folder.lock(folder) returned _ }
   claim before Folder.save(_, _) { Folder.has_firing(folder) returned false }
 
+  // It never goes by the folder's name, which may come to mean one that it hasn't locked.
+  claim never uses files except [
+    stamp.now,
+    io.Folder.lock,
+    io.Folder.exists,
+    io.Folder.read,
+    io.Folder.save,
+  ]
+
   io.make_folders(folder.path)
   lock = folder.lock()
   if folder.has_firing() {
@@ -37,6 +46,7 @@ pub fn fire(folder: Folder, plan: Plan, speed: Speed) -> Firing {
 pub fn resume(folder: Folder) -> Firing {
   claim before Firing.follow(_, _, _) { Firing.resume called }
   claim before Folder.load(_) { Folder.lock(folder) returned _ }
+  claim never uses files except [stamp.now, io.Folder.lock, io.Folder.read, io.Folder.save]
 
   lock = folder.lock()
   var progress = folder.load()
