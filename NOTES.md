@@ -37,6 +37,8 @@
 - Within one boot, setting the date changes nothing. After a reboot the date is trusted, unless it
   puts the last reading after the boot.
 - A folder holds one firing, and `fire` never replaces it. Its kiln starts at 20 °C.
+- A runner keeps to the folder that it opened. If that's moved, it goes on there, and if it's
+  removed, it stops. The folder may be a link, but the files in it may not.
 - If the runner can't read the kiln, save or print, it stops and switches the elements off. If
   that order can't be written either, the kiln's last one lapses.
 - A saved firing that's refused as damaged is left as it is, and the kiln is given no order.

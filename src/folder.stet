@@ -8,58 +8,79 @@ import ./firing { Firing }
 import ./kiln { Kiln, Speed }
 import ./stamp { Stamp }
 
-pub data Folder { path: Path }
+// It's held open, so it stays the same folder even if it's moved, or another one takes its name.
+pub type Folder { files: io.Folder }
 
 pub data Progress { began: Moment, speed: Speed, last_reading: Stamp, firing: Firing }
 
 Progress is Json { is_saved = true }
 
-fn Folder.progress_file(self) -> Path { "{@path}/firing.json" }
+const progress_file = "firing.json"
 
-pub fn Folder.kiln(self, speed: Speed) -> Kiln { Kiln { file: "{@path}/kiln.json", speed } }
+pub fn Folder.open_or_create(path: Path) -> Folder {
+  Folder { files: io.Folder.open_or_create(path) }
+}
+
+pub fn Folder.open_to_edit(path: Path) -> Folder {
+  files = io.Folder.open_to_edit(path) catch io.Error { reason: :missing, .. } {
+    fail no_firing(path.display())
+  }
+
+  Folder { files }
+}
+
+pub fn Folder.open_to_read(path: Path) -> Folder {
+  files = io.Folder.open_to_read(path) catch io.Error { reason: :missing, .. } {
+    fail no_firing(path.display())
+  }
+
+  Folder { files }
+}
+
+fn no_firing(name: Str) -> error.Error { error.other("there's no firing in {name}") }
+
+pub fn Folder.name(self) -> Str { @files.name }
+
+pub fn Folder.kiln(self, speed: Speed) -> Kiln { Kiln { folder: @files, speed } }
 
 // Linux releases the lock however the process ends, so a kill never leaves it stale.
 pub fn Folder.lock(self) -> io.Lock {
-  io.lock("{@path}/", 0s) catch e {
-    match e.reason {
-      :busy => fail error.other("another runner is driving the kiln in {@path.display()}")
-      :missing => fail @no_firing()
-      else => fail e
-    }
+  @files.lock(0s) catch io.Error { reason: :busy, .. } {
+    fail error.other("another runner is driving the kiln in {@name()}")
   }
 }
 
-fn Folder.no_firing(self) -> error.Error { error.other("there's no firing in {@path.display()}") }
-
-pub fn Folder.has_firing(self) -> Bool { io.exists(@progress_file()) }
+pub fn Folder.has_firing(self) -> Bool { @files.exists(progress_file) }
 
 pub fn Folder.load(self) -> Progress {
   // Whatever `save` wrote is read back as it was, and never refused as damaged.
-  claim every io.read(path, _) returned saved {
-    path == @progress_file() and every progress: Progress {
+  claim every io.Folder.read(_, path, _) returned saved {
+    path == progress_file and every progress: Progress {
       if json.spells(saved, progress) { succeeds and result == progress }
     }
   }
 
-  saved = io.read(@progress_file()) catch io.Error { reason: :missing, .. } { fail @no_firing() }
+  saved = @files.read(progress_file) catch io.Error { reason: :missing, .. } {
+    fail no_firing(@name())
+  }
 
   json.decode_saved<Progress>(saved) catch e {
-    fail error.other("{@progress_file().display()} is damaged: {e}")
+    fail error.other("{@files.name_of(progress_file)} is damaged: {e}")
   }
 }
 
 pub fn Folder.save(self, progress: Progress) {
   claim if succeeds {
-    any io.save(path, saved, is_durable) returned _ {
-      path == @progress_file() and json.spells(saved, progress) and is_durable
+    any io.Folder.save(_, path, saved, _, is_durable) returned _ {
+      path == progress_file and json.spells(saved, progress) and is_durable
     }
   }
 
-  io.save(@progress_file(), json.encode(progress))
+  @files.save(progress_file, json.encode(progress))
 }
 
 pub fn Folder.save_account(self, progress: Progress) {
-  io.save("{@path}/account.txt", progress.account())
+  @files.save("account.txt", progress.account())
 }
 
 pub fn Progress.account(self) -> Text {

@@ -14,7 +14,9 @@ const full_power_temperature: Celsius = 1700
 // How many times faster than real time the kiln runs. At the top, readings are 8 ms apart.
 pub type Speed = Int where 1 <= it <= 3600
 
-pub data Kiln { file: Path, speed: Speed }
+const order_file = "kiln.json"
+
+pub data Kiln { folder: read io.Folder, speed: Speed }
 pub data Reading { temperature: Celsius, stamp: Stamp }
 
 // An order dates from the reading that it answers, and lapses after `longest_gap`. So one that a
@@ -25,12 +27,12 @@ Order is Json { is_saved = true }
 
 pub fn Kiln.read(self) -> Reading {
   now = stamp.now()
-  saved = io.read(@file) catch io.Error { reason: :missing, .. } {
+  saved = @folder.read(order_file) catch io.Error { reason: :missing, .. } {
     return Reading { temperature: room, stamp: now }  // It has never been switched on.
   }
 
   order = json.decode_saved<Order>(saved) catch e {
-    fail error.other("{@file.display()} is damaged: {e}")
+    fail error.other("{@folder.name_of(order_file)} is damaged: {e}")
   }
 
   since = @time_between(order.reading.stamp, now).time
@@ -41,16 +43,16 @@ pub fn Kiln.read(self) -> Reading {
 }
 
 pub fn Kiln.set_target(self, reading: Reading, target: Celsius) {
-  claim before io.save(_, order, _) { json.spells(order, Order { reading, target }) }
+  claim before io.Folder.save(_, _, order, _, _) { json.spells(order, Order { reading, target }) }
 
-  io.save(@file, json.encode(Order { reading, target }))
+  @folder.save(order_file, json.encode(Order { reading, target }))
 }
 
 // A kiln that can't be read still has to go off, so the order then dates from its last reading.
 pub fn Kiln.switch_off(self, last_reading: Reading) {
   claim if succeeds {
-    any io.save(path, order, is_durable) returned _ {
-      path == @file
+    any io.Folder.save(_, path, order, _, is_durable) returned _ {
+      path == order_file
         and is_durable
         and if Kiln.read failed {
           json.spells(order, Order { reading: last_reading, target: none })
@@ -61,7 +63,7 @@ pub fn Kiln.switch_off(self, last_reading: Reading) {
   }
 
   reading = @read() catch _ { last_reading }
-  io.save(@file, json.encode(Order { reading, target: none }))
+  @folder.save(order_file, json.encode(Order { reading, target: none }))
 }
 
 // Returns the time that the kiln has been through, which is the real time at a speed of 1.

@@ -26,7 +26,8 @@ claim before Kiln.set_target(_, reading, target) {
 // Nothing else writes a file, so there's no other way to change the progress or the kiln.
 claim never uses files except [
   files.read,
-  io.make_folders,
+  Folder.open_or_create,
+  Folder.open_to_edit,
   Folder.lock,
   Folder.save,
   Folder.save_account,
@@ -93,11 +94,12 @@ fn run(command: Command) -> u8 {
       0
     }
     :fire(schedule, folder, Fire { speed }) => {
-      conclude(runner.fire(Folder { path: folder.path() }, read_plan(schedule), speed))
+      plan = read_plan(schedule)
+      conclude(runner.fire(Folder.open_or_create(folder.path()), plan, speed))
     }
-    :resume(folder) => conclude(runner.resume(Folder { path: folder.path() }))
+    :resume(folder) => conclude(runner.resume(Folder.open_to_edit(folder.path())))
     :account(folder) => {
-      io.write_stdout(Folder { path: folder.path() }.load().account())
+      io.write_stdout(Folder.open_to_read(folder.path()).load().account())
       0
     }
   }

@@ -11,7 +11,13 @@ import ./stamp
 import ./units { longest_gap, reading_interval }
 
 // A runner owns the folder's lock, so it can't be let go while the kiln is being driven.
-type Runner { _lock: io.Lock, folder: Folder, kiln: Kiln, progress: Progress, events_told: Size }
+type Runner {
+  _lock: io.Lock,
+  folder: read Folder,
+  kiln: Kiln,
+  progress: Progress,
+  events_told: Size,
+}
 
 // Starts a firing, and returns it once it's over or the task is canceled.
 pub fn fire(folder: Folder, plan: Plan, speed: Speed) -> Firing {
@@ -27,10 +33,9 @@ pub fn fire(folder: Folder, plan: Plan, speed: Speed) -> Firing {
     io.Folder.save,
   ]
 
-  io.make_folders(folder.path)
   lock = folder.lock()
   if folder.has_firing() {
-    fail error.other("there's already a firing in {folder.path.display()}")
+    fail error.other("there's already a firing in {folder.name()}")
   }
 
   kiln = folder.kiln(speed)
