@@ -350,6 +350,17 @@ test "a kiln that can't be read isn't taken for a cold one" {
   })
 }
 
+test "a kiln whose file has gone isn't taken for a cold one either" {
+  in_workshop(() => {
+    fire_and_cut_power(12m)
+    saved = read_file("f/firing.json")
+    remove_file("f/kiln.json")
+    expect resume_to_end()
+      == CommandResult { exit_code: 1, stderr: "kiln: f/kiln.json: no such file or folder\n" }
+    expect read_file("f/firing.json") == saved
+  })
+}
+
 fn elements_are_on() -> Bool { (read_file("f/kiln.json") else "").contains(`"target"`) }
 
 test "a signal switches the elements off, and the firing can be resumed" {
@@ -388,6 +399,19 @@ test "a runner that can't read the kiln switches the elements off, and can be re
     write_file(boot_id, "first boot\n")
     result = resume_to_end()
     expect result.exit_code == 0 and result.stdout.contains("Continuing: it lost 0 degrees")
+  })
+}
+
+test "a runner whose kiln's file goes stops, and is resumed from its last reading" {
+  in_workshop(() => {
+    runner = start_command("fire short.txt f")
+    wait(12m + 15s)
+    remove_file("f/kiln.json")
+    expect runner.wait_for_exit(1m) == 1 and runner.stderr().contains("kiln.json")
+    expect not elements_are_on()
+
+    result = resume_to_end()
+    expect result.exit_code == 0 and result.stdout.contains("Continuing: it lost 0.1 degrees")
   })
 }
 
