@@ -26,6 +26,20 @@ data Order { reading: Reading, target: Celsius? }
 Order is Json { is_saved = true }
 
 pub fn Kiln.read(self) -> Reading {
+  // A reading is never made up. It's where the kiln's last order has left it by now.
+  claim if succeeds {
+    last stamp.now returned taken
+      and result.stamp == taken
+      and any io.Folder.read(_, path, _) returned saved {
+        path == order_file and every order: Order {
+          since = @time_between(order.reading.stamp, taken).time
+          if json.spells(saved, order) {
+            result.temperature == temperature_after(order.reading.temperature, order.target, since)
+          }
+        }
+      }
+  }
+
   now = stamp.now()
   saved = @folder.read(order_file) catch io.Error { reason: :missing, .. } {
     return Reading { temperature: room, stamp: now }  // It has never been switched on.
