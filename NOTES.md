@@ -36,7 +36,8 @@
 - The schedule and limits are saved at the start, so editing the file doesn't change a firing.
 - Within one boot, setting the date changes nothing. After a reboot the date is trusted, unless it
   puts the last reading after the boot.
-- A folder holds one firing, and `fire` never replaces it. Its kiln starts at 20 °C.
+- A folder holds one firing, and `fire` never replaces it. Its kiln starts at 20 °C, unless an
+  earlier firing left a kiln.json there. Once the firing has begun, a missing kiln.json is a failure.
 - A runner keeps to the folder that it opened. If that's moved, it goes on there, and if it's
   removed, it stops. The folder may be a link, but the files in it may not.
 - If the runner can't read the kiln, save or print, it stops and switches the elements off. If

@@ -25,6 +25,18 @@ data Order { reading: Reading, target: Celsius? }
 
 Order is Json { is_saved = true }
 
+// Puts a cold kiln in the folder, unless it has one.
+pub fn Kiln.set_up(self) {
+  claim before io.Folder.save(_, path, order, _, _) {
+    io.Folder.exists(path: path) returned false
+      and any reading: Reading { json.spells(order, Order { reading, target: none }) }
+  }
+
+  if @folder.exists(order_file) { return }
+  reading = Reading { temperature: room, stamp: stamp.now() }
+  @folder.save(order_file, json.encode(Order { reading, target: none }))
+}
+
 pub fn Kiln.read(self) -> Reading {
   // A reading is never made up. It's where the kiln's last order has left it by now.
   claim if succeeds {
@@ -41,10 +53,7 @@ pub fn Kiln.read(self) -> Reading {
   }
 
   now = stamp.now()
-  saved = @folder.read(order_file) catch io.Error { reason: :missing, .. } {
-    return Reading { temperature: room, stamp: now }  // It has never been switched on.
-  }
-
+  saved = @folder.read(order_file)
   order = json.decode_saved<Order>(saved) catch e {
     fail error.other("{@folder.name_of(order_file)} is damaged: {e}")
   }

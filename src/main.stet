@@ -31,6 +31,7 @@ claim never uses files except [
   Folder.lock,
   Folder.save,
   Folder.save_account,
+  Kiln.set_up,
   Kiln.set_target,
   Kiln.switch_off,
 ]

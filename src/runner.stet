@@ -39,6 +39,7 @@ pub fn fire(folder: Folder, plan: Plan, speed: Speed) -> Firing {
   }
 
   kiln = folder.kiln(speed)
+  kiln.set_up()
   reading = kiln.read()
   firing = Firing.start(plan, reading.temperature)
   progress = Progress { began: reading.stamp.date, speed, last_reading: reading.stamp, firing }
