@@ -65,6 +65,16 @@ test "a schedule that's missing or wrong ends with 2" {
   })
 }
 
+test "any command that can't print ends with 1" {
+  in_workshop(() => {
+    _ = run_command("fire short.txt f --speed 60")
+    command = start_command(each("check short.txt", "account f", "resume f", "fire short.txt g"))
+    command.close_output()
+    expect command.wait_for_exit(1m) == 1
+    expect command.stderr() == "kiln: standard output: it's closed\n"
+  })
+}
+
 test "a bad command line ends with 2, and starts nothing" {
   in_workshop(() => {
     result = run_command(each("bake", "fire short.txt", "fire short.txt f --speed 3601"))

@@ -14,3 +14,8 @@ set -eu
 "$PROGRAM" check schedule.txt > out
 [ "$(wc -l < out)" -eq 90001 ]
 [ "$(tail -n 1 out)" = 'about 82508h in all' ]
+
+# Output that's lost is a failure like any other.
+code=0
+"$PROGRAM" check schedule.txt > /dev/full 2> err || code=$?
+[ "$code" = 1 ] || { echo "with a full disk, expected exit code 1, but got $code"; exit 1; }
