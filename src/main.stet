@@ -91,7 +91,7 @@ fn run(command: Command) -> u8 {
     :check(schedule) => {
       plan = read_plan(schedule)
       steps = Course { target: units.room }.schedule(plan)
-      for line in account.schedule_lines(steps) { Console.print(line) }
+      io.write_stdout(account.schedule_lines(steps).join("\n") + "\n")
       0
     }
     :fire(schedule, folder, Fire { speed }) => {
