@@ -74,6 +74,12 @@ test "each decision is explained, and so is how the firing ended" {
   expect summary(firing).contains(ending)
 }
 
+test "a firing that's given up on the way up isn't said to have cooled from heat it never had" {
+  var firing = fired_for(30m)
+  firing.resume(60, Elapsed { time: 4h })
+  expect whole(firing).contains("Stage 3 was overtaken: the kiln was already below 110 °C.")
+}
+
 test "giving up for too long away names the total" {
   var firing = fired_for(70m)
   for _ in 0..2 { firing.resume(130, Elapsed { time: 2h }) }
