@@ -80,6 +80,28 @@ test "a firing that's given up on the way up isn't said to have cooled from heat
   expect whole(firing).contains("Stage 3 was overtaken: the kiln was already below 110 °C.")
 }
 
+test "wherever an outage comes, what's said of each ramp's end is true" (
+  minutes_fired: u8,
+  degrees_lost: u8,
+  minutes_away: u8,
+) {
+  var firing = fired_for(Int(minutes_fired) % 150 * 1m)
+  left = max(firing.temperature - Celsius(degrees_lost), 20)
+  firing.resume(left, Elapsed { time: Int(minutes_away) * 1m })
+  follow_for(edit firing, 24h)
+
+  var peak: Celsius = 20
+  for event in firing.events {
+    peak = max(peak, event.temperature)
+    :stage_ended(stage, _) = event.what else continue
+    goal = firing.plan.stages[stage].temperature
+    words = entries([event], firing.plan)
+    if words.contains("ended: the ramp") { expect (event.temperature - goal).abs() <= 5 }
+    if words.contains("below") { expect event.temperature < goal }
+    if words.contains("cooled") { expect peak > goal }
+  }
+}
+
 test "giving up for too long away names the total" {
   var firing = fired_for(70m)
   for _ in 0..2 { firing.resume(130, Elapsed { time: 2h }) }
