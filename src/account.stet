@@ -56,7 +56,7 @@ fn stage_end_text(stage: Size, soaked: Span, reading: Celsius, plan: Plan) -> Te
       return "{name} ended: the ramp to {temperature} °C."
     }
 
-    return "{name} was overtaken: the kiln had already cooled past {temperature} °C."
+    return "{name} was overtaken: the kiln was already below {temperature} °C."
   }
 
   verb = if soaked < length { "was cut short" } else { "ended" }

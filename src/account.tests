@@ -60,7 +60,7 @@ test "each decision is explained, and so is how the firing ended" {
     (70m, 140, Elapsed { time: 1m }, "Continuing: it lost no heat that it needs.", "\nFired, "),
     (70m, 137.5, Elapsed { time: 5m }, "Continuing: it lost 2.5 degrees, which is", "\nFired, "),
     (70m, 60, Elapsed { time: 4h }, "comes to 4h, and the limit is 3h.", "\nGiven up, "),
-    (70m, 60, Elapsed { time: 4h }, "Stage 3 was overtaken: the kiln had", "\nGiven up, "),
+    (70m, 60, Elapsed { time: 4h }, "Stage 3 was overtaken: the kiln was", "\nGiven up, "),
     (70m, 139, Elapsed { time: 1m, is_known: false }, "for at least 1m.", "\nGiven up, "),
     (70m, 139, Elapsed { time: 1m, is_known: false }, "the clock has gone back", "\nGiven up, "),
     (115m, 90, Elapsed { time: 1h }, "Cooling on from here", "cooling was cut short."),
