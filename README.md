@@ -64,6 +64,8 @@ comment. The last ramp has to cool the kiln, and every limit but the second has 
 - **Whole soaks.** No soak before the final cooling ends early, unless the firing is given up, and a
   revised schedule has all the time that's still owed to those. A firing only counts as fired, for
   exit code 0, if every soak earned its whole time.
+- **Whole ramps.** Unless giving up skips it, a ramp only ends with the kiln within the tolerance of
+  its temperature, or below that in the final cooling.
 - **After an outage.** Before the final cooling, the firing is given up exactly when the heat lost
   or the total time away is past the potter's limit, or the time is unknown. Otherwise it begins a
   reheat exactly when it lost heat and the outage is past a limit for continuing. Heat lost is
@@ -84,7 +86,7 @@ ramp, or no overall heating limit. There's no checksum, so a change that still m
 another rate or soak length, isn't noticed.
 
 ## What's only tested
-When a ramp counts as done, the simulated kiln and its switching itself off, the lock that keeps a
+That a ramp does end once it may, the simulated kiln and its switching itself off, the lock that keeps a
 second runner out, signals, the exit codes of failures, the account and the schedules as it words
 them, and that a firing ends. The tests run generated schedules with outages anywhere, and run the
 whole program on a simulated machine with kills, power cuts, a failing disk and runners that start

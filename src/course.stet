@@ -147,6 +147,8 @@ pub fn Course.pass_done_stages(edit self, plan: Plan, temperature: Celsius) {
     }
   }
 
+  claim every stage in (old @stage)..@stage { may_end_at(plan, stage, temperature) }
+
   while not @is_over(plan) {
     if @is_cooling(plan) { @target = min(@target, temperature) }
     if not @is_stage_done(plan, temperature) { return }
@@ -154,6 +156,14 @@ pub fn Course.pass_done_stages(edit self, plan: Plan, temperature: Celsius) {
     @soaked = 0s
     @reheat_to = none
   }
+}
+
+// A ramp can only end with the kiln within the tolerance of it, or below that in the final cooling.
+pub spec fn may_end_at(plan: Plan, at: Int, temperature: Celsius) -> Bool {
+  stage = plan.stages.get(at) else return false
+  is_too_hot = temperature > stage.temperature + plan.limits.tolerance
+  is_too_cold = temperature < stage.temperature - plan.limits.tolerance and at < plan.cooling_stage
+  stage.soak is not none or not (is_too_hot or is_too_cold)
 }
 
 fn Course.is_stage_done(self, plan: Plan, temperature: Celsius) -> Bool {

@@ -3,7 +3,7 @@
 part history
 
 import json { Json }
-import ./course { Course, is_allowed_rise }
+import ./course { Course, is_allowed_rise, may_end_at }
 import ./outage { Decision, Outage }
 import ./plan { Plan }
 import ./stamp { Elapsed }
@@ -113,6 +113,8 @@ pub fn Firing.follow(edit self, temperature: Celsius, elapsed: Span) {
     }
   }
 
+  claim every stage in was.course.stage..@course.stage { may_end_at(@plan, stage, temperature) }
+
   // The target doesn't rise too fast, and nor does the kiln have to, to reach it by the next
   // reading. That may be on time even if this one was late.
   spec time = min(elapsed, reading_interval)
@@ -150,6 +152,11 @@ pub fn Firing.resume(edit self, temperature: Celsius, away: Elapsed) {
         length <= if stage == was.course.stage { was.course.soaked } else { 0s }
       }
     }
+
+  // Giving up skips to the final cooling, and nothing else ends a ramp short of its temperature.
+  claim every stage in was.course.stage..@course.stage {
+    may_end_at(@plan, stage, temperature) or (@course.is_given_up and stage < @plan.cooling_stage)
+  }
 
   // The revised schedule starts no higher than the kiln, which would otherwise race up to it.
   claim @course.target <= temperature
