@@ -98,7 +98,7 @@ test "wherever an outage comes, what's said of each ramp's end is true" (
     words = entries([event], firing.plan)
     if words.contains("ended: the ramp") { expect (event.temperature - goal).abs() <= 5 }
     if words.contains("below") { expect event.temperature < goal }
-    if words.contains("cooled") { expect peak > goal }
+    expect peak > goal or not words.contains("cooled")
   }
 }
 
