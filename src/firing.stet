@@ -171,6 +171,14 @@ pub fn Firing.resume(edit self, temperature: Celsius, away: Elapsed) {
   claim keeps_cooling(was, self, temperature, away.time)
   claim has_taken_reading(was, self, temperature)
 
+  // The account draws the revised schedule from this event, so it has to be the one that's
+  // followed.
+  claim @events.get(was.events.size)?.what is some(:resumed(Resumption { revised: shown, .. }))
+    and @course.target <= shown.target <= temperature
+    and (was.is_cooling() or shown.target == @course.target)
+    and shown.is_given_up == @course.is_given_up
+    and if shown.stage == @course.stage { shown.reheat_to == @course.reheat_to }
+
   claim @time_away == was.time_away + away.time
   claim if is_beyond_saving(was, temperature, away) {
     @course.is_given_up and @is_cooling()

@@ -66,7 +66,11 @@ pub fn Kiln.read(self) -> Reading {
 }
 
 pub fn Kiln.set_target(self, reading: Reading, target: Celsius) {
-  claim before io.Folder.save(_, _, order, _, _) { json.spells(order, Order { reading, target }) }
+  claim before io.Folder.save(_, path, order, _, _) {
+    path == order_file and json.spells(order, Order { reading, target })
+  }
+
+  claim if succeeds { io.Folder.save returned _ }
 
   @folder.save(order_file, json.encode(Order { reading, target }))
 }
