@@ -1,4 +1,6 @@
 import ./account
+import ./stamp { Elapsed }
+import ./units { Celsius }
 
 // The first release saved these, for the short firing in main.tests.
 const reheated: [u8] = embed "golden/reheated.json"
@@ -65,4 +67,18 @@ test "a plan is refused if it could never end, soaks without a ramp, or lacks a 
     (`{"low":0.000,"high":2000.000,"rate":300}`, ""),
   )
   expect is_refused(reheated, good, bad)
+}
+
+test "a damaged firing is refused, or is shown and resumed without a panic" (
+  position: u16,
+  new_byte: u8?,
+  temperature: Celsius,
+  away: Elapsed,
+) {
+  var saved = copy each(reheated, given_up)
+  at = Int(position) % saved.size
+  if new_byte is some(byte) { saved[at] = byte } else { _ = saved.remove(at) }
+  var progress = json.decode_saved<Progress>(saved) catch _ { return }
+  if not progress.firing.is_over() { progress.firing.resume(temperature, away) }
+  expect progress.account().starts_with("Firing begun ")
 }
