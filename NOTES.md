@@ -7,7 +7,21 @@
 - **Is the limit on time away for one outage, or for all of them?** Giving up goes by their total,
   or a runner that kept crashing could hold the tiles at their peak for ever.
 - **What if the time away can't be known?** After a reboot only the date can tell it. If the date
-  has plainly gone back, as on a board with no clock battery, the runner gives up.
+  has plainly gone back, as on a board with no clock battery, the runner gives up. A date that's
+  only behind by less than the outage can't be told from a right one, and shortens the time away.
+- **How long a gap is "time without readings"?** Here it's over 2 minutes, so a freeze that misses
+  up to three readings still counts as soak time if the kiln was at temperature on both sides. A
+  shorter limit would make more outages out of a slow disk.
+- **Should time away end a soak in the final cooling?** Here it doesn't, so a runner that keeps
+  being killed and restarted before its second reading holds that soak for as long as that goes on.
+  The limit for giving up could cut it short.
+- **Should a firing depend on its output being read?** Here a closed output stops the runner, and a
+  stalled one, as after Ctrl-S, stalls it at its next event, which is an outage and can lose the
+  firing. It could go on, and leave the account to account.txt.
+- **Should edits to firing.json be noticed?** There's no checksum, so a soak that's changed from 20m
+  to 2h is fired as that. A checksum would also stop the potter from mending the file by hand.
+- **How large may a schedule be?** There's no limit, so an endless one, such as /dev/zero, is read
+  until memory runs out.
 
 ## Rules that must always hold
 1. Time without readings is never credited as soak time.
@@ -20,7 +34,8 @@
 
 ## Other rules
 - The kiln is read every 30 s of its time, and its target moves in one step at each reading. A
-  step is never more than 30 s of its ramp, so late readings make a ramp take longer.
+  step is never more than 30 s of its ramp, so late readings make a ramp take longer. At a high
+  `--speed` every reading is a little late, by about 3% at 1200.
 - Readings over 2 minutes apart are an outage, even if the runner never died. So is every restart.
   At a high `--speed`, a slow disk can cause one.
 - The kiln holds its last target for 2 minutes from that reading, and then switches itself off.
@@ -37,10 +52,11 @@
 - Within one boot, setting the date changes nothing. After a reboot the date is trusted, unless it
   puts the last reading after the boot.
 - A folder holds one firing, and `fire` never replaces it. Its kiln starts at 20 °C, unless an
-  earlier firing left a kiln.json there. Once the firing has begun, a missing kiln.json is a failure.
+  earlier firing left a kiln.json there. After that, a missing kiln.json is a failure.
 - A runner keeps to the folder that it opened. If that's moved, it goes on there, and if it's
   removed, it stops. The folder may be a link, but the files in it may not.
 - If the runner can't read the kiln, save or print, it stops and switches the elements off. If
   that order can't be written either, the kiln's last one lapses.
 - A saved firing that's refused as damaged is left as it is, and the kiln is given no order.
-- account.txt is rewritten at each event and at a clean stop. `kiln account` is always up to date.
+- account.txt is rewritten at each event and at a clean stop. A signal that comes during a save
+  skips that, and the closing summary. `kiln account` is always up to date.

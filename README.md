@@ -59,8 +59,8 @@ comment. The last ramp has to cool the kiln, and every limit but the second has 
   that the target rises as fast as it may, are only tested.
 - **The final cooling.** It begins at the first fall that no rise follows, and no reading or outage
   takes a firing out of it. During it the target never rises and is never above the latest reading,
-  and a revised schedule has no heating. Each reading, even the first after an outage, takes a kiln
-  that has kept up further down its ramp, and no faster than the ramp's rate.
+  and a revised schedule has no heating. Each reading during it, even the first after an outage,
+  moves the target on down at its ramp's rate, unless the kiln is too hot to keep up.
 - **Whole soaks.** No soak before the final cooling ends early, unless the firing is given up, and a
   revised schedule has all the time that's still owed to those. A firing only counts as fired, for
   exit code 0, if every soak earned its whole time.
@@ -76,6 +76,8 @@ comment. The last ramp has to cool the kiln, and every limit but the second has 
 - **Saving.** The kiln is only given the target that has just been saved. The progress is saved
   with a sync, and whatever was saved is read back as it was and never refused. `fire` only saves if
   it found no firing. That the file is whole after a kill or a power cut is only tested.
+- **Readings and files.** A reading is always worked out from the kiln's last order, and never made
+  up. A runner only reaches a firing's files through an open folder, and never by the folder's name.
 - **Stopping.** Once a runner drives the kiln, it tries to switch the elements off before it ends or
   fails, even if the kiln can't be read. After a kill or a panic, that's left to the kiln.
 
@@ -86,8 +88,9 @@ ramp, or no overall heating limit. There's no checksum, so a change that still m
 another rate or soak length, isn't noticed.
 
 ## What's only tested
-That a ramp does end once it may, the simulated kiln and its switching itself off, the lock that keeps a
-second runner out, signals, the exit codes of failures, the account and the schedules as it words
-them, and that a firing ends. The tests run generated schedules with outages anywhere, and run the
-whole program on a simulated machine with kills, power cuts, a failing disk and runners that start
-together. test/run.sh uses real signals. A real suspend or reboot isn't tried.
+That a ramp does end once it may, how the simulated kiln heats, cools and switches itself off, the
+lock that keeps a second runner out, signals, the exit codes of failures, the account and the
+schedules as it words them, and that a firing ends. The tests run generated schedules with outages
+and late readings anywhere, and run the whole program on a simulated machine with kills, power cuts,
+a failing disk and runners that start together. test/run.sh uses real signals, and test/moved.sh
+moves and removes a running firing's folder. A real suspend or reboot isn't tried.
