@@ -59,8 +59,8 @@ comment. The last ramp has to cool the kiln, and every limit but the second has 
   that the target rises as fast as it may, are only tested.
 - **The final cooling.** It begins at the first fall that no rise follows, and no reading or outage
   takes a firing out of it. During it the target never rises and is never above the latest reading,
-  and a revised schedule has no heating. Each reading during it, even the first after an outage,
-  moves the target on down at its ramp's rate, unless the kiln is too hot to keep up.
+  and a revised schedule has no heating. Once it has begun, each reading on a ramp, even the first
+  after an outage, moves the target down at that ramp's rate, unless the kiln is too hot to keep up.
 - **Whole soaks.** No soak before the final cooling ends early, unless the firing is given up, and a
   revised schedule has all the time that's still owed to those. A firing only counts as fired, for
   exit code 0, if every soak earned its whole time.
