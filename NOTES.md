@@ -1,14 +1,6 @@
 # Notes
 
 ## Open questions
-- **Where does the final cooling begin?** SPEC.md doesn't say. Here it's the first falling ramp
-  that no rising ramp follows. So a soak on the way down, as for a crystalline glaze, is part of it,
-  and an outage can cut that soak short, since finishing it would mean reheating.
-- **Is the limit on time away for one outage, or for all of them?** Giving up goes by their total,
-  or a runner that kept crashing could hold the tiles at their peak for ever.
-- **What if the time away can't be known?** After a reboot only the date can tell it. If the date
-  has plainly gone back, as on a board with no clock battery, the runner gives up. A date that's
-  only behind by less than the outage can't be told from a right one, and shortens the time away.
 - **How long a gap is "time without readings"?** Here it's over 2 minutes, so a freeze that misses
   up to three readings still counts as soak time if the kiln was at temperature on both sides. A
   shorter limit would make more outages out of a slow disk.
@@ -18,8 +10,6 @@
 - **Should a firing depend on its output being read?** Here a closed output stops the runner, and a
   stalled one, as after Ctrl-S, stalls it at its next event, which is an outage and can lose the
   firing. It could go on, and leave the account to account.txt.
-- **Should edits to firing.json be noticed?** There's no checksum, so a soak that's changed from 20m
-  to 2h is fired as that. A checksum would also stop the potter from mending the file by hand.
 - **How large may a schedule be?** There's no limit, so an endless one, such as /dev/zero, is read
   until memory runs out.
 
@@ -39,6 +29,11 @@
 - Readings over 2 minutes apart are an outage, even if the runner never died. So is every restart.
   At a high `--speed`, a slow disk can cause one.
 - The kiln holds its last target for 2 minutes from that reading, and then switches itself off.
+- The final cooling begins at the first falling ramp that no rising ramp follows. So a soak on the
+  way down, as for a crystalline glaze, is part of it, and an outage can cut that soak short.
+- The limit on time away is for all of a firing's outages together.
+- Before the final cooling, a firing is given up if the time away can't be known, as when the date
+  has plainly gone back after a reboot.
 - Heat lost is measured from the stage's hottest reading, or from the stage's own temperature if
   that's lower. If none was lost, there's no reheat.
 - An outage exactly at a limit is within it. Where the limits overlap, giving up wins.
@@ -50,13 +45,14 @@
 - A schedule that breaks its own heating limits is refused, and not slowed down.
 - The schedule and limits are saved at the start, so editing the file doesn't change a firing.
 - Within one boot, setting the date changes nothing. After a reboot the date is trusted, unless it
-  puts the last reading after the boot.
+  puts the last reading after the boot. So one that's only a little behind is trusted too.
 - A folder holds one firing, and `fire` never replaces it. Its kiln starts at 20 °C, unless an
   earlier firing left a kiln.json there. After that, a missing kiln.json is a failure.
 - A runner keeps to the folder that it opened. If that's moved, it goes on there, and if it's
   removed, it stops. The folder may be a link, but the files in it may not.
 - If the runner can't read the kiln, save or print, it stops and switches the elements off. If
   that order can't be written either, the kiln's last one lapses.
+- firing.json has no checksum, so an edit that still makes sense is fired as it stands.
 - A saved firing that's refused as damaged is left as it is, and the kiln is given no order.
 - account.txt is rewritten at each event and at a clean stop. A signal that comes during a save
   skips that, and the closing summary. `kiln account` is always up to date.

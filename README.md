@@ -29,6 +29,10 @@ A firing's folder holds firing.json (the progress), kiln.json (the simulated kil
 `--speed` speeds up the kiln for the whole firing, outages included. Ctrl-C, SIGTERM and SIGHUP
 switch the elements off, and leave the firing to be resumed. `resume` is safe to run at every boot.
 
+After a reboot, only the date can tell the time away. A date that puts the last reading after the
+boot is known to be wrong. One that's behind by less than the machine was off can't be told from a
+right one, and makes the time away that much too short.
+
 It exits with 0 if the tiles got every soak, 3 if the firing was given up or a soak was cut short,
 2 for a bad schedule or command line, and 1 for any other failure.
 
