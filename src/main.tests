@@ -65,10 +65,10 @@ test "a schedule that's missing or wrong ends with 2" {
   })
 }
 
-test "any command that can't print ends with 1" {
+test "check and account end with 1 if they can't print" {
   in_workshop(() => {
     _ = run_command("fire short.txt f --speed 60")
-    command = start_command(each("check short.txt", "account f", "resume f", "fire short.txt g"))
+    command = start_command(each("check short.txt", "account f"))
     command.close_output()
     expect command.wait_for_exit(1m) == 1
     expect command.stderr() == "kiln: standard output: it's closed\n"
@@ -389,12 +389,36 @@ test "a signal switches the elements off, and the firing can be resumed" {
   })
 }
 
-test "a runner that can't print switches the elements off" {
+const output_is_closed = "kiln: standard output: it's closed. The rest is in account.txt.\n"
+
+test "a runner that can't print says so once, and fires just as one that can" {
+  sim.set_max_delay(0ms)  // The two firings are compared to the second.
   in_workshop(() => {
     runner = start_command("fire short.txt f")
-    wait(1m)
+    heard = start_command("fire short.txt g")
+    wait(each(1m, 15m))
     runner.close_output()
-    expect runner.wait_for_exit(15m) == 1 and not elements_are_on()
+    printed = runner.stdout()
+    wait(11m)
+    expect runner.stderr() == output_is_closed and elements_are_on()
+
+    expect runner.wait_for_exit(1h) == 0 and heard.wait_for_exit(1m) == 0
+    expect runner.stdout() == printed and runner.stderr() == output_is_closed
+    expect account_file() == read_file("g/account.txt") and not elements_are_on()
+  })
+}
+
+test "a resume that can't print ends with how the firing went, even if it was already over" {
+  (away, exit_code) = each((10s, 0), (4h, 3))
+  in_workshop(() => {
+    fire_and_cut_power(14m + 45s)
+    wait(away)
+    for _ in 0..2 {
+      runner = start_command("resume f")
+      runner.close_output()
+      expect runner.wait_for_exit(5h) == exit_code and runner.stderr() == output_is_closed
+      expect not elements_are_on()
+    }
   })
 }
 

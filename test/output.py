@@ -1,0 +1,132 @@
+#!/usr/bin/env python3
+# Fires with the built program, $PROGRAM, while its output is closed, full or left unread. The
+# simulated machine has no reader that stalls.
+import os
+import pty
+import re
+import socket
+import subprocess
+import termios
+import threading
+import time
+import tty
+from contextlib import contextmanager
+from pathlib import Path
+
+# A slow machine only adds outages, so the limits for giving up are out of reach.
+SCHEDULE = """
+ramp to 31 at 300/h
+soak 1m
+ramp to 30 at 300/h
+heat at most 300/h
+tolerance 2 degrees
+continue within 2 degrees and 5m
+reheat at 200/h
+give up past 200 degrees or 999h
+"""
+
+NOTICE = r"kiln: standard output: [^.\n]+\. The rest is in account\.txt\.\n"
+
+
+class Stream:
+    """What the runner writes to. `end` is its descriptor, or None if it isn't given one."""
+
+    def __init__(self, fate):
+        self.fate = fate
+        self.end = self.reader = None
+        self.filler = 0
+        if fate == "full":
+            self.end = os.open("/dev/full", os.O_WRONLY)
+        elif fate == "paused terminal":
+            self.reader, self.end = pty.openpty()
+            tty.setraw(self.end)
+            termios.tcflow(self.end, termios.TCOOFF)
+        elif fate == "unread socket":
+            self.reader, self.end = (side.detach() for side in socket.socketpair())
+        elif fate != "missing":
+            self.reader, self.end = os.pipe()
+
+        if fate == "closed":
+            os.close(self.reader)
+            self.reader = None
+        elif fate.startswith("unread"):
+            self.fill()
+
+    def fill(self):
+        os.set_blocking(self.end, False)
+        try:
+            while True:
+                self.filler += os.write(self.end, b"." * 4096)
+        except BlockingIOError:
+            os.set_blocking(self.end, True)
+
+    def read_to_end(self):
+        """Comes back, and returns all that the runner writes, or None if that's lost."""
+        if self.fate == "paused terminal":
+            termios.tcflow(self.end, termios.TCOON)
+        if self.end is not None:
+            os.close(self.end)
+        if self.reader is None:
+            return None
+
+        text = b""
+        with open(self.reader, "rb", buffering=0) as reader:
+            try:
+                while piece := reader.read(65536):
+                    text += piece
+            except OSError:  # This is how a terminal ends.
+                pass
+        return text[self.filler :].decode()
+
+
+@contextmanager
+def running(arguments, out, err):
+    closing = " >&-" * (out.end is None) + " 2>&-" * (err.end is None)
+    command = ["sh", "-c", f'exec "$PROGRAM" {arguments} --speed 120{closing}']
+    runner = subprocess.Popen(command, stdout=out.end, stderr=err.end)
+    watchdog = threading.Timer(60, runner.kill)
+    watchdog.start()
+    try:
+        yield runner
+    finally:
+        watchdog.cancel()
+        runner.kill()
+        runner.wait()
+
+
+def await_file(path, is_ready):
+    deadline = time.monotonic() + 30
+    while not (path.exists() and is_ready(path.read_text())):
+        assert time.monotonic() < deadline, f"the runner stalled or stopped: see {path}"
+        time.sleep(0.05)
+
+
+def await_elements_off(folder):
+    await_file(folder / "kiln.json", lambda order: "target" not in order)
+
+
+def entries(folder):
+    """Returns the account without its heading, which is what `fire` prints."""
+    return (folder / "account.txt").read_text().split("\n\n", 1)[1]
+
+
+def check_firing(fates):
+    out = Stream(fates[0])
+    err = out if fates[1] == "the same" else Stream(fates[1])
+    folder = Path(", ".join(fates))
+    with running(f"fire schedule.txt '{folder}'", out, err) as runner:
+        await_file(folder / "account.txt", lambda account: "\nFired, " in account)
+        await_elements_off(folder)
+        printed = out.read_to_end()
+        assert printed in (None, entries(folder)), f"{fates}: it printed {printed!r}"
+        assert runner.wait() == 0, f"{fates}: it ended with {runner.returncode}"
+
+        said = None if err is out else err.read_to_end()
+        if said is not None:
+            can_say = printed is None and err.fate == "read"
+            assert re.fullmatch(NOTICE if can_say else "", said), f"{fates}: it said {said!r}"
+
+
+Path("schedule.txt").write_text(SCHEDULE)
+for fates in [("paused terminal", "the same"), ("closed", "read"), ("full", "read")]:
+    check_firing(fates)
