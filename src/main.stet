@@ -107,7 +107,7 @@ fn run(command: Command) -> u8 {
 }
 
 fn conclude(firing: Firing) -> u8 {
-  claim if succeeds { (result == 0) == (firing.ending() == :fired) }
+  claim succeeds and result == if firing.ending() == :fired { 0 } else { 3 }
 
   as_cleanup(() => io.write_stdout(account.summary(firing)))
   if firing.ending() == :fired { 0 } else { 3 }

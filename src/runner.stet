@@ -2,6 +2,7 @@
 import error
 import io
 import tasks
+import unix { Stderr }
 import ./account
 import ./firing { Firing }
 import ./folder { Folder, Progress }
@@ -33,6 +34,11 @@ pub fn fire(folder: Folder, plan: Plan, speed: Speed) -> Firing {
     io.Folder.save,
   ]
 
+  // It never writes to a standard stream itself, which could stall it or fail.
+  claim never uses Console
+  claim never uses Log except [io.Folder.lock]
+  claim never uses Stderr
+
   lock = folder.lock()
   if folder.has_firing() {
     fail error.other("there's already a firing in {folder.name()}")
@@ -53,6 +59,9 @@ pub fn resume(folder: Folder) -> Firing {
   claim before Firing.follow(_, _, _) { Firing.resume called }
   claim before Folder.load(_) { Folder.lock(folder) returned _ }
   claim never uses files except [stamp.now, io.Folder.lock, io.Folder.read, io.Folder.save]
+  claim never uses Console
+  claim never uses Log except [io.Folder.lock]
+  claim never uses Stderr
 
   lock = folder.lock()
   var progress = folder.load()

@@ -1,6 +1,7 @@
 #!/usr/bin/env python3
-# Fires with the built program, $PROGRAM, while its output is closed, full or left unread. The
-# simulated machine has no reader that stalls.
+# Fires with the built program, $PROGRAM, for every pair of fates that its standard output and
+# standard error can meet. The simulated machine has no reader that stalls.
+import itertools
 import os
 import pty
 import re
@@ -10,6 +11,7 @@ import termios
 import threading
 import time
 import tty
+from concurrent.futures import ThreadPoolExecutor
 from contextlib import contextmanager
 from pathlib import Path
 
@@ -25,6 +27,7 @@ reheat at 200/h
 give up past 200 degrees or 999h
 """
 
+FATES = ["read", "closed", "full", "missing", "unread pipe", "unread socket", "paused terminal"]
 NOTICE = r"kiln: standard output: [^.\n]+\. The rest is in account\.txt\.\n"
 
 
@@ -128,5 +131,5 @@ def check_firing(fates):
 
 
 Path("schedule.txt").write_text(SCHEDULE)
-for fates in [("paused terminal", "the same"), ("closed", "read"), ("full", "read")]:
-    check_firing(fates)
+with ThreadPoolExecutor(8) as pool:
+    list(pool.map(check_firing, itertools.product(FATES, FATES + ["the same"])))
