@@ -7,9 +7,6 @@
 - **Should time away end a soak in the final cooling?** Here it doesn't, so a runner that keeps
   being killed and restarted before its second reading holds that soak for as long as that goes on.
   The limit for giving up could cut it short.
-- **Should a firing depend on its output being read?** Here a closed output stops the runner, and a
-  stalled one, as after Ctrl-S, stalls it at its next event, which is an outage and can lose the
-  firing. It could go on, and leave the account to account.txt.
 - **How large may a schedule be?** There's no limit, so an endless one, such as /dev/zero, is read
   until memory runs out.
 
@@ -21,6 +18,7 @@
 5. A kill or a power cut never loses the firing: the kiln is told nothing that hasn't been saved.
 6. A kiln that nobody is reading switches itself off.
 7. Two runners never drive one kiln.
+8. What becomes of the runner's output never changes the firing.
 
 ## Other rules
 - The kiln is read every 30 s of its time, and its target moves in one step at each reading. A
@@ -50,8 +48,13 @@
   earlier firing left a kiln.json there. After that, a missing kiln.json is a failure.
 - A runner keeps to the folder that it opened. If that's moved, it goes on there, and if it's
   removed, it stops. The folder may be a link, but the files in it may not.
-- If the runner can't read the kiln, save or print, it stops and switches the elements off. If
-  that order can't be written either, the kiln's last one lapses.
+- If the runner can't read the kiln or save, it stops and switches the elements off. If that order
+  can't be written either, the kiln's last one lapses.
+- A runner that's waiting for its reader, with the firing over, has let go of the folder.
+- After a signal or a failure, a stalled reader is waited for just 2 s, and then misses the rest.
+  The message about a failure waits for standard error, with the elements off.
+- If standard error is stalled too, the notice that printing has failed waits for it until 2 s after
+  the firing ends, and is then dropped.
 - firing.json has no checksum, so an edit that still makes sense is fired as it stands.
 - A saved firing that's refused as damaged is left as it is, and the kiln is given no order.
 - account.txt is rewritten at each event and at a clean stop. A signal that comes during a save

@@ -29,12 +29,19 @@ A firing's folder holds firing.json (the progress), kiln.json (the simulated kil
 `--speed` speeds up the kiln for the whole firing, outages included. Ctrl-C, SIGTERM and SIGHUP
 switch the elements off, and leave the firing to be resumed. `resume` is safe to run at every boot.
 
+`fire` and `resume` print the account's entries as they happen, but the firing never depends on
+that. A reader who pauses gets every entry on coming back, and the runner waits for that once the
+firing is over. If the output is closed or full, the runner prints no more, and says once on standard
+error that the rest is in account.txt. Linux itself can still freeze it, which is an outage: when
+it's a background job on a terminal with `stty tostop`, or prints to a file on a disk that has hung.
+
 After a reboot, only the date can tell the time away. A date that puts the last reading after the
 boot is known to be wrong. One that's behind by less than the machine was off can't be told from a
 right one, and makes the time away that much too short.
 
 It exits with 0 if the tiles got every soak, 3 if the firing was given up or a soak was cut short,
-2 for a bad schedule or command line, and 1 for any other failure.
+2 for a bad schedule or command line, and 1 for any other failure. Lost output is only a failure for
+`check` and `account`.
 
 ## The schedule
 [examples/glaze.txt](examples/glaze.txt) is a whole one. Temperatures are whole °C, and `#` begins a
@@ -82,6 +89,9 @@ comment. The last ramp has to cool the kiln, and every limit but the second has 
   it found no firing. That the file is whole after a kill or a power cut is only tested.
 - **Readings and files.** A reading is always worked out from the kiln's last order, and never made
   up. A runner only reaches a firing's files through an open folder, and never by the folder's name.
+- **Printing.** The code that drives the kiln never prints, and the exit code of a firing that's over
+  is 0 or 3 by how it went. That the task which prints never holds that code up, and gives a reader
+  every entry once, is only tested.
 - **Stopping.** Once a runner drives the kiln, it tries to switch the elements off before it ends or
   fails, even if the kiln can't be read. After a kill or a panic, that's left to the kiln.
 
@@ -96,5 +106,6 @@ That a ramp does end once it may, how the simulated kiln heats, cools and switch
 lock that keeps a second runner out, signals, the exit codes of failures, the account and the
 schedules as it words them, and that a firing ends. The tests run generated schedules with outages
 and late readings anywhere, and run the whole program on a simulated machine with kills, power cuts,
-a failing disk and runners that start together. test/run.sh uses real signals, and test/moved.sh
-moves and removes a running firing's folder. A real suspend or reboot isn't tried.
+a failing disk and runners that start together. test/run.sh uses real signals, test/moved.sh moves
+and removes a running firing's folder, and test/output.py, which needs Python, fires into real pipes,
+sockets and terminals that are closed, full or unread. A real suspend or reboot isn't tried.

@@ -9,6 +9,7 @@ import ./course { Course }
 import ./firing { Firing }
 import ./folder { Folder }
 import ./kiln { Kiln, Speed }
+import ./output { Backlog }
 import ./plan { Plan }
 import ./plan_file
 import ./runner
@@ -96,9 +97,13 @@ fn run(command: Command) -> u8 {
     }
     :fire(schedule, folder, Fire { speed }) => {
       plan = read_plan(schedule)
-      conclude(runner.fire(Folder.open_or_create(folder.path()), plan, speed))
+      output.while_printing(() => {
+        conclude(runner.fire(Folder.open_or_create(folder.path()), plan, speed))
+      })
     }
-    :resume(folder) => conclude(runner.resume(Folder.open_to_edit(folder.path())))
+    :resume(folder) => {
+      output.while_printing(() => conclude(runner.resume(Folder.open_to_edit(folder.path()))))
+    }
     :account(folder) => {
       io.write_stdout(Folder.open_to_read(folder.path()).load().account())
       0
@@ -109,7 +114,7 @@ fn run(command: Command) -> u8 {
 fn conclude(firing: Firing) -> u8 {
   claim succeeds and result == if firing.ending() == :fired { 0 } else { 3 }
 
-  as_cleanup(() => io.write_stdout(account.summary(firing)))
+  output.print(account.summary(firing))
   if firing.ending() == :fired { 0 } else { 3 }
 }
 
@@ -130,8 +135,10 @@ fn run_and_report(command: Command) -> u8 {
 
 fn main() -> u8 {
   options = cli.read<Options>("kiln") catch e { return cli.report(e) }
-  (exit_code, received) =
+  (exit_code, received) = with Backlog = output.empty_backlog() {
     sockets.until_signal([:int, :term, :hup], 5s, () => run_and_report(options.command))
+  }
+
   if received is some(signal) { Signals.exit_with_signal(signal) }
   exit_code
 }

@@ -389,21 +389,15 @@ test "a signal switches the elements off, and the firing can be resumed" {
   })
 }
 
-const output_is_closed = "kiln: standard output: it's closed. The rest is in account.txt.\n"
-
-test "a runner that can't print says so once, and fires just as one that can" {
+// This machine has no `Exec.standard_stream`, so test/output.py checks what the runner says of it.
+test "a runner that can't print fires just as one that can" {
   sim.set_max_delay(0ms)  // The two firings are compared to the second.
   in_workshop(() => {
     runner = start_command("fire short.txt f")
     heard = start_command("fire short.txt g")
     wait(each(1m, 15m))
     runner.close_output()
-    printed = runner.stdout()
-    wait(11m)
-    expect runner.stderr() == output_is_closed and elements_are_on()
-
     expect runner.wait_for_exit(1h) == 0 and heard.wait_for_exit(1m) == 0
-    expect runner.stdout() == printed and runner.stderr() == output_is_closed
     expect account_file() == read_file("g/account.txt") and not elements_are_on()
   })
 }
@@ -416,8 +410,7 @@ test "a resume that can't print ends with how the firing went, even if it was al
     for _ in 0..2 {
       runner = start_command("resume f")
       runner.close_output()
-      expect runner.wait_for_exit(5h) == exit_code and runner.stderr() == output_is_closed
-      expect not elements_are_on()
+      expect runner.wait_for_exit(5h) == exit_code and not elements_are_on()
     }
   })
 }

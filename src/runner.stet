@@ -7,6 +7,7 @@ import ./account
 import ./firing { Firing }
 import ./folder { Folder, Progress }
 import ./kiln { Kiln, Reading, Speed }
+import ./output
 import ./plan { Plan }
 import ./stamp
 import ./units { longest_gap, reading_interval }
@@ -140,7 +141,7 @@ fn Runner.tell_new_events(edit self) {
   events = @progress.firing.events
   if @events_told == events.size { return }
   @folder.save_account(@progress)
-  io.write_stdout(account.entries(events[@events_told..], @progress.firing.plan))
+  output.print(account.entries(events[@events_told..], @progress.firing.plan))
   @events_told = events.size
 }
 

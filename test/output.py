@@ -5,6 +5,7 @@ import itertools
 import os
 import pty
 import re
+import signal
 import socket
 import subprocess
 import termios
@@ -85,7 +86,7 @@ class Stream:
 @contextmanager
 def running(arguments, out, err):
     closing = " >&-" * (out.end is None) + " 2>&-" * (err.end is None)
-    command = ["sh", "-c", f'exec "$PROGRAM" {arguments} --speed 120{closing}']
+    command = ["sh", "-c", f'exec "$PROGRAM" {arguments}{closing}']
     runner = subprocess.Popen(command, stdout=out.end, stderr=err.end)
     watchdog = threading.Timer(60, runner.kill)
     watchdog.start()
@@ -117,9 +118,14 @@ def check_firing(fates):
     out = Stream(fates[0])
     err = out if fates[1] == "the same" else Stream(fates[1])
     folder = Path(", ".join(fates))
-    with running(f"fire schedule.txt '{folder}'", out, err) as runner:
+    with running(f"fire short.txt '{folder}' --speed 120", out, err) as runner:
         await_file(folder / "account.txt", lambda account: "\nFired, " in account)
         await_elements_off(folder)
+        if fates == ("paused terminal", "the same"):
+            time.sleep(3)  # This is longer than a runner that has to stop would wait.
+            with running(f"resume '{folder}'", Stream("read"), Stream("read")) as second:
+                assert second.wait() == 0, "the runner kept the folder while it waited"
+
         printed = out.read_to_end()
         assert printed in (None, entries(folder)), f"{fates}: it printed {printed!r}"
         assert runner.wait() == 0, f"{fates}: it ended with {runner.returncode}"
@@ -130,6 +136,56 @@ def check_firing(fates):
             assert re.fullmatch(NOTICE if can_say else "", said), f"{fates}: it said {said!r}"
 
 
-Path("schedule.txt").write_text(SCHEDULE)
+def check_resume(fate):
+    """The second `resume` finds the firing over."""
+    folder = Path(f"resumed, {fate}")
+    with running(f"fire short.txt '{folder}' --speed 120", Stream(fate), Stream("read")):
+        await_file(folder / "account.txt", lambda account: "Started" in account)
+
+    for _ in range(2):
+        err = Stream("read")
+        with running(f"resume '{folder}'", Stream(fate), err) as runner:
+            assert runner.wait() == 0 and re.fullmatch(NOTICE, err.read_to_end())
+
+
+def check_stop(case):
+    """The reader stalls partway through the first entry, and never comes back."""
+    stop, exit_code, complaint = case
+    out, err, folder = Stream("unread pipe"), Stream("read"), Path(stop)
+    os.read(out.reader, 4096)
+    with running(f"fire long.txt '{folder}' --speed 120", out, err) as runner:
+        await_file(folder / "account.txt", lambda account: "Stage 1 ended" in account)
+        if stop == "signal":
+            runner.terminate()
+        else:
+            # A save that's under way may bring the file back, so it's removed until it's missed.
+            while runner.poll() is None:
+                (folder / "kiln.json").unlink(missing_ok=True)
+                time.sleep(0.05)
+        assert runner.wait() == exit_code and re.fullmatch(complaint, err.read_to_end())
+        if stop == "signal":
+            await_elements_off(folder)
+
+
+def check_late_reader(fates):
+    """The reader comes back in the middle of the firing, which is then stopped."""
+    out, err, folder = Stream(fates[0]), Stream(fates[1]), Path(f"late, {fates[0]}")
+    with running(f"fire long.txt '{folder}' --speed 120", out, err) as runner:
+        await_file(folder / "account.txt", lambda account: "Stage 1 ended" in account)
+        threading.Timer(1, runner.terminate).start()
+        if fates[0] == "closed":
+            assert re.fullmatch(NOTICE, err.read_to_end())
+        else:
+            assert out.read_to_end() == entries(folder)
+        assert runner.wait() == -signal.SIGTERM
+        await_elements_off(folder)
+
+
+Path("short.txt").write_text(SCHEDULE)
+Path("long.txt").write_text(SCHEDULE.replace("soak 1m\n", "soak 1h\n" * 200))
+check_resume("closed")
+check_resume("full")
 with ThreadPoolExecutor(8) as pool:
     list(pool.map(check_firing, itertools.product(FATES, FATES + ["the same"])))
+    list(pool.map(check_stop, [("signal", -signal.SIGTERM, ""), ("failure", 1, "kiln: .*\n")]))
+    list(pool.map(check_late_reader, [("unread pipe", "read"), ("closed", "paused terminal")]))
