@@ -128,6 +128,26 @@ test "a late reading is an outage only if it's over two minutes after the last" 
   })
 }
 
+test "missed readings earn no soak time, though they're no outage" {
+  in_workshop(() => {
+    stages = "ramp to 40 at 300/h\nsoak 20m\nramp to 35 at 300/h"
+    write_file("soak.txt", "{stages}\n{limit_lines.replace("150/h", "300/h")}")
+    runner = start_command("fire soak.txt f")
+    wait(4m + 35s)
+
+    // It takes one reading between each freeze and the next.
+    for _ in 0..13 {
+      runner.signal(:stop)
+      wait(94s)
+      runner.signal(:cont)
+      wait(5s)
+    }
+
+    expect run_command("account f").stdout.ends_with("in stage 2 with 6m30s of 20m soaked.\n")
+    expect runner.wait_for_exit(1h) == 0 and not account_file().contains("OUTAGE")
+  })
+}
+
 test "the time that a save takes doesn't put off the next reading" {
   in_workshop(() => {
     _ = start_command("fire short.txt f")
