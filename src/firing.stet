@@ -106,6 +106,7 @@ pub fn Firing.follow(edit self, temperature: Celsius, elapsed: Span) {
   spec earned = was.course.soaked + soak_earned(was, temperature, elapsed)
 
   claim @course.soaked == if @course.stage == was.course.stage { earned } else { 0s }
+  claim @course.soaked <= was.course.soaked + 30s
   claim records_soak_time(was, self, earned)
   claim every stage in was.course.stage..min(@course.stage, @plan.cooling_stage) {
     if @plan.stages[stage].soak is some(length) {
@@ -240,13 +241,14 @@ fn Firing.pass_done_stages(edit self) {
   }
 }
 
-// The time between two readings counts toward a soak only if both were at its temperature.
+// The time between two readings counts toward a soak only if both were at its temperature, and
+// only up to 30 s.
 spec fn soak_earned(was: Firing, temperature: Celsius, elapsed: Span) -> Duration {
   stage = was.plan.stages.get(was.course.stage) else return 0s
   low = stage.temperature - was.plan.limits.tolerance
   high = stage.temperature + was.plan.limits.tolerance
   is_held = low <= was.temperature <= high and low <= temperature <= high
-  if stage.soak is not none and is_held { elapsed } else { 0s }
+  if stage.soak is not none and is_held { min(elapsed, 30s) } else { 0s }
 }
 
 // Past events stay as they were, and a stage that ends is recorded with the soak time that it

@@ -61,7 +61,7 @@ fn check_firing(plan: Plan, breaks: [Break], gaps: [Gap]) {
         (before - plan.stages[stage].temperature).abs(),
         (firing.temperature - plan.stages[stage].temperature).abs(),
       )
-      if off_by <= plan.limits.tolerance { watched[stage] += gap }
+      if off_by <= plan.limits.tolerance { watched[stage] += min(gap, 30s) }
       for band in plan.limits.bands {
         in_band: Degrees = min(firing.temperature, band.high) - max(before, band.low)
         expect in_band * 3600 <= Degrees(band.rate) * seconds
