@@ -1,9 +1,6 @@
 # Notes
 
 ## Open questions
-- **How long a gap is "time without readings"?** Here it's over 2 minutes, so a freeze that misses
-  up to three readings still counts as soak time if the kiln was at temperature on both sides. A
-  shorter limit would make more outages out of a slow disk.
 - **Should time away end a soak in the final cooling?** Here it doesn't, so a runner that keeps
   being killed and restarted before its second reading holds that soak for as long as that goes on.
   The limit for giving up could cut it short.
@@ -11,7 +8,7 @@
   until memory runs out.
 
 ## Rules that must always hold
-1. Time without readings is never credited as soak time.
+1. Time without readings is never credited as soak time. No reading earns more than 30 s of it.
 2. A revised schedule never asks for faster heating than the potter allows at that temperature.
 3. A firing that has begun its final cooling is never reheated.
 4. Before the final cooling, no soak is cut short unless the firing is given up.
@@ -22,10 +19,10 @@
 
 ## Other rules
 - The kiln is read every 30 s of its time, and its target moves in one step at each reading. A
-  step is never more than 30 s of its ramp, so late readings make a ramp take longer. At a high
-  `--speed` every reading is a little late, by about 3% at 1200.
+  step is never more than 30 s of its ramp, so late readings make a ramp take longer, as they do a
+  soak. At a high `--speed` every reading is a little late, by about 3% at 1200.
 - Readings over 2 minutes apart are an outage, even if the runner never died. So is every restart.
-  At a high `--speed`, a slow disk can cause one.
+  At a high `--speed`, a slow disk can cause one. A shorter gap isn't counted as time away.
 - The kiln holds its last target for 2 minutes from that reading, and then switches itself off.
 - The final cooling begins at the first falling ramp that no rising ramp follows. So a soak on the
   way down, as for a crystalline glaze, is part of it, and an outage can cut that soak short.

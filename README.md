@@ -59,10 +59,11 @@ comment. The last ramp has to cool the kiln, and every limit but the second has 
 | `give up past 300 degrees or 3h` | With more heat lost, or more time away in all, skip to the final cooling |
 
 ## What's proved
-- **Soak time.** Resuming adds none. Otherwise a soak gains exactly the time between two readings,
-  and only if they're at most two minutes apart and both within the tolerance. A longer gap, one of
-  unknown length and a restart are always outages. Each gap is measured from the last saved reading,
-  by the uptime within one boot and by the date across a reboot. Reading those clocks is only tested.
+- **Soak time.** Resuming adds none. Otherwise a soak gains the time between two readings, up to
+  30 s, and only if they're at most two minutes apart and both within the tolerance. A longer gap, one
+  of unknown length and a restart are always outages. Each gap is measured from the last saved
+  reading, by the uptime within one boot and by the date across a reboot. Reading those clocks is
+  only tested.
 - **Heating.** A revised schedule starts no higher than the kiln, has no jumps, and keeps to every
   heating limit at every temperature on its way. At each reading, the target is no further above
   the last target, or above the kiln, than those limits and the stage's own rate allow in the time

@@ -134,7 +134,9 @@ pub fn Firing.follow(edit self, temperature: Celsius, elapsed: Span) {
   was_there = @plan.limits.is_at(@temperature, stage.temperature)
   is_there = @plan.limits.is_at(temperature, stage.temperature)
   @take_reading(temperature, elapsed)
-  if stage.soak is not none and was_there and is_there { @course.soaked += elapsed }
+  if stage.soak is not none and was_there and is_there {
+    @course.soaked += min(elapsed, reading_interval)
+  }
 
   @pass_done_stages()
   if not @is_over() { @course.steer(@plan, temperature, elapsed) }

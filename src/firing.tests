@@ -28,18 +28,25 @@ test "with a kiln that keeps up, each stage takes as long as the schedule says" 
 test "soak time counts only between two readings that are both within the tolerance" {
   var firing = glaze_at_stage(3)
   readings: List<(Celsius, Duration)> = [
-    (1215, 1m),
-    (1214.999, 1m),
+    (1215, 30s),
+    (1214.999, 30s),
+    (1220, 30s),
+    (1225, 1m),
+    (1225.001, 1m),
     (1220, 1m),
-    (1225, 2m),
-    (1225.001, 2m),
-    (1220, 2m),
-    (1220, 3m),
+    (1220, 90s),
   ]
   for (temperature, soaked) in readings {
-    firing.follow(temperature, 1m)
+    firing.follow(temperature, 30s)
     expect firing.course.soaked == soaked
   }
+}
+
+test "a reading earns the time since the last one, up to 30 s, and a late one isn't time away" {
+  (elapsed, earned) = each((29s, 29s), (30s, 30s), (31s, 30s), (2m, 30s))
+  var firing = glaze_at_stage(3)
+  firing.follow(1220, elapsed)
+  expect firing.course.soaked == earned and firing.time_away == 0s
 }
 
 test "a kiln that falls behind is brought back at the allowed rate" {
