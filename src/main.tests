@@ -281,6 +281,38 @@ test "a soak in the final cooling that's cut short ends with 3" {
   })
 }
 
+const cooling_soak_file = """
+  ramp to 60 at 300/h
+  ramp to 59 at 10/h
+  soak 10m
+  ramp to 55 at 10/h
+  heat at most 300/h
+  tolerance 2 degrees
+  continue within 15 degrees and 10m
+  reheat at 80/h
+  give up past 300 degrees or 15m
+  """
+
+test "restarts can't hold a soak in the final cooling past the time for giving up" {
+  in_workshop(() => {
+    write_file("short.txt", cooling_soak_file)
+    fire_and_cut_power(15m + 5s)
+
+    // Each outage is 70 s, so the 13th takes the total past 15m.
+    for _ in 0..13 {
+      expect not account_file().contains("cut short")
+      wait(65s)
+      runner = start_command("resume f")
+      wait(5s)
+      runner.signal(:kill)
+    }
+
+    expect account_file().contains("Stage 3 was cut short: soaked 0s of 10m at 59 °C.")
+    result = resume_to_end()
+    expect result.exit_code == 3 and result.stdout.contains("final cooling was cut short.")
+  })
+}
+
 test "a reboot that sets the date back gives the firing up" {
   in_workshop(() => {
     fire_and_cut_power(15m)
