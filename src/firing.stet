@@ -189,6 +189,9 @@ pub fn Firing.resume(edit self, temperature: Celsius, away: Elapsed) {
     @course.is_given_up == was.course.is_given_up
   }
 
+  // Every outage adds to the time away, so restarts can't hold any soak for ever.
+  claim if is_soak_out_of_time(was, away) { @course.stage > was.course.stage }
+
   // A reheat wins back just the heat that was lost, and ends with its stage.
   claim @course.reheat_to
     == if @course.stage != was.course.stage {
@@ -303,6 +306,12 @@ spec fn is_beyond_saving(was: Firing, temperature: Celsius, away: Elapsed) -> Bo
   is_too_long = not away.is_known or was.time_away + away.time > limit.time
   is_too_cold = temperature + limit.degrees < heat_reached(was)
   not was.is_cooling() and (is_too_long or is_too_cold)
+}
+
+// Says whether this outage came during a soak, and leaves the time away past the limit.
+spec fn is_soak_out_of_time(was: Firing, away: Elapsed) -> Bool {
+  was.plan.stages.get(was.course.stage)?.soak is not none
+    and was.time_away + away.time > was.plan.limits.give_up_past.time
 }
 
 // Says whether this outage cost heat, and was past the potter's limits for just continuing.

@@ -94,3 +94,22 @@ test "the kiln keeps to the limits, is never reheated, gets its soaks, and ends"
 test "a kiln that lags within the tolerance doesn't race through a slow band" {
   check_firing(plan_of([], [SlowBand { low: 3, high: 4, rate: 60 }], 4), [], [])
 }
+
+test "from any stage, a firing ends even if no runner lives to take a second reading" (
+  segments: Few<Segment>,
+  tolerance: Tolerance,
+  healthy_stages: u8,
+  gap: Gap,
+) {
+  var firing = Firing.start(plan_of(segments, [], tolerance), 20)
+  while firing.course.stage < Int(healthy_stages) % firing.plan.stages.size {
+    firing.follow(kiln.temperature_after(firing.temperature, firing.course.target, 30s), 30s)
+  }
+
+  time = gap * 1s
+  while not firing.is_over() {
+    expect firing.age < 48h
+    temperature = kiln.temperature_after(firing.temperature, firing.course.target, time)
+    firing.resume(temperature, Elapsed { time })
+  }
+}
