@@ -1,9 +1,6 @@
 # Notes
 
 ## Open questions
-- **Should time away end a soak in the final cooling?** Here it doesn't, so a runner that keeps
-  being killed and restarted before its second reading holds that soak for as long as that goes on.
-  The limit for giving up could cut it short.
 - **How large may a schedule be?** There's no limit, so an endless one, such as /dev/zero, is read
   until memory runs out.
 
@@ -16,6 +13,7 @@
 6. A kiln that nobody is reading switches itself off.
 7. Two runners never drive one kiln.
 8. What becomes of the runner's output never changes the firing.
+9. Restarts can't hold a soak for ever.
 
 ## Other rules
 - The kiln is read every 30 s of its time, and its target moves in one step at each reading. A
@@ -36,6 +34,9 @@
 - A firing that's given up takes the final cooling's ramps from where the kiln is, without its soaks.
 - An outage in the final cooling never gives up, and its ramp takes a step at once. A soak there is
   held at the kiln's own temperature if that's within the tolerance, and is otherwise cut short.
+- It's also cut short by an outage during it that leaves the total time away past the limit for
+  giving up. An unknown time counts as the least that can have passed. A later soak is still held,
+  until an outage comes during that one too.
 - A ramp waits for a kiln that can't keep up, so a firing may take longer than its schedule says.
 - A schedule that breaks its own heating limits is refused, and not slowed down.
 - The schedule and limits are saved at the start, so editing the file doesn't change a firing.

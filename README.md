@@ -56,7 +56,7 @@ comment. The last ramp has to cool the kiln, and every limit but the second has 
 | `tolerance 5 degrees` | How near the kiln has to be for a ramp to end, or for soak time to count |
 | `continue within 15 degrees and 10m` | After an outage this slight, go on at the schedule's own rate |
 | `reheat at 80/h` | After a worse one, win back the lost heat no faster than this |
-| `give up past 300 degrees or 3h` | With more heat lost, or more time away in all, skip to the final cooling |
+| `give up past 300 degrees or 3h` | With more heat lost, or more time away in all, skip to the final cooling. Past that time, an outage in one of its soaks cuts that soak short |
 
 ## What's proved
 - **Soak time.** Resuming adds none. Otherwise a soak gains the time between two readings, up to
@@ -76,6 +76,9 @@ comment. The last ramp has to cool the kiln, and every limit but the second has 
 - **Whole soaks.** No soak before the final cooling ends early, unless the firing is given up, and a
   revised schedule has all the time that's still owed to those. A firing only counts as fired, for
   exit code 0, if every soak earned its whole time.
+- **No endless soaks.** An outage during any soak ends it if the total time away is then past the
+  potter's limit, and the revised schedule starts after it. An outage ends no other soak early,
+  unless the firing is given up, or the kiln or its target is below the soak's tolerance.
 - **Whole ramps.** Unless giving up skips it, a ramp only ends with the kiln within the tolerance of
   its temperature, or below that in the final cooling.
 - **After an outage.** Before the final cooling, the firing is given up exactly when the heat lost

@@ -64,7 +64,7 @@ fn stage_end_text(stage: Size, soaked: Span, reading: Celsius, plan: Plan) -> Te
 }
 
 fn resumption_lines(resumption: Resumption, plan: Plan) -> List<Text> {
-  Resumption { last_temperature, last_course, outage, decision, revised } = resumption
+  Resumption { last_temperature, last_course, outage, decision, .. } = resumption
   away = "{if outage.away.is_known { "" } else { "at least " }}{time_text(outage.away.time)}"
   lost = "{degrees_text(outage.heat_lost)} degrees"
   verdict = match decision {
@@ -75,6 +75,9 @@ fn resumption_lines(resumption: Resumption, plan: Plan) -> List<Text> {
     }
     :reheat => "Reheating gently: it lost {lost}."
     :keep_cooling => "Cooling on from here: the final cooling had begun."
+    :cut_soak_short => {
+      "Cutting the soak short: {reason_text(:too_long, outage, plan.limits.give_up_past)}."
+    }
     :give_up(reason) => "Giving up: {reason_text(reason, outage, plan.limits.give_up_past)}."
   }
 
@@ -82,7 +85,7 @@ fn resumption_lines(resumption: Resumption, plan: Plan) -> List<Text> {
     "OUTAGE: no readings for {away}.",
     "It was at {degrees_text(last_temperature)} °C, in {place_text(last_course, plan)}.",
     verdict,
-  ] + indented(revised, plan)
+  ] + indented(resumption.way_on(), plan)
 }
 
 fn reason_text(reason: Reason, outage: Outage, limit: Allowance) -> Text {

@@ -108,6 +108,20 @@ test "giving up for too long away names the total" {
   expect whole(firing).contains("Giving up: the time away comes to 4h, and the limit is 3h.")
 }
 
+test "a soak that time away cuts short is explained, and left out of the revised schedule" {
+  var firing = fired_for(115m)
+  firing.resume(109, Elapsed { time: 4h })
+  expect entries(firing.events.last_items(2), firing.plan) == """
+      5:55     109 °C  OUTAGE: no readings for 4h.
+                       It was at 110 °C, in stage 4 with 4m30s of 10m soaked.
+                       Cutting the soak short: the time away comes to 4h, and the limit is 3h.
+                         stage 5: cool from 109 to 50 °C at 120/h
+                         about 30m in all
+      5:55     109 °C  Stage 4 was cut short: soaked 4m30s of 10m at 110 °C.
+
+    """
+}
+
 test "an unfinished firing says where it stands" {
   expect summary(fired_for(65m))
     == "\nUnfinished after 1h5m, at 140 °C in stage 2 with 4m30s of 20m soaked.\n"

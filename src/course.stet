@@ -148,14 +148,17 @@ pub fn Course.pass_done_stages(edit self, plan: Plan, temperature: Celsius) {
   }
 
   claim every stage in (old @stage)..@stage { may_end_at(plan, stage, temperature) }
+  claim every stage in (old @stage)..@stage { (old self).may_leave_soak(plan, stage, temperature) }
 
   while not @is_over(plan) {
     if @is_cooling(plan) { @target = min(@target, temperature) }
     if not @is_stage_done(plan, temperature) { return }
-    @stage += 1
-    @soaked = 0s
-    @reheat_to = none
+    self = @next_stage()
   }
+}
+
+pub fn Course.next_stage(self) -> Course {
+  Course { ..self, stage: @stage + 1, soaked: 0s, reheat_to: none }
 }
 
 // A ramp can only end with the kiln within the tolerance of it, or below that in the final cooling.
@@ -164,6 +167,13 @@ pub spec fn may_end_at(plan: Plan, at: Int, temperature: Celsius) -> Bool {
   is_too_hot = temperature > stage.temperature + plan.limits.tolerance
   is_too_cold = temperature < stage.temperature - plan.limits.tolerance and at < plan.cooling_stage
   stage.soak is not none or not (is_too_hot or is_too_cold)
+}
+
+// A soak is left when it has had its time, the firing is given up, or it would need reheating.
+pub spec fn Course.may_leave_soak(self, plan: Plan, at: Int, temperature: Celsius) -> Bool {
+  stage = plan.stages.get(at) else return false
+  is_too_cold = min(@target, temperature) < stage.temperature - plan.limits.tolerance
+  @soak_owed(plan, at) <= 0s or @is_given_up or is_too_cold
 }
 
 fn Course.is_stage_done(self, plan: Plan, temperature: Celsius) -> Bool {

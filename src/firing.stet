@@ -21,6 +21,12 @@ pub data Resumption {
   revised: Course,
 }
 
+// Returns the course that the revised schedule starts from. A soak that's cut short is left out
+// here, and not in `revised`, since the event for its end is still to come.
+pub fn Resumption.way_on(self) -> Course {
+  if @decision is :cut_soak_short { @revised.next_stage() } else { @revised }
+}
+
 pub type Ending = fired | soak_cut_short | given_up
 
 pub type Firing {
@@ -176,11 +182,15 @@ pub fn Firing.resume(edit self, temperature: Celsius, away: Elapsed) {
 
   // The account draws the revised schedule from this event, so it has to be the one that's
   // followed.
-  claim @events.get(was.events.size)?.what is some(:resumed(Resumption { revised: shown, .. }))
-    and @course.target <= shown.target <= temperature
-    and (was.is_cooling() or shown.target == @course.target)
-    and shown.is_given_up == @course.is_given_up
-    and if shown.stage == @course.stage { shown.reheat_to == @course.reheat_to }
+  claim @events.get(was.events.size)?.what is some(:resumed(recorded)) and {
+    shown = recorded.way_on()
+    @course.target <= shown.target <= temperature
+      and (was.is_cooling() or shown.target == @course.target)
+      and shown.is_given_up == @course.is_given_up
+      and shown.stage <= @course.stage
+      and (shown.stage > was.course.stage or not is_soak_out_of_time(was, away))
+      and if shown.stage == @course.stage { shown.reheat_to == @course.reheat_to }
+  }
 
   claim @time_away == was.time_away + away.time
   claim if is_beyond_saving(was, temperature, away) {
@@ -191,6 +201,12 @@ pub fn Firing.resume(edit self, temperature: Celsius, away: Elapsed) {
 
   // Every outage adds to the time away, so restarts can't hold any soak for ever.
   claim if is_soak_out_of_time(was, away) { @course.stage > was.course.stage }
+
+  // That ends no other soak, and none while the time away is within the limit.
+  claim @course.is_given_up or every stage in was.course.stage..@course.stage {
+    was.course.may_leave_soak(@plan, stage, temperature)
+      or (stage == was.course.stage and is_soak_out_of_time(was, away))
+  }
 
   // A reheat wins back just the heat that was lost, and ends with its stage.
   claim @course.reheat_to
@@ -203,7 +219,8 @@ pub fn Firing.resume(edit self, temperature: Celsius, away: Elapsed) {
     }
 
   (last_temperature, last_course) = (@temperature, @course)
-  needed = min(@hottest, @plan.stages[@course.stage].temperature)
+  current = @plan.stages[@course.stage]
+  needed = min(@hottest, current.temperature)
   facts = Outage {
     away,
     total_away: @time_away + away.time,
@@ -211,11 +228,14 @@ pub fn Firing.resume(edit self, temperature: Celsius, away: Elapsed) {
     was_cooling: @is_cooling(),
   }
 
-  decision = outage.decide(facts, @plan.limits)
+  decision = outage.decide(facts, was_soaking: current.soak is not none, @plan.limits)
   revised = match decision {
     :carry_on => Course { ..@course, target: temperature }
     :reheat => Course { ..@course, target: temperature, reheat_to: needed }
-    :keep_cooling => Course { ..@course, target: min(@course.target, temperature) }
+    :keep_cooling | :cut_soak_short => Course {
+      ..@course,
+      target: min(@course.target, temperature),
+    }
     :give_up(_) => Course { stage: @plan.cooling_stage, target: temperature, is_given_up: true }
   }
 
@@ -224,6 +244,11 @@ pub fn Firing.resume(edit self, temperature: Celsius, away: Elapsed) {
   @time_away = facts.total_away
   @course = revised
   @events.push(Event { at: @age, temperature, what: :resumed(resumption) })
+  if decision is :cut_soak_short {
+    @events.push(Event { at: @age, temperature, what: :stage_ended(revised.stage, revised.soaked) })
+    @course = resumption.way_on()
+  }
+
   @pass_done_stages()
 
   // Otherwise a runner that kept dying before its second reading would hold the kiln where it is.

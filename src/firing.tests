@@ -217,3 +217,36 @@ test "a kiln that has gone cold ends the firing at once" {
   _ = firing.after_outage(20, 9999h)
   expect firing.is_over()
 }
+
+test "a soak in the final cooling is cut short only once the time away is past the limit" {
+  var firing = glaze_at_stage(1)
+  expect firing.after_outage(540, 2h) == :carry_on
+  firing.follow_until(now => now.course.stage == 5 and now.course.soaked == 10m)
+  is_known = each(true, false)
+  firing.resume(1000, Elapsed { time: 1h, is_known })
+  expect firing.course.stage == 5 and firing.course.soaked == 10m
+
+  firing.resume(1000, Elapsed { time: 1ms, is_known })
+  expect firing.events.last()?.what == :stage_ended(5, 10m)
+  expect firing.first_steps(1) == "stage 7: cool from 1000 to 80 °C at 100/h"
+}
+
+test "time away cuts short only the soak that the outage came in" {
+  stages = "ramp to 100 at 99/h\nramp to 90 at 99/h\nsoak 5m\nsoak 7m\nramp to 80 at 99/h"
+  var firing = Firing.start(plan_with(stages), 20)
+  firing.follow_until(now => now.course.stage == 1)
+  expect firing.after_outage(90, 4h) == :keep_cooling
+  expect firing.first_steps(1) == "stage 3: soak at 90 °C for 5m"
+  expect firing.after_outage(90, 1s) == :cut_soak_short
+
+  firing.follow_until(now => now.is_over())
+  expect firing.events.any(event => event.what == :stage_ended(3, 7m))
+  expect firing.ending() == :soak_cut_short
+}
+
+test "cutting short a soak that's the last stage ends the firing" {
+  var firing = Firing.start(plan_with("ramp to 100 at 99/h\nramp to 90 at 99/h\nsoak 5m"), 20)
+  firing.follow_until(now => now.course.stage == 2)
+  expect firing.after_outage(90, 4h) == :cut_soak_short
+  expect account.whole(firing).contains("but a soak in the final cooling was cut short.")
+}

@@ -10,11 +10,11 @@ pub data Outage {
   was_cooling: Bool,
 }
 
-pub type Decision = carry_on | reheat | keep_cooling | give_up(Reason)
+pub type Decision = carry_on | reheat | keep_cooling | cut_soak_short | give_up(Reason)
 pub type Reason = too_cold | too_long | time_unknown
 
-pub fn decide(outage: Outage, limits: Limits) -> Decision {
-  claim (result is :keep_cooling) == outage.was_cooling
+pub fn decide(outage: Outage, was_soaking: Bool, limits: Limits) -> Decision {
+  claim (result is :keep_cooling | :cut_soak_short) == outage.was_cooling
 
   // A kiln is never heated again past the limits for giving up, or given up inside them.
   spec can_be_saved = outage.away.is_known
@@ -22,9 +22,13 @@ pub fn decide(outage: Outage, limits: Limits) -> Decision {
     and outage.heat_lost <= limits.give_up_past.degrees
   claim (result is :carry_on | :reheat) == (can_be_saved and not outage.was_cooling)
 
-  if outage.was_cooling { return :keep_cooling }
+  is_too_long = outage.total_away > limits.give_up_past.time
+  if outage.was_cooling {
+    return if was_soaking and is_too_long { :cut_soak_short } else { :keep_cooling }
+  }
+
   if not outage.away.is_known { return :give_up(:time_unknown) }
-  if outage.total_away > limits.give_up_past.time { return :give_up(:too_long) }
+  if is_too_long { return :give_up(:too_long) }
   if outage.heat_lost > limits.give_up_past.degrees { return :give_up(:too_cold) }
 
   is_slight = outage.heat_lost <= limits.continue_within.degrees

@@ -8,7 +8,7 @@ fn decision(heat_lost: Degrees, time: Span, earlier: Span = 0s) -> Decision {
     was_cooling: false,
   }
 
-  decide(outage, glaze().limits)
+  decide(outage, was_soaking: true, glaze().limits)
 }
 
 test "an outage exactly at a limit is within it" {
@@ -30,6 +30,7 @@ test "there's nothing to reheat if no heat was lost" { expect decision(0, 2h) ==
 test "an unknown time away gives up, unless the kiln was cooling anyway" {
   away = Elapsed { time: 1m, is_known: false }
   outage = Outage { away, total_away: 1m, heat_lost: 0, was_cooling: false }
-  expect decide(outage, glaze().limits) == :give_up(:time_unknown)
-  expect decide(Outage { ..outage, was_cooling: true }, glaze().limits) == :keep_cooling
+  expect decide(outage, was_soaking: true, glaze().limits) == :give_up(:time_unknown)
+  expect decide(Outage { ..outage, was_cooling: true }, was_soaking: true, glaze().limits)
+    == :keep_cooling
 }
