@@ -293,6 +293,21 @@ const cooling_soak_file = """
   give up past 300 degrees or 15m
   """
 
+test "check shows a soak in the final cooling" {
+  in_workshop(() => {
+    write_file("down.txt", cooling_soak_file)
+    stdout = """
+      stage 1: heat from 20 to 60 °C at 300/h
+      stage 2: cool from 60 to 59 °C at 10/h
+      stage 3: soak at 59 °C for 10m
+      stage 4: cool from 59 to 55 °C at 10/h
+      about 48m in all
+
+      """
+    expect run_command("check down.txt") == CommandResult { stdout }
+  })
+}
+
 test "restarts can't hold a soak in the final cooling past the time for giving up" {
   in_workshop(() => {
     write_file("short.txt", cooling_soak_file)
@@ -519,5 +534,110 @@ test "whatever fails, the firing isn't lost, and its soak is held in full" {
     main_host().start()
     expect account_file().contains("Stage 2 ended: soaked 1m")
     expect run_command("account f") == CommandResult { stdout: account_file() }
+  })
+}
+
+// These were saved when a reading could earn 2 minutes, and time away cut no soak short.
+const long_readings: [u8] = embed "golden/long_readings.json"
+const held_soak: [u8] = embed "golden/held_soak.json"
+const cooled_past_soak: [u8] = embed "golden/cooled_past_soak.json"
+const mid_soak: [u8] = embed "golden/mid_soak.json"
+
+fn expect_of_saved(saved: [u8], command: Str, expected: CommandResult) {
+  in_workshop(() => {
+    write_file("f/firing.json", saved)
+    expect run_command("{command} f") == expected
+  })
+}
+
+test "an older firing keeps the soak time that its late readings earned" {
+  stdout = """
+    Firing begun 2027-01-06 09:00 UTC
+
+      0:00      20 °C  Started. The schedule:
+                         stage 1: heat from 20 to 40 °C at 300/h
+                         stage 2: soak at 40 °C for 20m
+                         stage 3: cool from 40 to 35 °C at 300/h
+                         about 25m in all
+      0:04      40 °C  Stage 1 ended: the ramp to 40 °C.
+      0:24      40 °C  Stage 2 ended: soaked 20m23s of 20m at 40 °C.
+      0:26    39.8 °C  Stage 3 ended: the ramp to 35 °C.
+
+    Fired, with every soak held in full, in 26m24s.
+
+    """
+  expect_of_saved(long_readings, "account", CommandResult { stdout })
+}
+
+test "an older firing's soak isn't said to be cut short by outages that it went on after" {
+  stdout = """
+    Firing begun 2027-01-06 09:00 UTC
+
+      0:00      20 °C  Started. The schedule:
+                         stage 1: heat from 20 to 60 °C at 300/h
+                         stage 2: cool from 60 to 59 °C at 10/h
+                         stage 3: soak at 59 °C for 10m
+                         stage 4: cool from 59 to 55 °C at 10/h
+                         about 48m in all
+      0:08      60 °C  Stage 1 ended: the ramp to 60 °C.
+      0:14      59 °C  Stage 2 ended: the ramp to 59 °C.
+      0:15      59 °C  OUTAGE: no readings for 1m10s.
+                       It was at 59 °C, in stage 3 with 0s of 10m soaked.
+                       Cooling on from here: the final cooling had begun.
+                         stage 3: soak at 59 °C for 10m
+                         stage 4: cool from 59 to 55 °C at 10/h
+                         about 34m in all
+      0:16      59 °C  OUTAGE: no readings for 1m10s.
+                       It was at 59 °C, in stage 3 with 0s of 10m soaked.
+                       Cooling on from here: the final cooling had begun.
+                         stage 3: soak at 59 °C for 10m
+                         stage 4: cool from 59 to 55 °C at 10/h
+                         about 34m in all
+
+    Unfinished after 16m50s, at 59 °C in stage 3 with 0s of 10m soaked.
+    2 outages, with 2m20s away.
+
+    """
+  expect_of_saved(held_soak, "account", CommandResult { stdout })
+}
+
+test "an older firing that's in a soak says where it stands" {
+  stdout = """
+    Firing begun 2027-01-06 09:00 UTC
+
+      0:00      20 °C  Started. The schedule:
+                         stage 1: heat from 20 to 40 °C at 300/h
+                         stage 2: soak at 40 °C for 2h
+                         stage 3: cool from 40 to 35 °C at 300/h
+                         about 2h5m in all
+      0:04      40 °C  Stage 1 ended: the ramp to 40 °C.
+
+    Unfinished after 14m30s, at 40 °C in stage 2 with 10m of 2h soaked.
+
+    """
+  expect_of_saved(mid_soak, "account", CommandResult { stdout })
+}
+
+test "an older firing that's over still ends as it did" {
+  fired = "\nFired, with every soak held in full, in 26m24s.\n"
+  cut_short = """
+
+    Fired in 1h14m30s, but a soak in the final cooling was cut short.
+    1 outage, with 1h away.
+
+    """
+  (saved, exit_code, stdout) = each((long_readings, 0, fired), (cooled_past_soak, 3, cut_short))
+  expect_of_saved(saved, "resume", CommandResult { exit_code, stdout })
+}
+
+test "an older firing that's held in a soak past the limit is moved on by its next outage" {
+  in_workshop(() => {
+    write_file("short.txt", cooling_soak_file)
+    fire_and_cut_power(15m + 5s)  // This leaves a kiln at 59 °C.
+    write_file("f/firing.json", held_soak)
+    past_entries = run_command("account f").stdout.cut_text("\nUnfinished").0
+    result = resume_to_end()
+    expect result.exit_code == 3 and result.stdout.contains("Cutting the soak short")
+    expect account_file() == past_entries + result.stdout
   })
 }
