@@ -65,6 +65,19 @@ test "a schedule that's missing or wrong ends with 2" {
   })
 }
 
+test "a schedule of over 2,000,000 bytes is refused with 2, and starts nothing" {
+  in_workshop(() => {
+    largest = "{short_file}\n#".pad_end(2_000_000)
+    write_file("large.txt", largest)
+    expect run_command("check large.txt") == run_command("check short.txt")
+
+    write_file("large.txt", "{largest} ")
+    expect run_command(each("check large.txt", "fire large.txt f"))
+      == CommandResult { exit_code: 2, stderr: "kiln: large.txt: it's too large\n" }
+    expect read_file("f/firing.json") is none
+  })
+}
+
 test "check and account end with 1 if they can't print" {
   in_workshop(() => {
     _ = run_command("fire short.txt f --speed 60")

@@ -19,3 +19,18 @@ set -eu
 code=0
 "$PROGRAM" check schedule.txt > /dev/full 2> err || code=$?
 [ "$code" = 1 ] || { echo "with a full disk, expected exit code 1, but got $code"; exit 1; }
+
+# The largest schedule is accepted.
+padding=$((2000000 - $(wc -c < schedule.txt)))
+head -c "$padding" /dev/zero | tr '\0' '#' >> schedule.txt
+"$PROGRAM" check schedule.txt | cmp - out
+
+# A larger one is refused, and the rest of it isn't read, so its writer can't finish.
+mkfifo pipe
+head -c 20000000 /dev/zero > pipe 2> /dev/null &
+writer=$!
+code=0
+"$PROGRAM" check pipe 2> err || code=$?
+if wait "$writer"; then echo "the whole of a schedule that's too large was read"; exit 1; fi
+[ "$code" = 2 ] || { echo "for too large a schedule, expected exit code 2, but got $code"; exit 1; }
+grep -q 'too large' err
