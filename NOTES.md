@@ -1,8 +1,7 @@
 # Notes
 
 ## Open questions
-- **How large may a schedule be?** There's no limit, so an endless one, such as /dev/zero, is read
-  until memory runs out.
+None.
 
 ## Rules that must always hold
 1. Time without readings is never credited as soak time. No reading earns more than 30 s of it.
@@ -39,6 +38,7 @@
   until an outage comes during that one too.
 - A ramp waits for a kiln that can't keep up, so a firing may take longer than its schedule says.
 - A schedule that breaks its own heating limits is refused, and not slowed down.
+- A schedule of over 2,000,000 bytes is refused as too large, without reading the rest.
 - The schedule and limits are saved at the start, so editing the file doesn't change a firing.
 - Within one boot, setting the date changes nothing. After a reboot the date is trusted, unless it
   puts the last reading after the boot. So one that's only a little behind is trusted too.

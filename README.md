@@ -45,7 +45,8 @@ It exits with 0 if the tiles got every soak, 3 if the firing was given up or a s
 
 ## The schedule
 [examples/glaze.txt](examples/glaze.txt) is a whole one. Temperatures are whole °C, and `#` begins a
-comment. The last ramp has to cool the kiln, and every limit but the second has to be given.
+comment. The last ramp has to cool the kiln, and every limit but the second has to be given. The
+file may have up to 2,000,000 bytes.
 
 | Line | Meaning |
 |-|-|

@@ -80,10 +80,15 @@ data Fire {
 
 Options is cli.Cli { command as "COMMAND" }
 
+const max_schedule_bytes = 2_000_000
+
 data BadSchedule { message: Text }
 
 fn read_plan(file: cli.File) -> Plan {
-  text = io.read_text(file.path()) catch e { fail BadSchedule { message: e.unquoted() } }
+  text = io.read_text(file.path(), max_bytes: max_schedule_bytes) catch e {
+    fail BadSchedule { message: e.unquoted() }
+  }
+
   plan_file.parse(text) catch mistake { fail BadSchedule { message: "{file}: {mistake}" } }
 }
 
