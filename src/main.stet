@@ -93,6 +93,9 @@ fn read_plan(file: cli.File) -> Plan {
 }
 
 fn run(command: Command) -> u8 {
+  // Once a firing has its exit code, nothing that becomes of the output changes it.
+  claim every conclude(_) returned exit_code { succeeds and result == exit_code }
+
   match command {
     :check(schedule) => {
       plan = read_plan(schedule)
