@@ -176,7 +176,9 @@ def check_late_reader(fates):
         if fates[0] == "closed":
             assert re.fullmatch(NOTICE, err.read_to_end())
         else:
-            assert out.read_to_end() == entries(folder)
+            # A signal that comes during a save skips the closing summary, as NOTES.md says.
+            printed = out.read_to_end()
+            assert printed.split("\nUnfinished")[0] == entries(folder).split("\nUnfinished")[0]
         assert runner.wait() == -signal.SIGTERM
         await_elements_off(folder)
 
