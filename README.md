@@ -94,9 +94,9 @@ file may have up to 2,000,000 bytes.
   it found no firing. That the file is whole after a kill or a power cut is only tested.
 - **Readings and files.** A reading is always worked out from the kiln's last order, and never made
   up. A runner only reaches a firing's files through an open folder, and never by the folder's name.
-- **Printing.** The code that drives the kiln never prints, and the exit code of a firing that's over
-  is 0 or 3 by how it went. That the task which prints never holds that code up, and gives a reader
-  every entry once, is only tested.
+- **Printing.** The code that drives the kiln never prints. Once it has finished a firing, the exit
+  code is 0 or 3 by how that went, whatever becomes of the output. That the task which prints never
+  holds up the firing, and gives a reader every entry once, is only tested.
 - **Stopping.** Once a runner drives the kiln, it tries to switch the elements off before it ends or
   fails, even if the kiln can't be read. After a kill or a panic, that's left to the kiln.
 
