@@ -7,12 +7,15 @@ None.
 1. Time without readings is never credited as soak time. No reading earns more than 30 s of it.
 2. A revised schedule never asks for faster heating than the potter allows at that temperature.
 3. A firing that has begun its final cooling is never reheated.
-4. Before the final cooling, no soak is cut short unless the firing is given up.
+4. Before the final cooling, no soak is cut short unless the firing is given up, its cone is down,
+   or an outage finds it with the accepted share of its heat work.
 5. A kill or a power cut never loses the firing: the kiln is told nothing that hasn't been saved.
 6. A kiln that nobody is reading switches itself off.
 7. Two runners never drive one kiln.
 8. What becomes of the runner's output never changes the firing.
 9. Restarts can't hold a soak for ever.
+10. Once the cone is down, the kiln's temperature is never raised.
+11. Time without readings earns no heat work, and a kill loses none that was saved.
 
 ## Other rules
 - The kiln is read every 30 s of its time, and its target moves in one step at each reading. A
@@ -25,7 +28,7 @@ None.
   way down, as for a crystalline glaze, is part of it, and an outage can cut that soak short.
 - The limit on time away is for all of a firing's outages together.
 - Before the final cooling, a firing is given up if the time away can't be known, as when the date
-  has plainly gone back after a reboot.
+  has plainly gone back after a reboot, unless it has the accepted share of its cone.
 - Heat lost is measured from the stage's hottest reading, or from the stage's own temperature if
   that's lower. If none was lost, there's no reheat.
 - An outage exactly at a limit is within it. Where the limits overlap, giving up wins.
@@ -36,6 +39,16 @@ None.
 - It's also cut short by an outage during it that leaves the total time away past the limit for
   giving up. An unknown time counts as the least that can have passed. A later soak is still held,
   until an outage comes during that one too.
+- A cone is named just as the list has it, so 06 isn't 6, and 006 is refused.
+- The reading that ends the heating still earns heat work. If it brings the cone down, the account
+  says that, and not that the stage ended. A count can end above 100%.
+- A count exactly at the accepted share is enough. Reaching that share doesn't end the heating
+  by itself, and nor does an outage that the firing can just continue after.
+- If the cone comes down, or an outage ends the heating, with the kiln already too cold for a soak
+  in the final cooling, that soak is cut short, and the firing exits with 3.
+- A firing that's underfired is reported as that, even if a soak in its cooling was cut short too.
+- The opening forecast starts from the kiln's own temperature, but the refusal always goes by 20 °C.
+  A schedule that starts in the final cooling, as after giving up, has no forecast.
 - A ramp waits for a kiln that can't keep up, so a firing may take longer than its schedule says.
 - A schedule that breaks its own heating limits is refused, and not slowed down.
 - A schedule of over 2,000,000 bytes is refused as too large, without reading the rest.
