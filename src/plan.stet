@@ -1,5 +1,6 @@
 // What the potter asked for: the stages of a firing, and the limits to keep while following them.
 import json { Json }
+import ./cone { Aim }
 import ./units { Celsius, Rate, Span }
 
 // The room is at 20 °C, and the kiln's elements can't do much above 1320 °C. A stage outside this
@@ -32,6 +33,7 @@ pub type Plan {
   pub readonly stages: List<Stage>,
   pub readonly limits: Limits,
   pub readonly cooling_stage: Size,  // where the final cooling begins
+  pub readonly aim: Aim? = none,
 }
   // These are tested as a saved plan is read.
   claim are_stages_sound(@stages) and @limits.cover_every_temperature()
@@ -65,13 +67,15 @@ fn falls_for_good(stages: [Stage], at: Size) -> Bool {
 }
 
 // Returns none if the stages have no final cooling.
-pub fn Plan.of(stages: [Stage], limits: Limits) -> Plan? {
+pub fn Plan.of(stages: [Stage], limits: Limits, aim: Aim? = none) -> Plan? {
   proved require are_stages_sound(stages) and limits.cover_every_temperature()
   claim (result is none) == every at in 0..stages.size { not falls_for_good(stages, at) }
-  claim if result is some(plan) { plan.stages == stages and plan.limits == limits }
+  claim if result is some(plan) {
+    plan.stages == stages and plan.limits == limits and plan.aim == aim
+  }
 
   for at in 0..stages.size {
-    if falls_for_good(stages, at) { return Plan { stages, limits, cooling_stage: at } }
+    if falls_for_good(stages, at) { return Plan { stages, limits, cooling_stage: at, aim } }
   }
 
   none

@@ -1,5 +1,6 @@
 // Reads the potter's schedule file. README.md describes its lines.
 import time
+import ./cone { Aim, Cone, Share }
 import ./course { is_allowed }
 import ./plan {
   Allowance, Band, Limits, Plan, Stage, are_stages_sound, highest_stage, highest_temperature,
@@ -28,6 +29,7 @@ type Draft {
   continue_within: Allowance? = none,
   reheat_rate: Rate? = none,
   give_up_past: Allowance? = none,
+  aim: Aim? = none,
 }
   claim are_stages_sound(@stages)
 
@@ -43,10 +45,13 @@ pub fn parse(text: Str) -> Plan {
 
   limits = draft.limits()
   draft.check_ramps(limits)
-  Plan.of(draft.stages, limits) else fail Mistake {
+  plan = Plan.of(draft.stages, limits, draft.aim) else fail Mistake {
     line: none,
     problem: "the last ramp has to cool the kiln, as in 'ramp to 80 at 100/h'",
   }
+
+  if plan.aim is not none { draft.check_no_dips(plan) }
+  plan
 }
 
 fn Draft.add(edit self, words: [Str], line: Int) {
@@ -83,6 +88,10 @@ fn Draft.add(edit self, words: [Str], line: Int) {
     ["reheat", "at", rate] => set_once(edit @reheat_rate, parse_rate(rate))
     ["give", "up", "past", degrees, "degrees", "or", length] => {
       set_once(edit @give_up_past, parse_allowance(degrees, length))
+    }
+    ["fire", "to", "cone", number, "and", "accept", share] => {
+      if @aim is not none { fail BadLine { problem: "the cone has already been given" } }
+      @aim = Aim { cone: parse_cone(number), accepted: parse_share(share) }
     }
     [first, ..] => fail BadLine { problem: "expected {example_of(first)}" }
   }
@@ -126,6 +135,18 @@ fn Draft.check_ramps(self, limits: Limits) {
   }
 }
 
+// A cone skips to the final cooling, so it would skip any fall that comes before that.
+fn Draft.check_no_dips(self, plan: Plan) {
+  for at in 1..plan.cooling_stage {
+    if plan.stages[at].temperature < plan.stages[at - 1].temperature {
+      fail Mistake {
+        line: @stage_lines[at],
+        problem: "a cone forbids a falling ramp before the final cooling",
+      }
+    }
+  }
+}
+
 // Says whether the potter allows each stage's rate, all the way up from the stage before it.
 spec fn keeps_limits(stages: [Stage], limits: Limits) -> Bool {
   every at, stage in stages {
@@ -148,6 +169,7 @@ table example_of(first_word: Str) -> Str {
   "continue"  => "a line like 'continue within 15 degrees and 10m'"
   "reheat"    => "a line like 'reheat at 60/h'"
   "give"      => "a line like 'give up past 300 degrees or 3h'"
+  "fire"      => "a line like 'fire to cone 6 and accept 90%'"
   else        => "ramp, soak, heat, tolerance, continue, reheat or give up"
 }
 
@@ -183,4 +205,18 @@ fn parse_time(word: Str) -> Span {
 
 fn parse_allowance(degrees: Str, length: Str) -> Allowance {
   Allowance { degrees: parse_degrees(degrees, 0, highest_temperature), time: parse_time(length) }
+}
+
+fn parse_cone(word: Str) -> Cone {
+  Cone.all.first_where(cone => cone.number == word) else fail BadLine {
+    problem: "expected a cone from 06 to 01 or from 1 to 10, but found '{word}'",
+  }
+}
+
+fn parse_share(word: Str) -> Share {
+  if word.strip_suffix("%")?.parse_digits(10) is some(number) and Share.of(number) is some(share) {
+    return share
+  }
+
+  fail BadLine { problem: "expected a share from 50% to 100%, but found '{word}'" }
 }

@@ -101,3 +101,47 @@ test "a damaged file is read or refused, and never panics" (position: u16, new_b
   if new_byte is some(byte) { bytes[at] = byte } else { bytes.truncate(at) }
   _ = complaint(bytes.utf8_lossy())
 }
+
+test "each cone is read with its own temperature" {
+  cones = """
+    06:998 05:1031 04:1063 03:1086 02:1102 01:1119 1:1137 2:1142 3:1152 4:1162 5:1186 6:1222 7:1239
+    8:1249 9:1260 10:1285
+    """.words()
+    .list()
+  (number, degrees) = cones[each(0..cones.size)].cut(':')
+  accepted = each(50, 100)
+  stages = "ramp to 1320 at 60/h\nramp to 80 at 99/h"
+  aim = plan_with("fire to cone {number} and accept {accepted}%\n{stages}").aim
+    else panic("the schedule has a cone")
+  expect degrees == units.degrees_text(aim.cone.temperature) and aim.accepted == accepted
+  expect Cone.all.size == cones.size and glaze().aim is none
+}
+
+test "any other cone is refused" {
+  word = each("07", "0", "11", "010", "006", "+6", "six")
+  expect complaint("\nfire to cone {word} and accept 90%")
+    == "line 2: expected a cone from 06 to 01 or from 1 to 10, but found '{word}'"
+}
+
+test "any other share is refused" {
+  word = each("49%", "101%", "90", "90.5%", "+90%", "%", "99999999999999999999%")
+  expect complaint("\nfire to cone 6 and accept {word}")
+    == "line 2: expected a share from 50% to 100%, but found '{word}'"
+}
+
+test "a cone is given in full, and only once" {
+  line = "fire to cone 6 and accept 90%"
+  expect complaint("fire to cone 6") == "line 1: expected a line like '{line}'"
+  expect complaint("{line}\n{line}") == "line 2: the cone has already been given"
+}
+
+test "a cone forbids a fall before the final cooling, however slight or early" {
+  (stages, line) = each(
+    ("ramp to 1220 at 60/h\nsoak 20m\nramp to 1050 at 150/h\nramp to 1100 at 100/h", 3),
+    ("ramp to 100 at 60/h\nramp to 99 at 60/h\nramp to 1250 at 60/h", 2),
+  )
+  text = "{stages}\nramp to 80 at 100/h\n{limit_lines}"
+  expect complaint(text) == "none"
+  expect complaint("{text}\nfire to cone 6 and accept 90%")
+    == "line {line}: a cone forbids a falling ramp before the final cooling"
+}
