@@ -1,6 +1,8 @@
 // Puts schedules and firings into words for the potter.
+import ./cone { percent }
 import ./course { Course, Step }
 import ./firing { Event, Firing, Resumption }
+import ./forecast { Forecast }
 import ./outage { Outage, Reason }
 import ./plan { Allowance, Plan }
 import ./units { Celsius, Span, degrees_text, time_text }
@@ -112,6 +114,22 @@ fn indented(course: Course, plan: Plan) -> List<Text> {
   steps = course.schedule(plan)
   if steps.is_empty() { return [] }
   schedule_lines(steps).map(line => "  {line}")
+}
+
+// Returns the lines of the schedule from here on, and then when any cone is due.
+pub fn schedule_with_forecast(course: Course, plan: Plan, heat_work: Span) -> List<Text> {
+  steps = course.schedule(plan)
+  if steps.is_empty() { return [] }
+  lines = schedule_lines(steps)
+  aim = plan.aim else return lines
+  if course.is_cooling(plan) { return lines }
+
+  outlook = match Forecast.of(steps, plan, aim.cone, heat_work) {
+    :due(stage, after) => "is due in stage {stage + 1}, after about {time_text(after.round_up(1m))}"
+    :falls_short(most) => "only gets to {percent(most)}%"
+  }
+
+  lines + ["cone {aim.cone.number} {outlook}"]
 }
 
 // Returns a line for each step, and one for the time that they take.

@@ -98,9 +98,8 @@ fn run(command: Command) -> u8 {
 
   match command {
     :check(schedule) => {
-      plan = read_plan(schedule)
-      steps = Course { target: units.room }.schedule(plan)
-      io.write_stdout(account.schedule_lines(steps).join("\n") + "\n")
+      lines = account.schedule_with_forecast(Course { target: units.room }, read_plan(schedule), 0s)
+      io.write_stdout(lines.join("\n") + "\n")
       0
     }
     :fire(schedule, folder, Fire { speed }) => {

@@ -6,7 +6,7 @@ import server/scenarios {
   CommandResult, main_host, move_clock, read_file, remove_file, run_command, set_disk_fault,
   start_command, wait, write_file,
 }
-import ./samples { glaze_file, limit_lines }
+import ./samples { cone_line, glaze_file, limit_lines }
 
 with scenarios
 
@@ -652,5 +652,99 @@ test "an older firing that's held in a soak past the limit is moved on by its ne
     result = resume_to_end()
     expect result.exit_code == 3 and result.stdout.contains("Cutting the soak short")
     expect account_file() == past_entries + result.stdout
+  })
+}
+
+// Runs a command on cone.txt, which holds this schedule.
+fn run_on(schedule: Str, command: Str = "check cone.txt") -> CommandResult {
+  write_file("cone.txt", schedule)
+  run_command(command)
+}
+
+test "check shows every step of a schedule with a cone, and then when the cone is due" {
+  glaze = glaze_file.utf8_lossy()
+  bisque = "fire to cone 06 and accept 100%  # a bisque cone, and not cone 6"
+  in_workshop(() => {
+    steps = run_command("check glaze.txt").stdout
+    expect run_on("{glaze}{cone_line}")
+      == CommandResult { stdout: "{steps}cone 6 is due in stage 4, after about 10h53m\n" }
+    expect run_on("{bisque}\n{glaze}")
+      == CommandResult { stdout: "{steps}cone 06 is due in stage 3, after about 8h35m\n" }
+  })
+}
+
+// Adds the glaze's limits, without its slow band.
+fn with_plain_limits(lines: Str) -> Text {
+  "{lines}\n{limit_lines.replace("heat at most 60/h from 540 to 600\n", "")}"
+}
+
+test "the cone may be due with stages of heating still to come" {
+  schedule = with_plain_limits("""
+    ramp to 1200 at 120/h
+    soak 1h
+    ramp to 1270 at 50/h
+    soak 15m
+    ramp to 1300 at 30/h
+    soak 1h
+    ramp to 100 at 150/h
+    fire to cone 10 and accept 50%
+    """)
+  stdout = """
+    stage 1: heat from 20 to 1200 °C at 120/h
+    stage 2: soak at 1200 °C for 1h
+    stage 3: heat from 1200 to 1270 °C at 50/h
+    stage 4: soak at 1270 °C for 15m
+    stage 5: heat from 1270 to 1300 °C at 30/h
+    stage 6: soak at 1300 °C for 1h
+    stage 7: cool from 1300 to 100 °C at 150/h
+    about 22h29m in all
+    cone 10 is due in stage 4, after about 12h27m
+
+    """
+  in_workshop(() => { expect run_on(schedule) == CommandResult { stdout } })
+}
+
+test "a forecast leaves out the final cooling, and is refused only below the accepted share" {
+  schedule = with_plain_limits("""
+    ramp to 1100 at 150/h
+    ramp to 1204 at 60/h
+    soak 22m
+    ramp to 1190 at 150/h
+    soak 2h
+    ramp to 80 at 100/h
+    fire to cone 6 and accept 91%
+    """)
+  stdout = """
+    stage 1: heat from 20 to 1100 °C at 150/h
+    stage 2: heat from 1100 to 1204 °C at 60/h
+    stage 3: soak at 1204 °C for 22m
+    stage 4: cool from 1204 to 1190 °C at 150/h
+    stage 5: soak at 1190 °C for 2h
+    stage 6: cool from 1190 to 80 °C at 100/h
+    about 22h30m in all
+    cone 6 only gets to 91%
+
+    """
+  in_workshop(() => {
+    expect run_on(schedule) == CommandResult { stdout }
+    stderr = "kiln: cone.txt: cone 6 only gets to 91%, which is below the accepted share\n"
+    expect run_on(schedule.replace("91%", "92%"), each("check cone.txt", "fire cone.txt f"))
+      == CommandResult { exit_code: 2, stderr }
+    expect read_file("f/firing.json") is none
+  })
+}
+
+test "a wrong cone or share, or a dip with a cone, ends with 2 and starts nothing" {
+  glaze = glaze_file.utf8_lossy()
+  dip = "ramp to 1220 at 100/h\nsoak 20m\nramp to 1050 at 150/h\nramp to 1100 at 100/h\nsoak 2h"
+  (schedule, problem) = each(
+    ("{glaze}fire to cone 07 and accept 90%", "line 17: expected a cone"),
+    ("{glaze}fire to cone 6 and accept 49%", "line 17: expected a share"),
+    (with_plain_limits("{dip}\nramp to 80 at 100/h\n{cone_line}"), "line 3: a cone forbids"),
+  )
+  in_workshop(() => {
+    result = run_on(schedule, each("check cone.txt", "fire cone.txt f"))
+    expect result.exit_code == 2 and result.stdout == "" and result.stderr.contains(problem)
+    expect read_file("f/firing.json") is none
   })
 }

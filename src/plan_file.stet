@@ -1,7 +1,8 @@
 // Reads the potter's schedule file. README.md describes its lines.
 import time
-import ./cone { Aim, Cone, Share }
-import ./course { is_allowed }
+import ./cone { Aim, Cone, Share, percent }
+import ./course { Course, is_allowed }
+import ./forecast { Forecast }
 import ./plan {
   Allowance, Band, Limits, Plan, Stage, are_stages_sound, highest_stage, highest_temperature,
   lowest_stage,
@@ -50,7 +51,11 @@ pub fn parse(text: Str) -> Plan {
     problem: "the last ramp has to cool the kiln, as in 'ramp to 80 at 100/h'",
   }
 
-  if plan.aim is not none { draft.check_no_dips(plan) }
+  if plan.aim is some(aim) {
+    draft.check_no_dips(plan)
+    check_forecast(plan, aim)
+  }
+
   plan
 }
 
@@ -144,6 +149,14 @@ fn Draft.check_no_dips(self, plan: Plan) {
         problem: "a cone forbids a falling ramp before the final cooling",
       }
     }
+  }
+}
+
+fn check_forecast(plan: Plan, aim: Aim) {
+  steps = Course { target: units.room }.schedule(plan)
+  if Forecast.of(steps, plan, aim.cone, 0s) is :falls_short(most) and not aim.accepts(most) {
+    reached = "cone {aim.cone.number} only gets to {percent(most)}%"
+    fail Mistake { line: none, problem: "{reached}, which is below the accepted share" }
   }
 }
 

@@ -21,6 +21,11 @@ pub const reading_interval = 30s
 // Two readings that are further apart than this have an outage between them.
 pub const longest_gap = 2m
 
+// Rounds to the microsecond. Like all arithmetic on times, it stops at about 36,000 years.
+pub fn span_of(seconds: F64) -> Span {
+  (seconds * 1e6).round().to_int_clamped(0, Int.max_value()) * 1us
+}
+
 // Shows a temperature to the nearest tenth of a degree, as in "573" or "1104.6".
 pub fn degrees_text(degrees: Degrees) -> Text {
   rounded = degrees.round(1, :half_up) else panic("a temperature is far from overflowing")
