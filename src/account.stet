@@ -1,5 +1,5 @@
 // Puts schedules and firings into words for the potter.
-import ./cone { percent }
+import ./cone { Cone, percent }
 import ./course { Course, Step }
 import ./firing { Event, Firing, Resumption }
 import ./forecast { Forecast }
@@ -38,8 +38,17 @@ pub fn summary(firing: Firing) -> Text {
     some(:given_up) => "Given up, and cooled after {age}."
   }
 
-  if outages == 0 { return "\n{state}\n" }
-  "\n{state}\n{outages.with_noun("outage", "outages")}, with {time_text(firing.time_away)} away.\n"
+  var text = "\n{state}\n"
+  if firing.plan.aim is some(aim) { text.add("{heat_work_line(firing.heat_work, aim.cone)}\n") }
+  if outages > 0 {
+    text.add("{outages.with_noun("outage", "outages")}, with {time_text(firing.time_away)} away.\n")
+  }
+
+  text
+}
+
+fn heat_work_line(heat_work: Span, cone: Cone) -> Text {
+  "Heat work: {percent(heat_work)}% of cone {cone.number}."
 }
 
 fn event_lines(event: Event, plan: Plan) -> List<Text> {

@@ -1,4 +1,4 @@
-import ./samples { plan_with }
+import ./samples { cone_glaze, plan_with }
 import ./stamp { Elapsed }
 
 const stages = """
@@ -125,4 +125,25 @@ test "a soak that time away cuts short is explained, and left out of the revised
 test "an unfinished firing says where it stands" {
   expect summary(fired_for(65m))
     == "\nUnfinished after 1h5m, at 140 °C in stage 2 with 4m30s of 20m soaked.\n"
+}
+
+fn cone_glaze_after(time: Duration) -> Firing {
+  var firing = Firing.start(cone_glaze(), 20)
+  follow_for(edit firing, time)
+  firing
+}
+
+test "with a cone, the summary's second line is the heat work" {
+  expect summary(cone_glaze_after(0s))
+    == "\nUnfinished after 0s, at 20 °C in stage 1.\nHeat work: 0% of cone 6.\n"
+
+  var firing = cone_glaze_after(650m)
+  firing.resume(1220, Elapsed { time: 1m })
+  expect summary(firing) == """
+
+    Unfinished after 10h51m, at 1220 °C in stage 4 with 9m of 20m soaked.
+    Heat work: 87% of cone 6.
+    1 outage, with 1m away.
+
+    """
 }

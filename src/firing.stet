@@ -36,6 +36,7 @@ pub type Firing {
   pub readonly age: Span,             // at the last reading
   pub readonly events: List<Event>,
   pub readonly time_away: Span = 0s,
+  pub readonly heat_work: Span = 0s,  // toward the plan's cone, if it has one
   // Outages are measured from the stage's hottest reading, so a run of small losses adds up.
   hottest: Celsius,
 }
@@ -139,7 +140,9 @@ pub fn Firing.follow(edit self, temperature: Celsius, elapsed: Span) {
   stage = @plan.stages[@course.stage]
   was_there = @plan.limits.is_at(@temperature, stage.temperature)
   is_there = @plan.limits.is_at(temperature, stage.temperature)
+  earned_work = @work_in_reading(temperature, elapsed)
   @take_reading(temperature, elapsed)
+  @heat_work += earned_work
   if stage.soak is not none and was_there and is_there {
     @course.soaked += min(elapsed, reading_interval)
   }
@@ -253,6 +256,12 @@ pub fn Firing.resume(edit self, temperature: Celsius, away: Elapsed) {
 
   // Otherwise a runner that kept dying before its second reading would hold the kiln where it is.
   if facts.was_cooling and not @is_over() { @course.steer(@plan, temperature, away.time) }
+}
+
+fn Firing.work_in_reading(self, temperature: Celsius, elapsed: Span) -> Span {
+  aim = @plan.aim else return 0s
+  if @is_cooling() { return 0s }
+  aim.cone.work(min(@temperature, temperature), min(elapsed, reading_interval))
 }
 
 fn Firing.take_reading(edit self, temperature: Celsius, elapsed: Span) {

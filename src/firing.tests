@@ -250,3 +250,44 @@ test "cutting short a soak that's the last stage ends the firing" {
   expect firing.after_outage(90, 4h) == :cut_soak_short
   expect account.whole(firing).contains("but a soak in the final cooling was cut short.")
 }
+
+// Returns a firing that has just begun at this temperature, in a plan with the given heating.
+fn cone_6_from(temperature: Celsius, heating: Str, accepted: Int = 50) -> Firing {
+  cooling = "ramp to 1000 at 150/h\nsoak 30m\nramp to 80 at 100/h"
+  plan = plan_with("{heating}\n{cooling}\nfire to cone 6 and accept {accepted}%")
+  Firing.start(plan, temperature)
+}
+
+test "a reading earns heat work for the time since the last, up to 30 s, at the cooler of the two" {
+  cases: List<(Celsius, Celsius, Span, Span)> = [
+    (1222, 1222, 29s, 29s),
+    (1222, 1222, 30s, 30s),
+    (1222, 1222, 2m, 30s),
+    (1204, 1222, 30s, 15s),
+    (1222, 1204, 30s, 15s),
+    (1240, 1258, 30s, 1m),
+  ]
+  (before, after, elapsed, earned) = cases[each(0..cases.size)]
+  var firing = cone_6_from(before, "ramp to 1260 at 60/h")
+  firing.follow(after, elapsed)
+  expect firing.heat_work == earned
+}
+
+test "an outage earns no heat work and loses none, and the reheat after it counts" {
+  var firing = cone_6_from(1222, "ramp to 1222 at 60/h\nsoak 1h")
+  firing.follow(1222, 30s)
+  expect firing.after_outage(1222, each(1s, 30s, 9m)) == :carry_on and firing.heat_work == 30s
+  expect firing.after_outage(1186, 20m) == :reheat and firing.heat_work == 30s
+  firing.follow(1187, 30s)
+  expect firing.heat_work == 37.5s
+}
+
+test "the reading that ends the heating is the last to earn heat work" {
+  var firing = cone_6_from(1222, "ramp to 1222 at 60/h\nsoak 1m")
+  firing.follow_until(now => now.is_cooling())
+  expect firing.heat_work == 90s
+  firing.follow_until(now => now.is_over())
+  expect firing.heat_work == 90s
+}
+
+test "a firing without a cone counts nothing" { expect glaze_at_stage(5).heat_work == 0s }
