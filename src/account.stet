@@ -56,7 +56,15 @@ fn event_lines(event: Event, plan: Plan) -> List<Text> {
     :started => ["Started. The schedule:"] + indented(Course { target: event.temperature }, plan)
     :stage_ended(stage, soaked) => [stage_end_text(stage, soaked, event.temperature, plan)]
     :resumed(resumption) => resumption_lines(resumption, plan)
+    :cone_down(last_course, revised) => {
+      news = "Cone {cone_of(plan).number} is down, in {place_text(last_course, plan)}."
+      [news] + indented(revised, plan)
+    }
   }
+}
+
+fn cone_of(plan: Plan) -> Cone {
+  plan.aim?.cone else panic("only a firing with a cone has an event about one")
 }
 
 fn stage_end_text(stage: Size, soaked: Span, reading: Celsius, plan: Plan) -> Text {

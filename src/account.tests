@@ -1,4 +1,4 @@
-import ./samples { cone_glaze, plan_with }
+import ./samples { cone_glaze, cone_line, plan_with }
 import ./stamp { Elapsed }
 
 const stages = """
@@ -144,6 +144,40 @@ test "with a cone, the summary's second line is the heat work" {
     Unfinished after 10h51m, at 1220 °C in stage 4 with 9m of 20m soaked.
     Heat work: 87% of cone 6.
     1 outage, with 1m away.
+
+    """
+}
+
+// Returns the first line of the entry that ends the heating, for a kiln that starts at 1222 °C.
+fn cone_entry(heating: Str, before: fn(edit Firing)) -> Text {
+  plan = plan_with("{heating}\nramp to 80 at 100/h\n{cone_line}")
+  var firing = Firing.start(plan, 1222)
+  before(edit firing)
+  while not firing.is_cooling() { firing.follow(firing.course.target, 30s) }
+  event_lines(firing.events[firing.events.size - 1], plan)[0]
+}
+
+test "the cone may come down on a ramp, in a reheat, or just as a stage would have ended" {
+  expect cone_entry("ramp to 1300 at 60/h", _ => {}) == "Cone 6 is down, in stage 1."
+  expect cone_entry("ramp to 1222 at 60/h\nsoak 25m30s", _ => {})
+    == "Cone 6 is down, in stage 2 with 25m30s of 25m30s soaked."
+
+  reheated = cone_entry("ramp to 1222 at 60/h\nsoak 1h", firing => {
+    follow_for(edit firing, 20m)
+    firing.resume(1170, Elapsed { time: 15m })
+  })
+
+  expect reheated == "Cone 6 is down, in stage 2 with 19m30s of 1h soaked."
+}
+
+test "the entry for the cone gives the revised schedule" {
+  firing = cone_glaze_after(11h)
+  expect entries(firing.events.last_items(1), firing.plan) == """
+     10:53    1220 °C  Cone 6 is down, in stage 4 with 12m30s of 20m soaked.
+                         stage 5: cool from 1220 to 1000 °C at 150/h
+                         stage 6: soak at 1000 °C for 30m
+                         stage 7: cool from 1000 to 80 °C at 100/h
+                         about 11h10m in all
 
     """
 }

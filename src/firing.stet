@@ -3,6 +3,7 @@
 part history
 
 import json { Json }
+import ./cone { full_work }
 import ./course { Course, is_allowed_rise, may_end_at }
 import ./outage { Decision, Outage }
 import ./plan { Plan }
@@ -11,7 +12,11 @@ import ./units { Celsius, Span, longest_gap, reading_interval }
 
 pub data Event { at: Span, temperature: Celsius, what: Happening }
 
-pub type Happening = started | stage_ended(stage: Size, soaked: Span) | resumed(Resumption)
+pub type Happening =
+  | started
+  | stage_ended(stage: Size, soaked: Span)
+  | resumed(Resumption)
+  | cone_down(last_course: Course, revised: Course)
 
 pub data Resumption {
   last_temperature: Celsius,
@@ -48,6 +53,7 @@ pub type Firing {
   claim @course.is_given_up == @events.any(event => event.what.gives_up())
   claim @time_away == total_away(@events)
   claim @temperature <= @hottest
+  claim @heat_work < full_work or @course.stage >= @plan.cooling_stage
 
 pub Firing is Json
 
@@ -56,6 +62,7 @@ fn Happening.names_stage_below(self, count: Size) -> Bool {
     :started => true
     :stage_ended(stage, _) => stage < count
     :resumed(resumption) => resumption.last_course.stage < count
+    :cone_down(last_course, _) => last_course.stage < count
   }
 }
 
@@ -140,13 +147,20 @@ pub fn Firing.follow(edit self, temperature: Celsius, elapsed: Span) {
   stage = @plan.stages[@course.stage]
   was_there = @plan.limits.is_at(@temperature, stage.temperature)
   is_there = @plan.limits.is_at(temperature, stage.temperature)
-  earned_work = @work_in_reading(temperature, elapsed)
+  heat_work = @heat_work + @work_in_reading(temperature, elapsed)
   @take_reading(temperature, elapsed)
-  @heat_work += earned_work
   if stage.soak is not none and was_there and is_there {
     @course.soaked += min(elapsed, reading_interval)
   }
 
+  // This comes before any stage can end, since the cone takes the place of that.
+  if heat_work >= full_work and not @is_cooling() {
+    revised = Course { stage: @plan.cooling_stage, target: temperature }
+    @events.push(Event { at: @age, temperature, what: :cone_down(@course, revised) })
+    @course = revised
+  }
+
+  @heat_work = heat_work
   @pass_done_stages()
   if not @is_over() { @course.steer(@plan, temperature, elapsed) }
 }

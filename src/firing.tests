@@ -291,3 +291,29 @@ test "the reading that ends the heating is the last to earn heat work" {
 }
 
 test "a firing without a cone counts nothing" { expect glaze_at_stage(5).heat_work == 0s }
+
+test "the cone is down at the reading that brings the count to exactly 100%" {
+  var firing = cone_6_from(1222, "ramp to 1222 at 60/h\nsoak 1h\nramp to 1250 at 60/h\nsoak 1h")
+  for _ in 0..51 { firing.follow(1222, 30s) }
+  firing.follow(1222, 30s - 1us)
+  expect not firing.is_cooling()
+
+  firing.follow(1222, 1us)
+  expect firing.events.last()?.what is some(:cone_down(_, _)) and not firing.course.is_given_up
+  expect firing.first_steps(2) == """
+    stage 5: cool from 1222 to 1000 °C at 150/h
+    stage 6: soak at 1000 °C for 30m
+    """
+
+  firing.follow_until(now => now.is_over())
+  expect firing.heat_work == 26m
+  expect firing.events.any(event => event.what == :stage_ended(5, 30m))
+}
+
+test "the cooling begins from where the kiln is, even if that's far from its target" {
+  reading = Celsius(each(1230, 1300))
+  var firing = cone_6_from(1260, "ramp to 1260 at 60/h\nsoak 1h")
+  for _ in 0..12 { firing.follow(1260, 30s) }  // This makes 99.7%.
+  firing.follow(reading, 30s)
+  expect firing.is_cooling() and firing.course.target == reading - 1.25
+}

@@ -12,14 +12,23 @@ fn Event.follows(self, earlier: Event, plan: Plan) -> Bool {
     }
     :resumed(Resumption { last_course, outage, revised, .. }) => {
       is_revision = if @what.gives_up() {
-        last_course.stage < revised.stage == plan.cooling_stage and revised.soaked == 0s
+        skips_to_cooling(last_course, revised, plan)
       } else {
         revised.stage == last_course.stage and revised.soaked == last_course.soaked
       }
 
       is_revision and earlier.leads_to(last_course.stage, last_course.soaked, outage.away.time, @at)
     }
+    :cone_down(last_course, revised) => {
+      plan.aim is not none
+        and skips_to_cooling(last_course, revised, plan)
+        and earlier.leads_to(last_course.stage, last_course.soaked, 0s, @at)
+    }
   }
+}
+
+fn skips_to_cooling(last_course: Course, revised: Course, plan: Plan) -> Bool {
+  last_course.stage < revised.stage == plan.cooling_stage and revised.soaked == 0s
 }
 
 // Says whether the firing can stand here at the time `at`, with no event since this one. It's in
@@ -35,6 +44,7 @@ fn Happening.is_followed_by(self, stage: Size) -> Bool {
     :started => stage == 0
     :stage_ended(ended, _) => stage - 1 == ended
     :resumed(resumption) => stage == resumption.revised.stage
+    :cone_down(_, revised) => stage == revised.stage
   }
 }
 
@@ -64,5 +74,6 @@ proof fn every_stage_ended(firing: Firing, latest: Size, reached: Size) {
     :started => {}
     :stage_ended(stage, _) => every_stage_ended(firing, latest - 1, stage)
     :resumed(_) => every_stage_ended(firing, latest - 1, reached)
+    :cone_down(_, _) => {}
   }
 }
