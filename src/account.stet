@@ -1,5 +1,5 @@
 // Puts schedules and firings into words for the potter.
-import ./cone { Cone, percent }
+import ./cone { Cone, full_work, percent }
 import ./course { Course, Step }
 import ./firing { Event, Firing, Resumption }
 import ./forecast { Forecast }
@@ -53,12 +53,14 @@ fn heat_work_line(heat_work: Span, cone: Cone) -> Text {
 
 fn event_lines(event: Event, plan: Plan) -> List<Text> {
   match event.what {
-    :started => ["Started. The schedule:"] + indented(Course { target: event.temperature }, plan)
+    :started => {
+      ["Started. The schedule:"] + indented(Course { target: event.temperature }, plan, 0s)
+    }
     :stage_ended(stage, soaked) => [stage_end_text(stage, soaked, event.temperature, plan)]
     :resumed(resumption) => resumption_lines(resumption, plan)
     :cone_down(last_course, revised) => {
       news = "Cone {cone_of(plan).number} is down, in {place_text(last_course, plan)}."
-      [news] + indented(revised, plan)
+      [news] + indented(revised, plan, full_work)
     }
   }
 }
@@ -100,11 +102,15 @@ fn resumption_lines(resumption: Resumption, plan: Plan) -> List<Text> {
     :give_up(reason) => "Giving up: {reason_text(reason, outage, plan.limits.give_up_past)}."
   }
 
-  [
+  var lines: List<Text> = [
     "OUTAGE: no readings for {away}.",
     "It was at {degrees_text(last_temperature)} °C, in {place_text(last_course, plan)}.",
-    verdict,
-  ] + indented(resumption.way_on(), plan)
+  ]
+  if plan.aim is some(aim) and not outage.was_cooling {
+    lines.push(heat_work_line(outage.heat_work, aim.cone))
+  }
+
+  lines + [verdict] + indented(resumption.way_on(), plan, outage.heat_work)
 }
 
 fn reason_text(reason: Reason, outage: Outage, limit: Allowance) -> Text {
@@ -127,10 +133,8 @@ fn place_text(course: Course, plan: Plan) -> Text {
   "{name} with {time_text(course.soaked)} of {time_text(length)} soaked"
 }
 
-fn indented(course: Course, plan: Plan) -> List<Text> {
-  steps = course.schedule(plan)
-  if steps.is_empty() { return [] }
-  schedule_lines(steps).map(line => "  {line}")
+fn indented(course: Course, plan: Plan, heat_work: Span) -> List<Text> {
+  schedule_with_forecast(course, plan, heat_work).map(line => "  {line}")
 }
 
 // Returns the lines of the schedule from here on, and then when any cone is due.

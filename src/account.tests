@@ -181,3 +181,41 @@ test "the entry for the cone gives the revised schedule" {
 
     """
 }
+
+test "with a cone, an outage gives the heat work so far, and each schedule has its forecast" {
+  var firing = cone_glaze_after(650m)
+  expect entries(firing.events[..1], firing.plan).ends_with("""
+    about 22h10m in all
+                         cone 6 is due in stage 4, after about 10h53m
+
+    """)
+
+  firing.resume(1132, Elapsed { time: 20m })
+  follow_for(edit firing, 24h)  // The entry is as it was at the time.
+  expect entries(firing.events[4..5], firing.plan) == """
+     11:10    1132 °C  OUTAGE: no readings for 20m.
+                       It was at 1220 °C, in stage 4 with 9m of 20m soaked.
+                       Heat work: 87% of cone 6.
+                       Reheating gently: it lost 88 degrees.
+                         stage 4: heat from 1132 to 1220 °C at 80/h
+                         stage 4: soak at 1220 °C for 11m
+                         stage 5: cool from 1220 to 1000 °C at 150/h
+                         stage 6: soak at 1000 °C for 30m
+                         stage 7: cool from 1000 to 80 °C at 100/h
+                         about 12h27m in all
+                         cone 6 is due in stage 4, after about 36m
+
+    """
+}
+
+test "giving up has no forecast, and an outage in the final cooling says nothing of the cone" {
+  (time_fired, verdict, mentions) = each(
+    (650m, "Heat work: 87% of cone 6.\n                   Giving up: ", 1),
+    (11h, "in stage 5.\n                   Cooling on from here", 0),
+  )
+  var firing = cone_glaze_after(time_fired)
+  told = firing.events.size
+  firing.resume(1100, Elapsed { time: 4h })
+  words = entries(firing.events[told..], firing.plan)
+  expect words.contains(verdict) and words.count("cone") == mentions
+}

@@ -54,6 +54,7 @@ pub type Firing {
   claim @time_away == total_away(@events)
   claim @temperature <= @hottest
   claim @heat_work < full_work or @course.stage >= @plan.cooling_stage
+  claim every event in @events { event.what.least_heat_work() <= @heat_work }
 
 pub Firing is Json
 
@@ -243,6 +244,7 @@ pub fn Firing.resume(edit self, temperature: Celsius, away: Elapsed) {
     total_away: @time_away + away.time,
     heat_lost: needed - temperature,
     was_cooling: @is_cooling(),
+    heat_work: @heat_work,
   }
 
   decision = outage.decide(facts, was_soaking: current.soak is not none, @plan.limits)

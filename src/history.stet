@@ -17,7 +17,9 @@ fn Event.follows(self, earlier: Event, plan: Plan) -> Bool {
         revised.stage == last_course.stage and revised.soaked == last_course.soaked
       }
 
-      is_revision and earlier.leads_to(last_course.stage, last_course.soaked, outage.away.time, @at)
+      is_revision
+        and (outage.heat_work < full_work or last_course.stage >= plan.cooling_stage)
+        and earlier.leads_to(last_course.stage, last_course.soaked, outage.away.time, @at)
     }
     :cone_down(last_course, revised) => {
       plan.aim is not none
@@ -50,6 +52,15 @@ fn Happening.is_followed_by(self, stage: Size) -> Bool {
 
 fn Happening.soaked_after(self) -> Span {
   if self is :resumed(resumption) { resumption.revised.soaked } else { 0s }
+}
+
+// Returns the heat work that the firing must have had by this event.
+fn Happening.least_heat_work(self) -> Span {
+  match self {
+    :started | :stage_ended(_, _) => 0s
+    :resumed(resumption) => resumption.outage.heat_work
+    :cone_down(_, _) => full_work
+  }
 }
 
 fn Happening.gives_up(self) -> Bool {

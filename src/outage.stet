@@ -8,6 +8,7 @@ pub data Outage {
   total_away: Span,    // in the whole firing, with this outage
   heat_lost: Degrees,  // how far the kiln is below what the stage had reached, and still needs
   was_cooling: Bool,
+  heat_work: Span = 0s,  // counted before it
 }
 
 pub type Decision = carry_on | reheat | keep_cooling | cut_soak_short | give_up(Reason)
