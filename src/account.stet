@@ -48,8 +48,10 @@ pub fn summary(firing: Firing) -> Text {
 }
 
 fn heat_work_line(heat_work: Span, cone: Cone) -> Text {
-  "Heat work: {percent(heat_work)}% of cone {cone.number}."
+  "Heat work: {share_text(heat_work, cone)}."
 }
+
+fn share_text(heat_work: Span, cone: Cone) -> Text { "{percent(heat_work)}% of cone {cone.number}" }
 
 fn event_lines(event: Event, plan: Plan) -> List<Text> {
   match event.what {
@@ -100,6 +102,7 @@ fn resumption_lines(resumption: Resumption, plan: Plan) -> List<Text> {
       "Cutting the soak short: {reason_text(:too_long, outage, plan.limits.give_up_past)}."
     }
     :give_up(reason) => "Giving up: {reason_text(reason, outage, plan.limits.give_up_past)}."
+    :cool_early => "Cooling from here: {share_text(outage.heat_work, cone_of(plan))} is enough."
   }
 
   var lines: List<Text> = [

@@ -219,3 +219,19 @@ test "giving up has no forecast, and an outage in the final cooling says nothing
   words = entries(firing.events[told..], firing.plan)
   expect words.contains(verdict) and words.count("cone") == mentions
 }
+
+test "an outage that ends the heating says so, and keeps the final cooling's soaks" {
+  var firing = cone_glaze_after(652m)
+  firing.resume(1132, Elapsed { time: 20m })
+  expect entries(firing.events.last_items(1), firing.plan) == """
+     11:12    1132 °C  OUTAGE: no readings for 20m.
+                       It was at 1220 °C, in stage 4 with 11m of 20m soaked.
+                       Heat work: 95% of cone 6.
+                       Cooling from here: 95% of cone 6 is enough.
+                         stage 5: cool from 1132 to 1000 °C at 150/h
+                         stage 6: soak at 1000 °C for 30m
+                         stage 7: cool from 1000 to 80 °C at 100/h
+                         about 10h35m in all
+
+    """
+}

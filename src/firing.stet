@@ -247,7 +247,7 @@ pub fn Firing.resume(edit self, temperature: Celsius, away: Elapsed) {
     heat_work: @heat_work,
   }
 
-  decision = outage.decide(facts, was_soaking: current.soak is not none, @plan.limits)
+  decision = outage.decide(facts, was_soaking: current.soak is not none, @plan.limits, @plan.aim)
   revised = match decision {
     :carry_on => Course { ..@course, target: temperature }
     :reheat => Course { ..@course, target: temperature, reheat_to: needed }
@@ -256,6 +256,7 @@ pub fn Firing.resume(edit self, temperature: Celsius, away: Elapsed) {
       target: min(@course.target, temperature),
     }
     :give_up(_) => Course { stage: @plan.cooling_stage, target: temperature, is_given_up: true }
+    :cool_early => Course { stage: @plan.cooling_stage, target: temperature }
   }
 
   resumption = Resumption { last_temperature, last_course, outage: facts, decision, revised }

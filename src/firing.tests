@@ -317,3 +317,41 @@ test "the cooling begins from where the kiln is, even if that's far from its tar
   firing.follow(reading, 30s)
   expect firing.is_cooling() and firing.course.target == reading - 1.25
 }
+
+// Returns a firing that's soaking at 1222 °C with exactly this much work. It accepts 13m.
+fn soaking_with(heat_work: Span) -> Firing {
+  var firing = cone_6_from(1222, "ramp to 1222 at 60/h\nsoak 1h", accepted: 50)
+  while firing.heat_work < heat_work { firing.follow(1222, min(heat_work - firing.heat_work, 30s)) }
+  firing
+}
+
+test "with the accepted share, an outage cools the kiln where it would have reheated or given up" {
+  cases: List<(Celsius, Elapsed, Decision)> = [
+    (1200, Elapsed { time: 5m }, :reheat),
+    (1221, Elapsed { time: 11m }, :reheat),
+    (900, Elapsed { time: 1h }, :give_up(:too_cold)),
+    (1222, Elapsed { time: 4h }, :give_up(:too_long)),
+    (1222, Elapsed { time: 1m, is_known: false }, :give_up(:time_unknown)),
+  ]
+  (temperature, away, otherwise) = cases[each(0..cases.size)]
+  (heat_work, expected) = each((13m, Decision.cool_early), (13m - 1us, otherwise))
+  var firing = soaking_with(heat_work)
+  firing.resume(temperature, away)
+  expect firing.events[2].what is :resumed(resumption) and resumption.decision == expected
+  expect firing.time_away == away.time and firing.heat_work == heat_work
+  expect firing.course.is_given_up == (expected is :give_up(_))
+  expect firing.is_cooling() == (expected != :reheat)
+}
+
+test "with the accepted share, an outage that needs no reheat is still carried on from" {
+  (temperature, time) = each((1207, 10m), (1222, 3h))
+  var firing = soaking_with(25m)
+  expect firing.after_outage(Celsius(temperature), time) == :carry_on and not firing.is_cooling()
+}
+
+test "an outage that ends the heating counts toward the time that cuts a later soak short" {
+  var firing = soaking_with(13m)
+  expect firing.after_outage(1100, 4h) == :cool_early
+  firing.follow_until(now => now.course.soaked == 10m)
+  expect firing.after_outage(1000, 1s) == :cut_soak_short
+}

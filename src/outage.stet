@@ -1,4 +1,5 @@
 // What to do after an outage, going by the potter's limits.
+import ./cone { Aim }
 import ./plan { Limits }
 import ./stamp { Elapsed }
 import ./units { Degrees, Span }
@@ -11,10 +12,18 @@ pub data Outage {
   heat_work: Span = 0s,  // counted before it
 }
 
-pub type Decision = carry_on | reheat | keep_cooling | cut_soak_short | give_up(Reason)
+pub type Decision = carry_on | reheat | keep_cooling | cut_soak_short | give_up(Reason) | cool_early
 pub type Reason = too_cold | too_long | time_unknown
 
-pub fn decide(outage: Outage, was_soaking: Bool, limits: Limits) -> Decision {
+// Tiles that have the accepted share of their cone are neither reheated nor given up.
+pub fn decide(outage: Outage, was_soaking: Bool, limits: Limits, aim: Aim? = none) -> Decision {
+  decision = decide_by_limits(outage, was_soaking, limits)
+  has_enough = aim is some(wanted) and wanted.accepts(outage.heat_work)
+  if has_enough and decision is :reheat | :give_up(_) { :cool_early } else { decision }
+}
+
+fn decide_by_limits(outage: Outage, was_soaking: Bool, limits: Limits) -> Decision {
+  claim result is not :cool_early
   claim (result is :keep_cooling | :cut_soak_short) == outage.was_cooling
 
   // A kiln is never heated again past the limits for giving up, or given up inside them.
