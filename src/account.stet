@@ -33,8 +33,10 @@ pub fn summary(firing: Firing) -> Text {
       place = place_text(firing.course, firing.plan)
       "Unfinished after {age}, at {degrees_text(firing.temperature)} °C in {place}."
     }
+    some(:fired) if firing.plan.aim is not none => "Fired in {age}."
     some(:fired) => "Fired, with every soak held in full, in {age}."
     some(:soak_cut_short) => "Fired in {age}, but a soak in the final cooling was cut short."
+    some(:underfired) => "Underfired, and cooled after {age}."
     some(:given_up) => "Given up, and cooled after {age}."
   }
 

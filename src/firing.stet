@@ -32,7 +32,7 @@ pub fn Resumption.way_on(self) -> Course {
   if @decision is :cut_soak_short { @revised.next_stage() } else { @revised }
 }
 
-pub type Ending = fired | soak_cut_short | given_up
+pub type Ending = fired | soak_cut_short | underfired | given_up
 
 pub type Firing {
   pub readonly plan: Plan,
@@ -103,6 +103,7 @@ pub fn Firing.ending(self) -> Ending? {
 
   if not @is_over() { return none }
   if @course.is_given_up { return :given_up }
+  if @plan.aim is some(aim) and not aim.accepts(@heat_work) { return :underfired }
   proof every_stage_ended(self, @events.size - 1, @course.stage)
   is_cut_short = @events.any(event => {
     event.what is :stage_ended(stage, soaked)

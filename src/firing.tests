@@ -355,3 +355,26 @@ test "an outage that ends the heating counts toward the time that cuts a later s
   firing.follow_until(now => now.course.soaked == 10m)
   expect firing.after_outage(1000, 1s) == :cut_soak_short
 }
+
+test "heating that runs out below the accepted share cools as written, and is underfired" {
+  // The forecast is past 50%, but a kiln that starts hot gets one reading of the ramp.
+  (last_reading, ending) = each((30s, Ending.fired), (30s - 1us, Ending.underfired))
+  var firing = cone_6_from(1222, "ramp to 1222 at 60/h\nsoak 12m30s", accepted: 50)
+  firing.follow(1222, last_reading)
+  firing.follow_until(now => now.is_over())
+  expect firing.ending() == ending
+  expect firing.events.any(event => event.what == :stage_ended(3, 30m))
+}
+
+test "giving up is reported before underfiring, and that before a soak that's cut short" {
+  (soak, stage, ending) = each(
+    ("1m", 1, Ending.given_up),
+    ("1m", 3, :underfired),
+    ("20m", 3, :soak_cut_short),
+    ("1h", 3, :soak_cut_short),
+  )
+  var firing = cone_6_from(1222, "ramp to 1222 at 60/h\nsoak {soak}")
+  firing.follow_until(now => now.course.stage == stage)
+  firing.resume(20, Elapsed { time: 24h })
+  expect firing.ending() == ending
+}

@@ -748,3 +748,55 @@ test "a wrong cone or share, or a dip with a cone, ends with 2 and starts nothin
     expect read_file("f/firing.json") is none
   })
 }
+
+// The kiln is at 998 °C after about 3h30m, and the cone is down a quarter of an hour later.
+const bisque_file = """
+  ramp to 998 at 400/h
+  soak 1h
+  ramp to 990 at 100/h
+  soak 5m
+  heat at most 400/h
+  tolerance 2 degrees
+  continue within 2 degrees and 10m
+  reheat at 60/h
+  give up past 100 degrees or 3h
+  fire to cone 06 and accept 70%
+  """
+
+test "a firing to a cone ends with 0 once the cone is down and the kiln has cooled" {
+  in_workshop(() => {
+    write_file("short.txt", bisque_file)
+    runner = start_command("fire short.txt f")
+    expect runner.wait_for_exit(5h) == 0 and not elements_are_on()
+    expect runner.stdout().contains("Cone 06 is down, in stage 2 with ")
+    expect runner.stdout().contains("Stage 4 ended: soaked 5m")
+    expect runner.stdout().contains("\nFired in 3h")
+    expect account_file().ends_with(runner.stdout())
+    expect run_command("account f") == CommandResult { stdout: account_file() }
+  })
+}
+
+test "a power cut keeps the heat work that was saved, and that decides how the firing goes on" {
+  (fired_for, verdict) = each((212m, "Reheating gently"), (224m, "Cooling from here"))
+  in_workshop(() => {
+    write_file("short.txt", bisque_file)
+    fire_and_cut_power(fired_for + 15s)
+    saved_work = run_command("account f").stdout.cut_text("\nHeat work: ").1 else "none"
+    wait(3m)
+    result = resume_to_end()
+    expect result.exit_code == 0 and result.stdout.contains(verdict)
+    expect result.stdout.contains("  Heat work: {saved_work}")
+  })
+}
+
+test "a firing that's underfired ends with 3" {
+  in_workshop(() => {
+    // The kiln can't keep to this ramp, and the tolerance lets the heating end well short of it.
+    schedule = bisque_file.replace("soak 1h", "soak 20m").replace("tolerance 2", "tolerance 90")
+    write_file("short.txt", schedule.replace("400/h", "9999/h").replace("to 998", "to 1000"))
+    runner = start_command("fire short.txt f")
+    expect runner.wait_for_exit(5h) == 3
+    expect runner.stdout().contains("\nUnderfired, and cooled after 3h")
+    expect run_command("resume f").exit_code == 3
+  })
+}
