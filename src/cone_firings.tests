@@ -1,0 +1,127 @@
+// Fires odd schedules to a cone on the simulated kiln, with outages and late readings anywhere, and
+// keeps a count of its own from the ticket's words.
+import json
+import ./account
+import ./cone { Aim, Cone, Share }
+import ./firing { Firing }
+import ./kiln
+import ./plan { Plan, Stage }
+import ./samples { cone_glaze, glaze }
+import ./stamp { Elapsed }
+import ./units { Celsius, Degrees, Rate }
+
+// The kiln starts near the cone's temperature and stops not far below it, so firings are short.
+type Offset = Int where -60 <= it <= 35
+type Brisk = Rate where it >= 60
+type Minutes = Int where 0 <= it <= 40
+type Gap = Int where 30 <= it <= 120  // in seconds, between two readings with no outage
+type Readings = Int where 0 <= it <= 80
+type Few<T> = List<T> where it.size <= 4
+
+data Segment { to: Offset, rate: Brisk, soak: Minutes }
+data Break { after: Readings, away: Minutes, is_known: Bool }
+
+fn near(cone: Cone, offset: Int) -> Celsius { cone.temperature + Degrees(offset) }
+
+fn plan_of(aim: Aim, segments: [Segment]) -> Plan {
+  var stages: List<Stage> = [Stage { temperature: near(aim.cone, -60), rate: 150 }]
+  for Segment { to, rate, soak } in segments.sorted_by(segment => segment.to) {
+    temperature = near(aim.cone, to)
+    stages.push(Stage { temperature, rate })
+    if soak > 0 { stages.push(Stage { temperature, rate, soak: soak * 1m }) }
+  }
+
+  cooled = Stage { temperature: near(aim.cone, -70), rate: 150 }
+  stages.extend([cooled, Stage { ..cooled, soak: 5m }])
+  Plan.of(stages, glaze().limits, aim) else panic("the last ramp is the coolest")
+}
+
+fn is_cone_down(firing: Firing) -> Bool { firing.events.any(e => e.what is :cone_down(_, _)) }
+
+test "the count is right, a cone that's down stays down, and the ending goes by the count" (
+  aim: Aim,
+  start: Offset,
+  segments: Few<Segment>,
+  breaks: Few<Break>,
+  gaps: Few<Gap>,
+) {
+  var firing = Firing.start(plan_of(aim, segments), near(aim.cone, start))
+  var percent = 0.0, breaks_taken = 0, readings = 0
+  accepted = F64(aim.accepted)
+  while not firing.is_over() {
+    expect firing.age < 48h  // It doesn't get stuck.
+    (before, target) = (firing.temperature, firing.course.target)
+    (was_cooling, was_down) = (firing.is_cooling(), is_cone_down(firing))
+    if breaks.get(breaks_taken) is some(next) and next.after == readings {
+      away = Elapsed { time: next.away * 1m, is_known: next.is_known }
+      told = firing.events.size
+      firing = json.decode<Firing>(json.encode(firing))
+      firing.resume(kiln.temperature_after(before, target, away.time), away)
+      (breaks_taken, readings) = (breaks_taken + 1, 0)
+
+      :resumed(resumption) = firing.events[told].what else panic("an outage is noted first")
+      if resumption.decision is :reheat | :give_up(_) { expect percent < accepted + 0.001 }
+      if resumption.decision is :cool_early { expect percent > accepted - 0.001 }
+    } else {
+      gap = (gaps.get(readings % 16) else 30) * 1s
+      firing.follow(kiln.temperature_after(before, target, gap), gap)
+      readings += 1
+
+      above_cone = F64(min(before, firing.temperature) - aim.cone.temperature)
+      if not was_cooling { percent += 100.0 * 0.5 / 26.0 * (2.0).pow(above_cone / 18.0) }
+    }
+
+    expect (firing.heat_work.float_seconds() / 15.6).is_near(percent, 0.001)
+    expect if is_cone_down(firing) { percent > 99.999 } else { percent < 100.001 }
+    if was_down { expect firing.temperature <= before }
+  }
+
+  if firing.ending() == :fired or firing.ending() == :soak_cut_short {
+    expect percent > accepted - 0.001
+  } else {
+    expect percent < accepted + 0.001
+  }
+
+  expect account.whole(firing).contains("\nHeat work: ")
+}
+
+fn saved_at(is_there: fn(Firing) -> Bool) -> Text {
+  var firing = Firing.start(cone_glaze(), 20)
+  while not is_there(firing) { firing.follow(firing.course.target, 30s) }
+  firing.resume(1100, Elapsed { time: 30m })
+  json.encode(firing)
+}
+
+fn reheating() -> Text { saved_at(firing => firing.heat_work > 20m) }
+fn cooling_early() -> Text { saved_at(firing => firing.heat_work > 25m) }
+fn cone_down() -> Text { saved_at(is_cone_down) }
+
+test "a saved firing is refused if its heat work or its cone doesn't agree with its events" {
+  aim = `,"aim":{"cone":"cone_6","accepted":90}`
+  cases: List<(Text, Str, Str)> = [
+    (reheating(), `1800,"heat_work":`, `1800,"heat_work":1`),  // past 100%, and still heating
+    (reheating(), `1800,"heat_work":1`, `1800,"heat_work":`),  // less than at its outage
+    (cone_down(), `"heat_work":1`, `"heat_work":`),
+    (cone_down(), aim, ""),
+    (cooling_early(), aim, ""),
+    (cooling_early(), `"accepted":90`, `"accepted":100`),
+  ]
+  (saved, good, bad) = cases[each(0..cases.size)]
+  expect json.try_decode<Firing>(saved) is not none
+  expect json.try_decode<Firing>(saved.replace(good, bad)) is none
+}
+
+test "a damaged firing with a cone is refused, or is shown and goes on without a panic" (
+  position: u16,
+  new_byte: u8?,
+  temperature: Celsius,
+  away: Elapsed,
+) {
+  var saved = each(reheating(), cooling_early(), cone_down()).into_bytes()
+  at = Int(position) % saved.size
+  if new_byte is some(byte) { saved[at] = byte } else { _ = saved.remove(at) }
+  var firing = json.decode<Firing>(saved) catch _ { return }
+  if not firing.is_over() { firing.resume(temperature, away) }
+  if not firing.is_over() { firing.follow(temperature, 30s) }
+  expect account.whole(firing).contains("Started.")
+}
