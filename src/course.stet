@@ -161,6 +161,11 @@ pub fn Course.next_stage(self) -> Course {
   Course { ..self, stage: @stage + 1, soaked: 0s, reheat_to: none }
 }
 
+// Skips the rest of the heating, and its soaks.
+pub fn Course.cooling_from(self, plan: Plan, temperature: Celsius) -> Course {
+  Course { ..self, stage: plan.cooling_stage, soaked: 0s, target: temperature, reheat_to: none }
+}
+
 // A ramp can only end with the kiln within the tolerance of it, or below that in the final cooling.
 pub spec fn may_end_at(plan: Plan, at: Int, temperature: Celsius) -> Bool {
   stage = plan.stages.get(at) else return false

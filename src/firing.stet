@@ -70,6 +70,7 @@ fn Happening.names_stage_below(self, count: Size) -> Bool {
 pub fn Firing.start(plan: Plan, temperature: Celsius) -> Firing {
   claim result.course == Course { stage: 0, soaked: 0s, target: temperature }
   claim result.plan == plan and result.time_away == 0s and result.hottest == temperature
+  claim result.heat_work == 0s
 
   events: List<Event> = [Event { at: 0s, temperature, what: :started }]
   Firing {
@@ -90,10 +91,14 @@ pub fn Firing.ending(self) -> Ending? {
   claim (result is none) == (@course.stage < @plan.stages.size)
   claim (result == :given_up) == (@is_over() and @course.is_given_up)
 
-  // No firing is called fired unless it recorded each of its soaks as held in full.
+  claim (result == :underfired)
+    == (@is_over() and not @course.is_given_up and @plan.aim is not none and not has_enough(self))
+
+  // No firing is called fired unless it recorded each of its soaks as held in full. A cone takes
+  // the place of those before the final cooling.
   claim if result == :fired {
     every at, stage in @plan.stages {
-      if stage.soak is some(length) {
+      if stage.soak is some(length) and (at >= @plan.cooling_stage or not has_enough(self)) {
         any event in @events {
           event.what is :stage_ended(ended, soaked) and ended == at and soaked >= length
         }
@@ -120,24 +125,43 @@ pub fn Firing.follow(edit self, temperature: Celsius, elapsed: Span) {
   proved require elapsed <= longest_gap
   spec was = old self
   spec earned = was.course.soaked + soak_earned(was, temperature, elapsed)
+  spec counted = was.heat_work + work_earned(was, temperature, elapsed)
+  spec cone_falls = not was.is_cooling() and counted >= 26m
+
+  claim @heat_work == counted
+  claim cone_falls == (@events.get(was.events.size)?.what is some(:cone_down(_, _)))
+  claim if @events.get(was.events.size)?.what is some(:cone_down(last_course, revised)) {
+    last_course.stage == was.course.stage
+      and last_course.soaked == earned
+      and revised.stage == @plan.cooling_stage
+      and revised.target == temperature
+      and revised.is_given_up == @course.is_given_up
+  }
+
+  // Tiles that have had their heat work are never heated further.
+  claim if @heat_work >= 26m { @is_cooling() and @course.target <= temperature }
 
   claim @course.soaked == if @course.stage == was.course.stage { earned } else { 0s }
   claim @course.soaked <= was.course.soaked + 30s
   claim records_soak_time(was, self, earned)
-  claim every stage in was.course.stage..min(@course.stage, @plan.cooling_stage) {
+  claim cone_falls or every stage in was.course.stage..min(@course.stage, @plan.cooling_stage) {
     if @plan.stages[stage].soak is some(length) {
       length <= if stage == was.course.stage { earned } else { 0s }
     }
   }
 
-  claim every stage in was.course.stage..@course.stage { may_end_at(@plan, stage, temperature) }
+  claim every stage in was.course.stage..@course.stage {
+    may_end_at(@plan, stage, temperature) or (cone_falls and stage < @plan.cooling_stage)
+  }
 
   // The target doesn't rise too fast, and nor does the kiln have to, to reach it by the next
-  // reading. That may be on time even if this one was late.
+  // reading. That may be on time even if this one was late. A cone starts the cooling from the
+  // kiln.
+  spec last_target = if cone_falls { temperature } else { was.course.target }
   spec time = min(elapsed, reading_interval)
-  claim is_allowed_rise(@plan.limits, was.course.target, @course.target, time)
+  claim is_allowed_rise(@plan.limits, last_target, @course.target, time)
   claim is_allowed_rise(@plan.limits, temperature, @course.target, time)
-  claim @course.keeps_pace(@plan, min(was.course.target, temperature), time)
+  claim @course.keeps_pace(@plan, min(last_target, temperature), time)
   claim @course.reheat_to
     == if @course.stage == was.course.stage { was.course.reheat_to } else { none }
 
@@ -157,7 +181,7 @@ pub fn Firing.follow(edit self, temperature: Celsius, elapsed: Span) {
 
   // This comes before any stage can end, since the cone takes the place of that.
   if heat_work >= full_work and not @is_cooling() {
-    revised = Course { stage: @plan.cooling_stage, target: temperature }
+    revised = @course.cooling_from(@plan, temperature)
     @events.push(Event { at: @age, temperature, what: :cone_down(@course, revised) })
     @course = revised
   }
@@ -171,19 +195,27 @@ pub fn Firing.follow(edit self, temperature: Celsius, elapsed: Span) {
 pub fn Firing.resume(edit self, temperature: Celsius, away: Elapsed) {
   require not @is_over()
   spec was = old self
+  spec cools_early = has_enough(was)
+    and (is_beyond_saving(was, temperature, away) or needs_reheat(was, temperature, away))
+
+  claim @heat_work == was.heat_work
+  claim if @heat_work >= 26m { @is_cooling() and @course.target <= temperature }
+  claim if cools_early { @is_cooling() }
 
   claim @course.soaked == if @course.stage == was.course.stage { was.course.soaked } else { 0s }
   claim records_soak_time(was, self, was.course.soaked)
   claim @course.is_given_up
+    or cools_early
     or every stage in was.course.stage..min(@course.stage, @plan.cooling_stage) {
       if @plan.stages[stage].soak is some(length) {
         length <= if stage == was.course.stage { was.course.soaked } else { 0s }
       }
     }
 
-  // Giving up skips to the final cooling, and nothing else ends a ramp short of its temperature.
+  // Nothing but a skip to the final cooling ends a ramp short of its temperature.
   claim every stage in was.course.stage..@course.stage {
-    may_end_at(@plan, stage, temperature) or (@course.is_given_up and stage < @plan.cooling_stage)
+    may_end_at(@plan, stage, temperature)
+      or ((@course.is_given_up or cools_early) and stage < @plan.cooling_stage)
   }
 
   // The revised schedule starts no higher than the kiln, which would otherwise race up to it.
@@ -205,6 +237,8 @@ pub fn Firing.resume(edit self, temperature: Celsius, away: Elapsed) {
     shown = recorded.way_on()
     @course.target <= shown.target <= temperature
       and (was.is_cooling() or shown.target == @course.target)
+      and recorded.outage.heat_work == @heat_work
+      and (recorded.decision is :cool_early) == cools_early
       and shown.is_given_up == @course.is_given_up
       and shown.stage <= @course.stage
       and (shown.stage > was.course.stage or not is_soak_out_of_time(was, away))
@@ -212,7 +246,7 @@ pub fn Firing.resume(edit self, temperature: Celsius, away: Elapsed) {
   }
 
   claim @time_away == was.time_away + away.time
-  claim if is_beyond_saving(was, temperature, away) {
+  claim if is_beyond_saving(was, temperature, away) and not has_enough(was) {
     @course.is_given_up and @is_cooling()
   } else {
     @course.is_given_up == was.course.is_given_up
@@ -225,6 +259,7 @@ pub fn Firing.resume(edit self, temperature: Celsius, away: Elapsed) {
   claim @course.is_given_up or every stage in was.course.stage..@course.stage {
     was.course.may_leave_soak(@plan, stage, temperature)
       or (stage == was.course.stage and is_soak_out_of_time(was, away))
+      or (cools_early and (stage < @plan.cooling_stage or is_below_soak(@plan, stage, temperature)))
   }
 
   // A reheat wins back just the heat that was lost, and ends with its stage.
@@ -257,7 +292,7 @@ pub fn Firing.resume(edit self, temperature: Celsius, away: Elapsed) {
       target: min(@course.target, temperature),
     }
     :give_up(_) => Course { stage: @plan.cooling_stage, target: temperature, is_given_up: true }
-    :cool_early => Course { stage: @plan.cooling_stage, target: temperature }
+    :cool_early => @course.cooling_from(@plan, temperature)
   }
 
   resumption = Resumption { last_temperature, last_course, outage: facts, decision, revised }
@@ -306,6 +341,22 @@ spec fn soak_earned(was: Firing, temperature: Celsius, elapsed: Span) -> Duratio
   high = stage.temperature + was.plan.limits.tolerance
   is_held = low <= was.temperature <= high and low <= temperature <= high
   if stage.soak is not none and is_held { min(elapsed, 30s) } else { 0s }
+}
+
+// A reading earns up to 30 s at the cooler of it and the last one, until the final cooling.
+spec fn work_earned(was: Firing, temperature: Celsius, elapsed: Span) -> Duration {
+  aim = was.plan.aim else return 0s
+  cooler = if temperature < was.temperature { temperature } else { was.temperature }
+  if was.is_cooling() { 0s } else { aim.cone.work(cooler, min(elapsed, 30s)) }
+}
+
+// Says whether the firing has a cone, and at least the accepted share of its 26 minutes.
+spec fn has_enough(firing: Firing) -> Bool {
+  firing.plan.aim is some(aim) and firing.heat_work.micros() * 100 >= aim.accepted * (26m).micros()
+}
+
+spec fn is_below_soak(plan: Plan, at: Int, temperature: Celsius) -> Bool {
+  plan.stages.get(at) is some(stage) and temperature < stage.temperature - plan.limits.tolerance
 }
 
 // Past events stay as they were, and a stage that ends is recorded with the soak time that it

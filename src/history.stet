@@ -74,18 +74,21 @@ fn total_away(events: [Event]) -> Span {
   if latest?.what is some(:resumed(resumption)) { resumption.outage.total_away } else { 0s }
 }
 
-// Only giving up skips a stage, so otherwise each one that has been passed has its event.
+// Only giving up or a cone skips a stage, so otherwise each one that has been passed has its event.
 proof fn every_stage_ended(firing: Firing, latest: Size, reached: Size) {
   require not firing.course.is_given_up and latest < firing.events.size
   require firing.events[latest].what.is_followed_by(reached)
   claim every stage in 0..reached {
-    any event in firing.events { event.what is :stage_ended(ended, _) and ended == stage }
+    (stage < firing.plan.cooling_stage and firing.plan.aim is not none)
+      or any event in firing.events { event.what is :stage_ended(ended, _) and ended == stage }
   }
 
   match firing.events[latest].what {
     :started => {}
     :stage_ended(stage, _) => every_stage_ended(firing, latest - 1, stage)
-    :resumed(_) => every_stage_ended(firing, latest - 1, reached)
+    :resumed(resumption) => if resumption.decision is not :cool_early {
+      every_stage_ended(firing, latest - 1, reached)
+    }
     :cone_down(_, _) => {}
   }
 }

@@ -44,6 +44,15 @@ claim before Folder.save(_, saved) {
     and saved.firing.temperature == reading.temperature
 }
 
+// No save has less heat work than the one before it, even if that was by a runner that was killed.
+claim before Folder.save(_, saved) {
+  if Folder.save called {
+    last Folder.save(_, earlier) returned _ and earlier.firing.heat_work <= saved.firing.heat_work
+  } else if Folder.load called {
+    last Folder.load returned loaded and loaded.firing.heat_work == saved.firing.heat_work
+  }
+}
+
 // The firing only hears of the latest reading, with the time from the one before it. If that time
 // isn't known, it's an outage.
 claim before Firing.follow(_, temperature, time) {

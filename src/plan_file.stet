@@ -37,6 +37,13 @@ type Draft {
 pub fn parse(text: Str) -> Plan {
   claim if succeeds { keeps_limits(result.stages, result.limits) }
 
+  // With a cone, nothing falls before the final cooling.
+  claim if succeeds and result.aim is not none {
+    every at in 1..result.cooling_stage {
+      result.stages[at].temperature >= result.stages[at - 1].temperature
+    }
+  }
+
   var draft = Draft {}
   for index, line in text.trim_prefix("\u{feff}").lines() {
     draft.add(line.cut('#').0.words().list(), index + 1) catch BadLine { problem } {

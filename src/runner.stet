@@ -112,7 +112,9 @@ fn Runner.keep_reading(edit self, first: Reading) {
 
   @act_on(first)
   while not @progress.firing.is_over() and @wait_for_next_reading() {
-    invariant last Folder.save(_, saved) returned _ and saved.last_reading == @progress.last_reading
+    invariant last Folder.save(_, saved) returned _
+      and saved.last_reading == @progress.last_reading
+      and saved.firing.heat_work == @progress.firing.heat_work
 
     reading = @kiln.read()
     elapsed = @kiln.time_between(@progress.last_reading, reading.stamp)
