@@ -34,3 +34,17 @@ code=0
 if wait "$writer"; then echo "the whole of a schedule that's too large was read"; exit 1; fi
 [ "$code" = 2 ] || { echo "for too large a schedule, expected exit code 2, but got $code"; exit 1; }
 grep -q 'too large' err
+
+# A forecast adds up nearly as many steps as a schedule can have. The ramps give 934.9 s of the
+# cone's 1,560, and each soak gives 1/512 s, which comes to 89.97%.
+{
+  echo 'ramp to 1060 at 100/h'
+  seq 240000 | sed 's/.*/soak 1s/'
+  echo 'ramp to 1222 at 100/h'
+  echo 'ramp to 80 at 100/h'
+  grep -v '^ramp\|^soak\|^#' schedule.txt
+  echo 'fire to cone 6 and accept 50%'
+} > cone.txt
+
+"$PROGRAM" check cone.txt > out
+[ "$(tail -n 1 out)" = 'cone 6 only gets to 89%' ]
