@@ -1,7 +1,10 @@
 # Notes
 
 ## Open questions
-None.
+- Rules 5 and 10 clash if the runner is killed or frozen after it saves that the cone is down, and
+  before it gives the kiln its order. The last order then stands for up to 90 s more, so a kiln that
+  was behind its ramp can gain up to about 5 degrees. Rule 5 is kept. Should the runner switch the
+  elements off before that save instead?
 
 ## Rules that must always hold
 1. Time without readings is never credited as soak time. No reading earns more than 30 s of it.
@@ -48,7 +51,7 @@ None.
   in the final cooling, that soak is cut short, and the firing exits with 3.
 - A firing that's underfired is reported as that, even if a soak in its cooling was cut short too.
 - The opening forecast starts from the kiln's own temperature, but the refusal always goes by 20 °C.
-  A schedule that starts in the final cooling, as after giving up, has no forecast.
+- A revised schedule that starts in the final cooling, as after giving up, has no forecast.
 - A ramp waits for a kiln that can't keep up, so a firing may take longer than its schedule says.
 - A schedule that breaks its own heating limits is refused, and not slowed down.
 - A schedule of over 2,000,000 bytes is refused as too large, without reading the rest.

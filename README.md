@@ -39,14 +39,14 @@ After a reboot, only the date can tell the time away. A date that puts the last 
 boot is known to be wrong. One that's behind by less than the machine was off can't be told from a
 right one, and makes the time away that much too short.
 
-It exits with 0 if the tiles got every soak, 3 if the firing was given up or a soak was cut short,
-2 for a bad schedule or command line, and 1 for any other failure. Lost output is only a failure for
-`check` and `account`.
+It exits with 0 if the tiles were fired, 3 if the firing was given up or underfired or a soak in its
+final cooling was cut short, 2 for a bad schedule or command line, and 1 for any other failure. Lost
+output is only a failure for `check` and `account`.
 
 ## The schedule
 [examples/glaze.txt](examples/glaze.txt) is a whole one. Temperatures are whole °C, and `#` begins a
 comment. The last ramp has to cool the kiln, and every limit but the second has to be given. The
-file may have up to 2,000,000 bytes.
+cone is optional. The file may have up to 2,000,000 bytes.
 
 | Line | Meaning |
 |-|-|
@@ -58,6 +58,28 @@ file may have up to 2,000,000 bytes.
 | `continue within 15 degrees and 10m` | After an outage this slight, go on at the schedule's own rate |
 | `reheat at 80/h` | After a worse one, win back the lost heat no faster than this |
 | `give up past 300 degrees or 3h` | With more heat lost, or more time away in all, skip to the final cooling. Past that time, an outage in one of its soaks cuts that soak short |
+| `fire to cone 6 and accept 90%` | End the heating by heat work, and settle for this share of it, from 50% to 100% |
+
+## Firing to a cone
+A glaze matures by heat work, which is temperature and time together. 26 minutes at the cone's
+temperature is 100%, and the pace doubles every 18 degrees. The cones, with their °C, are 06: 998,
+05: 1031, 04: 1063, 03: 1086, 02: 1102, 01: 1119, 1: 1137, 2: 1142, 3: 1152, 4: 1162, 5: 1186,
+6: 1222, 7: 1239, 8: 1249, 9: 1260 and 10: 1285.
+
+Until the final cooling begins, each reading earns the time since the last one, up to 30 s, at the
+cooler of the two. **An outage earns nothing, so the tiles then get more heat work than is
+counted.** So they do when readings are late, and as the final cooling begins. Shares are rounded
+down.
+
+- At 100% the cone is down. The rest of the heating and its soaks are skipped, and the final cooling
+  begins from where the kiln is, with its own soaks.
+- If an outage would mean a reheat or giving up, and the count has reached the accepted share, the
+  final cooling begins in the same way.
+- If the heating runs out below that share, the kiln cools as written, and the tiles are underfired.
+
+`check` and each schedule in the account that still has heating end with a forecast, such as `cone 6
+is due in stage 4, after about 10h53m` or `cone 6 only gets to 93%`. A schedule is refused if its
+forecast from 20 °C is below the accepted share, or if a ramp falls before the final cooling.
 
 ## What's proved
 - **Soak time.** Resuming adds none. Otherwise a soak gains the time between two readings, up to
@@ -66,29 +88,43 @@ file may have up to 2,000,000 bytes.
   reading, by the uptime within one boot and by the date across a reboot. Reading those clocks is
   only tested.
 - **Heating.** A revised schedule starts no higher than the kiln, has no jumps, and keeps to every
-  heating limit at every temperature on its way. At each reading, the target is no further above
-  the last target, or above the kiln, than those limits and the stage's own rate allow in the time
-  since the last reading, or in 30 s if that's less. That the next reading comes no sooner, and
-  that the target rises as fast as it may, are only tested.
+  heating limit at every temperature on its way. At each reading, the target is no further above the
+  last target, or above the kiln, than those limits and the stage's own rate allow in the time since
+  the last reading, or in 30 s if that's less. As the cone comes down, it's just no higher than the
+  kiln. That the next reading comes no sooner, and that the target rises as fast as it may, are only
+  tested.
 - **The final cooling.** It begins at the first fall that no rise follows, and no reading or outage
   takes a firing out of it. During it the target never rises and is never above the latest reading,
   and a revised schedule has no heating. Once it has begun, each reading on a ramp, even the first
   after an outage, moves the target down at that ramp's rate, unless the kiln is too hot to keep up.
-- **Whole soaks.** No soak before the final cooling ends early, unless the firing is given up, and a
-  revised schedule has all the time that's still owed to those. A firing only counts as fired, for
-  exit code 0, if every soak earned its whole time.
+- **Whole soaks.** No soak before the final cooling ends early, unless the firing is given up or its
+  cone ends the heating, and a revised schedule has all the time that's still owed to those. A
+  firing only counts as fired, for exit code 0, if every soak earned its whole time. With a cone, it
+  needs the accepted share in place of the soaks before the final cooling.
 - **No endless soaks.** An outage during any soak ends it if the total time away is then past the
   potter's limit, and the revised schedule starts after it. An outage ends no other soak early,
-  unless the firing is given up, or the kiln or its target is below the soak's tolerance.
-- **Whole ramps.** Unless giving up skips it, a ramp only ends with the kiln within the tolerance of
-  its temperature, or below that in the final cooling.
+  unless the firing is given up, the cone ends the heating, or the kiln or its target is below the
+  soak's tolerance.
+- **Whole ramps.** Unless giving up or the cone skips it, a ramp only ends with the kiln within the
+  tolerance of its temperature, or below that in the final cooling.
 - **After an outage.** Before the final cooling, the firing is given up exactly when the heat lost
   or the total time away is past the potter's limit, or the time is unknown. Otherwise it begins a
   reheat exactly when it lost heat and the outage is past a limit for continuing. Heat lost is
   measured from that stage's hottest reading, or its own temperature if that's lower. A reheat keeps
-  to the reheating rate until that heat is back, and ends with its stage.
+  to the reheating rate until that heat is back, and ends with its stage. With the accepted share of
+  a cone, the final cooling begins in place of giving up or a reheat, and after no other outage is
+  the heating skipped.
+- **Heat work.** Resuming adds none and loses none, and no save has less than the one before it.
+  Before the final cooling, a reading adds the work of up to 30 s at the cooler of it and the last
+  one, and after that it adds none. How much work that is at each temperature is only tested.
+- **The cone.** It's down at exactly the reading that brings the count to 100%. The final cooling
+  then begins from the kiln's temperature, the firing isn't given up, and no later target is above
+  the kiln. That the kiln then gets no hotter is only tested, and NOTES.md has a case where it can.
+  A firing that ends without being given up is underfired exactly when it's below the accepted
+  share.
 - **The schedule.** One that's accepted keeps to its own heating limits, and that check refuses no
-  other. That the file's lines are read as the potter meant them is only tested.
+  other. One with a cone has no fall before its final cooling. That the file's lines are read as the
+  potter meant them is only tested, and so are the forecast and the refusal that goes by it.
 - **Saving.** The kiln is only given the target that has just been saved. The progress is saved
   with a sync, and whatever was saved is read back as it was and never refused. `fire` only saves if
   it found no firing. That the file is whole after a kill or a power cut is only tested.
@@ -102,15 +138,17 @@ file may have up to 2,000,000 bytes.
 
 ## What's checked at run time
 A saved firing is refused as it's read if its stage, soak time, time away or giving up doesn't agree
-with its own events. So is one whose plan has a stage out of the kiln's reach, a soak without its
-ramp, or no overall heating limit. There's no checksum, so a change that still makes sense, such as
-another rate or soak length, isn't noticed.
+with its own events, if it has less heat work than they show, or if it's still heating at 100%. So
+is one whose plan has a stage out of the kiln's reach, a soak without its ramp, or no overall
+heating limit. There's no checksum, so a change that still makes sense, such as another rate or soak
+length, isn't noticed.
 
 ## What's only tested
 That a ramp does end once it may, how the simulated kiln heats, cools and switches itself off, the
 lock that keeps a second runner out, signals, the exit codes of failures, the account and the
 schedules as it words them, and that a firing ends. The tests run generated schedules with outages
-and late readings anywhere, and run the whole program on a simulated machine with kills, power cuts,
-a failing disk and runners that start together. test/run.sh uses real signals, test/moved.sh moves
-and removes a running firing's folder, and test/output.py, which needs Python, fires into real pipes,
-sockets and terminals that are closed, full or unread. A real suspend or reboot isn't tried.
+and late readings anywhere, compare heat work and forecasts with plain sums of their own, and run
+the whole program on a simulated machine with kills, power cuts, a failing disk and runners that
+start together. test/run.sh uses real signals, test/moved.sh moves and removes a running firing's
+folder, and test/output.py, which needs Python, fires into real pipes, sockets and terminals that
+are closed, full or unread. A real suspend or reboot isn't tried.
