@@ -17,21 +17,26 @@ pub type Reason = too_cold | too_long | time_unknown
 
 // Tiles that have the accepted share of their cone are neither reheated nor given up.
 pub fn decide(outage: Outage, was_soaking: Bool, limits: Limits, aim: Aim? = none) -> Decision {
-  decision = decide_by_limits(outage, was_soaking, limits)
-  has_enough = aim is some(wanted) and wanted.accepts(outage.heat_work)
-  if has_enough and decision is :reheat | :give_up(_) { :cool_early } else { decision }
-}
-
-fn decide_by_limits(outage: Outage, was_soaking: Bool, limits: Limits) -> Decision {
-  claim result is not :cool_early
   claim (result is :keep_cooling | :cut_soak_short) == outage.was_cooling
 
   // A kiln is never heated again past the limits for giving up, or given up inside them.
   spec can_be_saved = outage.away.is_known
     and outage.total_away <= limits.give_up_past.time
     and outage.heat_lost <= limits.give_up_past.degrees
-  claim (result is :carry_on | :reheat) == (can_be_saved and not outage.was_cooling)
+  claim result is :cool_early
+    or (result is :carry_on | :reheat) == (can_be_saved and not outage.was_cooling)
+  claim if aim is some(wanted) and wanted.accepts(outage.heat_work) {
+    result is not :reheat and result is not :give_up(_)
+  } else {
+    result is not :cool_early
+  }
 
+  decision = decide_by_limits(outage, was_soaking, limits)
+  has_enough = aim is some(wanted) and wanted.accepts(outage.heat_work)
+  if has_enough and decision is :reheat | :give_up(_) { :cool_early } else { decision }
+}
+
+fn decide_by_limits(outage: Outage, was_soaking: Bool, limits: Limits) -> Decision {
   is_too_long = outage.total_away > limits.give_up_past.time
   if outage.was_cooling {
     return if was_soaking and is_too_long { :cut_soak_short } else { :keep_cooling }
