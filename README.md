@@ -67,9 +67,8 @@ temperature is 100%, and the pace doubles every 18 degrees. The cones, with thei
 6: 1222, 7: 1239, 8: 1249, 9: 1260 and 10: 1285.
 
 Until the final cooling begins, each reading earns the time since the last one, up to 30 s, at the
-cooler of the two. **An outage earns nothing, so the tiles then get more heat work than is
-counted.** So they do when readings are late, and as the final cooling begins. Shares are rounded
-down.
+cooler of the two. An outage earns nothing, so the tiles then get more heat work than is counted.
+The same goes for late readings, and for the start of the final cooling. Shares are rounded down.
 
 - At 100% the cone is down. The rest of the heating and its soaks are skipped, and the final cooling
   begins from where the kiln is, with its own soaks.
@@ -77,9 +76,9 @@ down.
   final cooling begins in the same way.
 - If the heating runs out below that share, the kiln cools as written, and the tiles are underfired.
 
-`check` and each schedule in the account that still has heating end with a forecast, such as `cone 6
-is due in stage 4, after about 10h53m` or `cone 6 only gets to 93%`. A schedule is refused if its
-forecast from 20 °C is below the accepted share, or if a ramp falls before the final cooling.
+`check` and each schedule in the account that still has heating end with a forecast, such as
+`cone 6 is due in stage 4, after about 10h53m` or `cone 6 only gets to 93%`. A schedule is refused
+if its forecast from 20 °C is below the accepted share, or if a ramp falls before the final cooling.
 
 ## What's proved
 - **Soak time.** Resuming adds none. Otherwise a soak gains the time between two readings, up to
