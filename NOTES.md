@@ -1,10 +1,10 @@
 # Notes
 
 ## Open questions
-- Rules 5 and 10 clash if the runner is killed or frozen after it saves that the cone is down, and
-  before it gives the kiln its order. The last order then stands for up to 90 s more, so a kiln that
-  was behind its ramp can gain up to about 5 degrees. Rule 5 is kept. Should the runner switch the
-  elements off before that save instead?
+- The ticket has the kiln climb back after a forgiven outage, which rule 3 forbids in the final
+  cooling. Rule 3 is kept. The outage is still forgiven, with the same verdict, but the kiln cools on
+  from where it is, and a soak that it has fallen below is cut short. Should the verdict there say
+  that it's cooling on?
 
 ## Rules that must always hold
 1. Time without readings is never credited as soak time. No reading earns more than 30 s of it.
@@ -17,8 +17,11 @@
 7. Two runners never drive one kiln.
 8. What becomes of the runner's output never changes the firing.
 9. Restarts can't hold a soak for ever.
-10. Once the cone is down, the kiln's temperature is never raised.
+10. Once the cone is down, the kiln's temperature is never raised. Rule 5 comes first, so a kill
+    between that save and its order leaves the last order standing until it lapses.
 11. Time without readings earns no heat work, and a kill loses none that was saved.
+12. A forgiven outage earns no soak time and no heat work.
+13. No more time is forgiven than the schedule allows, however often the runner is restarted.
 
 ## Other rules
 - The kiln is read every 30 s of its time, and its target moves in one step at each reading. A
@@ -29,7 +32,7 @@
 - The kiln holds its last target for 2 minutes from that reading, and then switches itself off.
 - The final cooling begins at the first falling ramp that no rising ramp follows. So a soak on the
   way down, as for a crystalline glaze, is part of it, and an outage can cut that soak short.
-- The limit on time away is for all of a firing's outages together.
+- The limit on time away is for all of a firing's outages together, apart from the forgiven ones.
 - Before the final cooling, a firing is given up if the time away can't be known, as when the date
   has plainly gone back after a reboot, unless it has the accepted share of its cone.
 - Heat lost is measured from the stage's hottest reading, or from the stage's own temperature if
@@ -39,9 +42,20 @@
 - A firing that's given up takes the final cooling's ramps from where the kiln is, without its soaks.
 - An outage in the final cooling never gives up, and its ramp takes a step at once. A soak there is
   held at the kiln's own temperature if that's within the tolerance, and is otherwise cut short.
-- It's also cut short by an outage during it that leaves the total time away past the limit for
-  giving up. An unknown time counts as the least that can have passed. A later soak is still held,
-  until an outage comes during that one too.
+- It's also cut short by an outage during it that isn't forgiven, and leaves the time away past the
+  limit for giving up. An unknown time counts as the least that can have passed. A later soak is
+  still held, until such an outage comes during that one too.
+- An outage is forgiven whole or not at all. One that's too long uses none of the time for
+  forgiving, so a shorter one after it can still be forgiven.
+- An outage in the final cooling is forgiven like any other, even after giving up, which it doesn't
+  undo.
+- The climb back after a forgiven outage keeps to the heating limits. In a dip, it only climbs to
+  the stage's own temperature.
+- For a forgiven outage, a reheat is under way if the last reading was below the heat that it's
+  winning back. One that had got there doesn't slow the climb.
+- Heat that a forgiven outage lost, and the kiln hasn't yet won back, still counts as lost at a
+  later outage in that stage that isn't forgiven.
+- A forgiven outage never ends the heating, even with the accepted share of a cone.
 - A cone is named just as the list has it, so 06 isn't 6, and 006 is refused.
 - The reading that ends the heating still earns heat work. If it brings the cone down, the account
   says that, and not that the stage ended. A count can end above 100%.
