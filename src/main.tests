@@ -6,7 +6,7 @@ import server/scenarios {
   CommandResult, main_host, move_clock, read_file, remove_file, run_command, set_disk_fault,
   start_command, wait, write_file,
 }
-import ./samples { cone_line, glaze_file, limit_lines }
+import ./samples { cone_line, forgive_line, glaze_file, limit_lines }
 
 with scenarios
 
@@ -798,5 +798,62 @@ test "a firing that's underfired ends with 3" {
     expect runner.wait_for_exit(5h) == 3
     expect runner.stdout().contains("\nUnderfired, and cooled after 3h")
     expect run_command("resume f").exit_code == 3
+  })
+}
+
+// This dries the tiles overnight, and then fires them.
+const drying_stages = """
+  ramp to 90 at 60/h
+  soak 8h
+  ramp to 540 at 150/h
+  ramp to 600 at 60/h
+  ramp to 1220 at 100/h
+  soak 20m
+  ramp to 80 at 100/h
+  """
+
+const low_stages = "ramp to 90 at 60/h\nsoak 2h\nramp to 40 at 10/h"
+
+test "check prints nothing new for a schedule that forgives outages" {
+  drying = with_plain_limits(drying_stages)
+  drying_steps = """
+    stage 1: heat from 20 to 90 °C at 60/h
+    stage 2: soak at 90 °C for 8h
+    stage 3: heat from 90 to 540 °C at 150/h
+    stage 4: heat from 540 to 600 °C at 60/h
+    stage 5: heat from 600 to 1220 °C at 100/h
+    stage 6: soak at 1220 °C for 20m
+    stage 7: cool from 1220 to 80 °C at 100/h
+    about 31h6m in all
+
+    """
+  low_steps = """
+    stage 1: heat from 20 to 90 °C at 60/h
+    stage 2: soak at 90 °C for 2h
+    stage 3: cool from 90 to 40 °C at 10/h
+    about 8h10m in all
+
+    """
+  in_workshop(() => {
+    expect run_on("{drying}\n{forgive_line}\n") == CommandResult { stdout: drying_steps }
+    expect run_on("forgive outages below 600 for 1h30m  # the highest\n{drying}\n{cone_line}\n")
+      == CommandResult { stdout: "{drying_steps}cone 6 is due in stage 6, after about 19h35m\n" }
+    expect run_on("{with_plain_limits(low_stages)}\nforgive outages below 30 for 1s\n")
+      == CommandResult { stdout: low_steps }
+  })
+}
+
+test "a bad or second line that forgives outages ends with 2, and starts nothing" {
+  (stages, lines, problem) = each(
+    (drying_stages, "forgive outages below 601 for 12h", "line 13: expected whole degrees"),
+    (low_stages, "forgive outages below 200", "line 9: expected a line like 'forgive"),
+    (drying_stages, "{forgive_line}\nforgive outages below 100 for 24h", "line 14: this limit"),
+    (drying_stages, "ignore outages below 200 for 12h", "give up, fire or forgive\n"),
+  )
+  in_workshop(() => {
+    command = each("check cone.txt", "fire cone.txt f")
+    result = run_on("{with_plain_limits(stages)}\n{lines}\n", command)
+    expect result.exit_code == 2 and result.stdout == "" and result.stderr.contains(problem)
+    expect read_file("f/firing.json") is none
   })
 }

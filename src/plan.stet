@@ -21,12 +21,20 @@ pub data Band { low: Celsius, high: Celsius, rate: Rate }
 // How much heat and time an outage may cost.
 pub data Allowance { degrees: Celsius, time: Span }
 
+pub const lowest_forgiving = 30
+pub const highest_forgiving = 600
+
+// Outages that begin below this temperature are forgiven, for up to this time in all.
+pub data Forgiveness { below: Celsius, time: Span }
+  where lowest_forgiving <= below <= highest_forgiving
+
 pub data Limits {
   bands: List<Band>,
   tolerance: Celsius,  // how far the kiln may be from a temperature, and still count as at it
   continue_within: Allowance,
   reheat_rate: Rate,
   give_up_past: Allowance,
+  forgiveness: Forgiveness? = none,
 }
 
 pub type Plan {

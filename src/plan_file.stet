@@ -4,8 +4,8 @@ import ./cone { Aim, Cone, Share, percent }
 import ./course { Course, is_allowed }
 import ./forecast { Forecast }
 import ./plan {
-  Allowance, Band, Limits, Plan, Stage, are_stages_sound, highest_stage, highest_temperature,
-  lowest_stage,
+  Allowance, Band, Forgiveness, Limits, Plan, Stage, are_stages_sound, highest_forgiving,
+  highest_stage, highest_temperature, lowest_forgiving, lowest_stage,
 }
 import ./units { Celsius, Rate, Span }
 
@@ -30,6 +30,7 @@ type Draft {
   continue_within: Allowance? = none,
   reheat_rate: Rate? = none,
   give_up_past: Allowance? = none,
+  forgiveness: Forgiveness? = none,
   aim: Aim? = none,
 }
   claim are_stages_sound(@stages)
@@ -101,6 +102,10 @@ fn Draft.add(edit self, words: [Str], line: Int) {
     ["give", "up", "past", degrees, "degrees", "or", length] => {
       set_once(edit @give_up_past, parse_allowance(degrees, length))
     }
+    ["forgive", "outages", "below", degrees, "for", length] => {
+      below = parse_degrees(degrees, lowest_forgiving, highest_forgiving)
+      set_once(edit @forgiveness, Forgiveness { below, time: parse_time(length) })
+    }
     ["fire", "to", "cone", number, "and", "accept", share] => {
       if @aim is not none { fail BadLine { problem: "the cone has already been given" } }
       @aim = Aim { cone: parse_cone(number), accepted: parse_share(share) }
@@ -125,6 +130,7 @@ fn Draft.limits(self) -> Limits {
     continue_within: @continue_within else fail missing("continue"),
     reheat_rate: @reheat_rate else fail missing("reheat"),
     give_up_past: @give_up_past else fail missing("give"),
+    forgiveness: @forgiveness,
   }
 }
 
@@ -190,7 +196,8 @@ table example_of(first_word: Str) -> Str {
   "reheat"    => "a line like 'reheat at 60/h'"
   "give"      => "a line like 'give up past 300 degrees or 3h'"
   "fire"      => "a line like 'fire to cone 6 and accept 90%'"
-  else        => "ramp, soak, heat, tolerance, continue, reheat or give up"
+  "forgive"   => "a line like 'forgive outages below 200 for 12h'"
+  else        => "ramp, soak, heat, tolerance, continue, reheat, give up, fire or forgive"
 }
 
 fn missing(first_word: Str) -> Mistake {

@@ -38,7 +38,10 @@ test "the final cooling begins at the first fall that no rise follows" {
 test "a bad line is refused, with its number" {
   (lines, expected) = each(
     ("soak 5m", "line 1: a soak has to come after a ramp"),
-    ("\nbake", "line 2: expected ramp, soak, heat, tolerance, continue, reheat or give up"),
+    (
+      "\nbake",
+      "line 2: expected ramp, soak, heat, tolerance, continue, reheat, give up, fire or forgive",
+    ),
     ("ramp 600", "line 1: expected a line like 'ramp to 600 at 150/h'"),
     ("ramp to 29 at 9/h", "line 1: expected whole degrees from 30 to 1320, but found '29'"),
     ("ramp to 1321 at 9/h", "line 1: expected whole degrees from 30 to 1320, but found '1321'"),
@@ -144,4 +147,29 @@ test "a cone forbids a fall before the final cooling, however slight or early" {
   expect complaint(text) == "none"
   expect complaint("{text}\nfire to cone 6 and accept 90%")
     == "line {line}: a cone forbids a falling ramp before the final cooling"
+}
+
+test "the line that forgives outages is read, and may be left out" {
+  (words, below, time) = each(("30 for 1s", 30, 1s), ("600 for 1h30m", 600, 90m))
+  plan = parse("forgive outages below {words}\n{glaze_file.utf8_lossy()}")
+  expect plan.limits.forgiveness == Forgiveness { below: Celsius(below), time }
+  expect glaze().limits.forgiveness is none
+}
+
+test "outages are only forgiven below whole degrees from 30 to 600" {
+  word = each("29", "601", "200.5", "+200", "cool", "99999999999999999999")
+  expect complaint("\nforgive outages below {word} for 12h")
+    == "line 2: expected whole degrees from 30 to 600, but found '{word}'"
+}
+
+test "the time to forgive is written as a soak's is" {
+  word = each("0s", "-1h", "12", "ever")
+  expect complaint("\nforgive outages below 200 for {word}")
+    == "line 2: expected a time of 1s or more, such as 1h30m, but found '{word}'"
+}
+
+test "the line that forgives outages is given in full, and only once" {
+  line = "forgive outages below 200 for 12h"
+  expect complaint("forgive outages below 200") == "line 1: expected a line like '{line}'"
+  expect complaint("{line}\n{line}") == "line 2: this limit has already been given"
 }

@@ -19,5 +19,7 @@ pub const cone_line = "fire to cone 6 and accept 90%"
 
 pub fn cone_glaze() -> Plan { plan_file.parse("{glaze_file.utf8_lossy()}{cone_line}") }
 
+pub const forgive_line = "forgive outages below 200 for 12h"
+
 // Returns a plan with these stages, and the same limits as the glaze.
 pub fn plan_with(stage_lines: Str) -> Plan { plan_file.parse("{stage_lines}\n{limit_lines}") }
