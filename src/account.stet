@@ -105,6 +105,10 @@ fn resumption_lines(resumption: Resumption, plan: Plan) -> List<Text> {
     }
     :give_up(reason) => "Giving up: {reason_text(reason, outage, plan.limits.give_up_past)}."
     :cool_early => "Cooling from here: {share_text(outage.heat_work, cone_of(plan))} is enough."
+    :forgive => {
+      forgiveness = plan.limits.forgiveness else panic("only a schedule that says so forgives")
+      "Continuing: an outage below {degrees_text(forgiveness.below)} °C is forgiven."
+    }
   }
 
   var lines: List<Text> = [

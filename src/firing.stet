@@ -40,8 +40,9 @@ pub type Firing {
   pub readonly temperature: Celsius,  // at the last reading
   pub readonly age: Span,             // at the last reading
   pub readonly events: List<Event>,
-  pub readonly time_away: Span = 0s,
+  pub readonly time_away: Span = 0s,  // in the outages that weren't forgiven
   pub readonly heat_work: Span = 0s,  // toward the plan's cone, if it has one
+  pub readonly time_forgiven: Span = 0s,
   // Outages are measured from the stage's hottest reading, so a run of small losses adds up.
   hottest: Celsius,
 }
@@ -275,17 +276,28 @@ pub fn Firing.resume(edit self, temperature: Celsius, away: Elapsed) {
   (last_temperature, last_course) = (@temperature, @course)
   current = @plan.stages[@course.stage]
   needed = min(@hottest, current.temperature)
+  is_forgiven = outage.is_forgiven(away, last_temperature, @time_forgiven, @plan.limits)
   facts = Outage {
     away,
-    total_away: @time_away + away.time,
+    total_away: if is_forgiven { @time_away } else { @time_away + away.time },
     heat_lost: needed - temperature,
     was_cooling: @is_cooling(),
     heat_work: @heat_work,
   }
 
-  decision = outage.decide(facts, was_soaking: current.soak is not none, @plan.limits, @plan.aim)
+  decision: Decision = if is_forgiven {
+    :forgive
+  } else {
+    outage.decide(facts, was_soaking: current.soak is not none, @plan.limits, @plan.aim)
+  }
+
   revised = match decision {
     :carry_on => Course { ..@course, target: temperature }
+    :forgive => Course {
+      ..@course,
+      target: if facts.was_cooling { min(@course.target, temperature) } else { temperature },
+      reheat_to: @reheat_under_way(),
+    }
     :reheat => Course { ..@course, target: temperature, reheat_to: needed }
     :keep_cooling | :cut_soak_short => Course {
       ..@course,
@@ -298,6 +310,7 @@ pub fn Firing.resume(edit self, temperature: Celsius, away: Elapsed) {
   resumption = Resumption { last_temperature, last_course, outage: facts, decision, revised }
   @take_reading(temperature, away.time)
   @time_away = facts.total_away
+  if is_forgiven { @time_forgiven += away.time }
   @course = revised
   @events.push(Event { at: @age, temperature, what: :resumed(resumption) })
   if decision is :cut_soak_short {
@@ -309,6 +322,11 @@ pub fn Firing.resume(edit self, temperature: Celsius, away: Elapsed) {
 
   // Otherwise a runner that kept dying before its second reading would hold the kiln where it is.
   if facts.was_cooling and not @is_over() { @course.steer(@plan, temperature, away.time) }
+}
+
+// The course keeps a reheat until its stage ends, even once the heat is back.
+fn Firing.reheat_under_way(self) -> Celsius? {
+  if @course.reheat_to is some(top) and @temperature < top { top } else { none }
 }
 
 fn Firing.work_in_reading(self, temperature: Celsius, elapsed: Span) -> Span {

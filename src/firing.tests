@@ -1,6 +1,6 @@
 import ./account
 import ./kiln
-import ./samples { glaze, plan_with }
+import ./samples { forgive_line, glaze, plan_with }
 
 // Follows the firing with a kiln that's always where it was told to be.
 fn Firing.follow_until(edit self, is_there: fn(Firing) -> Bool) {
@@ -377,4 +377,141 @@ test "giving up is reported before underfiring, and that before a soak that's cu
   firing.follow_until(now => now.course.stage == stage)
   firing.resume(20, Elapsed { time: 24h })
   expect firing.ending() == ending
+}
+
+// Returns a firing that has soaked for 3h of 8h, at a temperature that it rose to at 120/h.
+fn drying_at(temperature: Int, line: Str = forgive_line) -> Firing {
+  stages = "ramp to {temperature} at 120/h\nsoak 8h\nramp to 540 at 150/h\nramp to 80 at 100/h"
+  var firing = Firing.start(plan_with("{stages}\n{line}"), 20)
+  firing.follow_until(now => now.course.soaked == 3h)
+  firing
+}
+
+test "after a forgiven outage the kiln climbs at the stage's rate, and gets the soak that's owed" {
+  var firing = drying_at(90)
+  expect firing.after_outage(46, 4h) == :forgive
+  expect firing.time_away == 0s and firing.time_forgiven == 4h
+  expect firing.first_steps(2) == """
+    stage 2: heat from 46 to 90 °C at 120/h
+    stage 2: soak at 90 °C for 5h
+    """
+
+  firing.follow(46, 30s)
+  expect firing.course.target == 47 and firing.course.soaked == 3h
+  firing.follow_until(now => now.is_over())
+  expect firing.ending() == :fired
+}
+
+test "an outage is forgiven only if it's known, begins below the temperature and fits the time" {
+  cases: List<(Celsius, Elapsed, Decision)> = [
+    (199.999, Elapsed { time: 12h }, :forgive),
+    (199.999, Elapsed { time: 0s }, :forgive),
+    (200, Elapsed { time: 4h }, :give_up(:too_long)),
+    (200, Elapsed { time: 1h }, :reheat),
+    (190, Elapsed { time: 12h + 1us }, :give_up(:too_long)),
+    (190, Elapsed { time: 1m, is_known: false }, :give_up(:time_unknown)),
+  ]
+  (last_reading, away, expected) = cases[each(0..cases.size)]
+  var firing = drying_at(190)
+  firing.follow(last_reading, 30s)
+  firing.resume(50, away)
+  expect firing.events[2].what is :resumed(resumption) and resumption.decision == expected
+  expect (firing.time_forgiven, firing.time_away)
+    == if expected is :forgive { (away.time, 0s) } else { (0s, away.time) }
+}
+
+test "forgiven outages add up, and one that doesn't fit counts whole and uses none of the time" {
+  var firing = drying_at(90)
+  expect firing.after_outage(30, 11h) == :forgive
+  expect firing.after_outage(25, 2h) == :reheat
+  expect firing.after_outage(24, 1h) == :forgive
+  expect firing.after_outage(23, 1h) == :reheat
+  expect firing.time_forgiven == 12h and firing.time_away == 3h
+  expect firing.after_outage(23, 1s) == :give_up(:too_long)
+}
+
+test "forgiven time doesn't count toward giving up when the kiln is hot" {
+  var firing = drying_at(90)
+  expect firing.after_outage(46, 4h) == :forgive
+  firing.follow_until(now => now.temperature >= 500)
+  expect firing.after_outage(400, 3h) == :reheat
+  expect firing.after_outage(400, 1s) == :give_up(:too_long)
+}
+
+test "any loss of heat is forgiven, but it counts at the next outage that isn't" {
+  var firing = drying_at(500, "forgive outages below 600 for 12h")
+  expect firing.after_outage(44, 12h) == :forgive
+  expect firing.after_outage(44, 1s) == :give_up(:too_cold)
+}
+
+test "the climb after a forgiven outage keeps to the heating limits, even in a fast dip" {
+  stages = "ramp to 190 at 99/h\nramp to 150 at 999/h\nramp to 300 at 99/h\nramp to 80 at 99/h"
+  var firing = Firing.start(plan_with("{stages}\n{forgive_line}"), 20)
+  firing.follow_until(now => now.course.stage == 1)
+  expect firing.after_outage(80, 4h) == :forgive
+  expect firing.first_steps(1) == "stage 2: heat from 80 to 150 °C at 150/h"
+}
+
+test "a forgiven outage keeps a reheat gentle, unless that had won its heat back" {
+  (reached, rate) = each((Celsius(70), 80), (89, 80), (90, 120))
+  var firing = drying_at(90, "forgive outages below 200 for 1h")
+  expect firing.after_outage(60, 2h) == :reheat
+  firing.follow_until(now => now.temperature >= reached)
+  for left in [55, 50] {
+    expect firing.after_outage(Celsius(left), 30m) == :forgive
+    expect firing.first_steps(1) == "stage 2: heat from {left} to 90 °C at {rate}/h"
+  }
+}
+
+test "a forgiven outage earns no heat work, and doesn't end the heating at the accepted share" {
+  lines = "ramp to 1222 at 60/h\nsoak 1h\nforgive outages below 600 for 12h"
+  var firing = cone_6_from(1222, lines)
+  firing.follow_until(now => now.heat_work >= 20m)
+  firing.follow(599, 30s)
+  (heat_work, soaked) = (firing.heat_work, firing.course.soaked)
+  expect firing.after_outage(Celsius(each(200, 1222)), 4h) == :forgive and not firing.is_cooling()
+  expect firing.heat_work == heat_work and firing.course.soaked == soaked
+}
+
+// Returns a firing that has just begun its final cooling, which has a soak at 90 °C.
+fn cooling_from_100(time_to_forgive: Str) -> Firing {
+  stages = "ramp to 100 at 120/h\nramp to 90 at 120/h\nsoak 1h\nramp to 40 at 120/h"
+  var firing =
+    Firing.start(plan_with("{stages}\nforgive outages below 200 for {time_to_forgive}"), 20)
+  firing.follow_until(now => now.is_cooling())
+  firing
+}
+
+test "a forgiven outage in the final cooling is never climbed back from" {
+  var firing = cooling_from_100("12h")
+  firing.follow_until(now => now.course.soaked == 10m)
+  expect firing.after_outage(92, 1s) == :forgive and firing.course.target == 90
+  expect firing.after_outage(70, 1h) == :forgive
+  expect firing.events.last()?.what == :stage_ended(2, 10m)
+  expect firing.first_steps(1) == "stage 4: cool from 69 to 40 °C at 120/h"  // one step on
+}
+
+test "forgiven time doesn't cut a soak in the final cooling short, and can't hold it for ever" {
+  var firing = cooling_from_100("4h")
+  firing.follow_until(now => now.course.soaked == 10m)
+  expect firing.after_outage(90, 4h) == :forgive
+  expect firing.after_outage(90, 3h) == :keep_cooling and firing.course.soaked == 10m
+  expect firing.after_outage(90, 1s) == :cut_soak_short
+}
+
+test "a forgiven outage cuts no soak short, even with the time away already past the limit" {
+  var firing = cooling_from_100("1h")
+  expect firing.after_outage(95, 4h) == :keep_cooling
+  firing.follow_until(now => now.course.soaked == 10m)
+  expect firing.after_outage(90, 1h) == :forgive and firing.course.soaked == 10m
+  expect firing.after_outage(90, 1s) == :cut_soak_short
+}
+
+test "a forgiven outage doesn't undo giving up" {
+  var firing = drying_at(190, "forgive outages below 200 for 1h")
+  expect firing.after_outage(150, 4h) == :give_up(:too_long)
+  expect firing.after_outage(120, 1h) == :forgive
+  expect firing.first_steps(1).starts_with("stage 4: cool from 119.2 ")
+  firing.follow_until(now => now.is_over())
+  expect firing.ending() == :given_up
 }

@@ -2,20 +2,35 @@
 import ./cone { Aim }
 import ./plan { Limits }
 import ./stamp { Elapsed }
-import ./units { Degrees, Span }
+import ./units { Celsius, Degrees, Span }
 
 pub data Outage {
   away: Elapsed,
-  total_away: Span,    // in the whole firing, with this outage
+  total_away: Span,  // in the whole firing, with this outage, and leaving out any that are forgiven
   heat_lost: Degrees,  // how far the kiln is below what the stage had reached, and still needs
   was_cooling: Bool,
   heat_work: Span = 0s,  // counted before it
 }
 
-pub type Decision = carry_on | reheat | keep_cooling | cut_soak_short | give_up(Reason) | cool_early
+pub type Decision =
+  | carry_on
+  | reheat
+  | keep_cooling
+  | cut_soak_short
+  | give_up(Reason)
+  | cool_early
+  | forgive
+
 pub type Reason = too_cold | too_long | time_unknown
 
-// Tiles that have the accepted share of their cone are neither reheated nor given up.
+// An outage is forgiven whole, or not at all.
+pub fn is_forgiven(away: Elapsed, last_reading: Celsius, forgiven: Span, limits: Limits) -> Bool {
+  forgiveness = limits.forgiveness else return false
+  last_reading < forgiveness.below and away.is_known and away.time <= forgiveness.time - forgiven
+}
+
+// Decides on an outage that isn't forgiven. Tiles that have the accepted share of their cone are
+// neither reheated nor given up.
 pub fn decide(outage: Outage, was_soaking: Bool, limits: Limits, aim: Aim? = none) -> Decision {
   claim (result is :keep_cooling | :cut_soak_short) == outage.was_cooling
 
