@@ -43,10 +43,16 @@ pub fn summary(firing: Firing) -> Text {
   var text = "\n{state}\n"
   if firing.plan.aim is some(aim) { text.add("{heat_work_line(firing.heat_work, aim.cone)}\n") }
   if outages > 0 {
-    text.add("{outages.with_noun("outage", "outages")}, with {time_text(firing.time_away)} away.\n")
+    text.add("{outages.with_noun("outage", "outages")}, with {time_away_text(firing)}.\n")
   }
 
   text
+}
+
+fn time_away_text(firing: Firing) -> Text {
+  away = "{time_text(firing.time_away + firing.time_forgiven)} away"
+  if not firing.events.any(event => event.what.forgives()) { return away }
+  "{away}, of which {time_text(firing.time_forgiven)} is forgiven"
 }
 
 fn heat_work_line(heat_work: Span, cone: Cone) -> Text {

@@ -1,4 +1,4 @@
-import ./samples { cone_glaze, cone_line, plan_with }
+import ./samples { cone_glaze, cone_line, forgive_line, plan_with }
 import ./stamp { Elapsed }
 
 const stages = """
@@ -234,4 +234,47 @@ test "an outage that ends the heating says so, and keeps the final cooling's soa
                          about 10h35m in all
 
     """
+}
+
+fn forgiving_after(time: Duration) -> Firing {
+  var firing = Firing.start(plan_with("{stages}\n{forgive_line}"), 20)
+  follow_for(edit firing, time)
+  firing
+}
+
+test "a forgiven outage has its verdict, and then the revised schedule" {
+  var firing = forgiving_after(68m + 30s)
+  firing.resume(60, Elapsed { time: 4h })
+  expect entries(firing.events.last_items(1), firing.plan) == """
+      5:08      60 °C  OUTAGE: no readings for 4h.
+                       It was at 140 °C, in stage 2 with 8m of 20m soaked.
+                       Continuing: an outage below 200 °C is forgiven.
+                         stage 2: heat from 60 to 140 °C at 120/h
+                         stage 2: soak at 140 °C for 12m
+                         stage 3: cool from 140 to 110 °C at 60/h
+                         stage 4: soak at 110 °C for 10m
+                         stage 5: cool from 110 to 50 °C at 120/h
+                         about 2h2m in all
+
+    """
+}
+
+test "the summary counts forgiven outages, and mentions forgiving only if there were some" {
+  cases: List<(List<Span>, Str)> = [
+    ([4h], "1 outage, with 4h away, of which 4h is forgiven."),
+    ([11h, 2h, 1h], "3 outages, with 14h away, of which 12h is forgiven."),
+    ([0s], "1 outage, with 0s away, of which 0s is forgiven."),
+    ([13h], "1 outage, with 13h away."),
+  ]
+  (times, line) = cases[each(0..cases.size)]
+  var firing = forgiving_after(70m)
+  for time in times { firing.resume(130, Elapsed { time }) }
+  expect summary(firing).ends_with("\n{line}\n")
+}
+
+test "the time away that's quoted beside the limit leaves out what's forgiven" {
+  (time_fired, verdict) = each((70m, "Giving up"), (115m, "Cutting the soak short"))
+  var firing = forgiving_after(time_fired)
+  for time in [10h, 4h] { firing.resume(109, Elapsed { time }) }
+  expect whole(firing).contains("{verdict}: the time away comes to 4h, and the limit is 3h.")
 }

@@ -68,6 +68,10 @@ fn Happening.gives_up(self) -> Bool {
   self is :resumed(resumption) and resumption.decision is :give_up(_)
 }
 
+pub fn Happening.forgives(self) -> Bool {
+  self is :resumed(resumption) and resumption.decision is :forgive
+}
+
 // Returns the total that the latest outage recorded.
 fn total_away(events: [Event]) -> Span {
   latest = events.last_where(event => event.what is :resumed(_))

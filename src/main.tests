@@ -857,3 +857,85 @@ test "a bad or second line that forgives outages ends with 2, and starts nothing
     expect read_file("f/firing.json") is none
   })
 }
+
+test "a night's drying goes on after a long power cut, though one when it's hotter is reheated" {
+  sim.set_max_delay(0ms)  // The time away is compared to the second.
+  in_workshop(() => {
+    stages = "ramp to 90 at 150/h\nsoak 30m\nramp to 240 at 150/h\nramp to 230 at 150/h"
+    write_file("short.txt", "{with_plain_limits(stages)}\n{forgive_line}")
+    fire_and_cut_power(40m + 15s)
+    wait(4h - 14.5s)  // The runner took a few ms to start, and times are rounded down.
+    runner = start_command("resume f")
+    wait(90m + 15s, jumps: 1000)
+    runner.signal(:kill)
+    expect runner.stdout().contains("Continuing: an outage below 200 °C is forgiven.")
+    expect runner.stdout().contains("stage 2: heat from 46 to 90 °C at 150/h")
+    expect runner.stdout().contains("Stage 2 ended: soaked 30m")
+
+    wait(20m - 15s)
+    result = resume_to_end()
+    expect result.exit_code == 0 and result.stdout.contains("Reheating gently")
+    expect result.stdout.ends_with("\n2 outages, with 4h20m away, of which 4h is forgiven.\n")
+  })
+}
+
+test "restarts get no more time forgiven than the line allows, and earn no soak time" {
+  sim.set_max_delay(0ms)  // The time away is compared to the second.
+  in_workshop(() => {
+    write_file(
+      "short.txt",
+      "{short_file.replace("or 3h", "or 5m")}\nforgive outages below 200 for 10m30s",
+    )
+    fire_and_cut_power(14m + 45s)
+
+    // Each outage is a minute, so ten are forgiven, and the sixth after those gives up.
+    wait(45.5s)
+    for _ in 0..16 {
+      expect not account_file().contains("Giving up")
+      runner = start_command("resume f")
+      wait(5s)
+      runner.signal(:kill)
+      wait(55s)
+    }
+
+    expect account_file().count("in stage 2 with 4m of 10m soaked.") == 16
+    expect account_file().contains("Giving up: the time away comes to 6m, and the limit is 5m.")
+    expect account_file().ends_with("\n16 outages, with 16m away, of which 10m is forgiven.\n")
+  })
+}
+
+test "a runner that's frozen has its outage forgiven too" {
+  in_workshop(() => {
+    write_file("short.txt", "{short_file}\n{forgive_line}")
+    runner = start_command("fire short.txt f")
+    wait(15m)
+    main_host().pause(4h)
+    expect runner.wait_for_exit(5h) == 0
+    expect account_file().contains("Continuing: an outage below 200 °C is forgiven.")
+  })
+}
+
+// This was saved before any outage could be forgiven.
+const dried_and_given_up: [u8] = embed "golden/dried_and_given_up.json"
+
+test "an older firing that was given up while it was cool reads as it did" {
+  stdout = """
+    Firing begun 2027-01-06 18:00 UTC
+
+      0:00      20 °C  Started. The schedule:
+                         stage 1: heat from 20 to 90 °C at 60/h
+                         stage 2: soak at 90 °C for 8h
+                         stage 3: cool from 90 to 80 °C at 10/h
+                         about 10h10m in all
+      1:10      90 °C  Stage 1 ended: the ramp to 90 °C.
+      8:10      46 °C  OUTAGE: no readings for 4h.
+                       It was at 90 °C, in stage 2 with 3h of 8h soaked.
+                       Giving up: the time away comes to 4h, and the limit is 3h.
+      8:10      46 °C  Stage 3 was overtaken: the kiln was already below 80 °C.
+
+    Given up, and cooled after 8h10m30s.
+    1 outage, with 4h away.
+
+    """
+  expect_of_saved(dried_and_given_up, "account", CommandResult { stdout })
+}
