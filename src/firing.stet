@@ -5,7 +5,7 @@ part history
 import json { Json }
 import ./cone { full_work }
 import ./course { Course, is_allowed_rise, may_end_at }
-import ./outage { Decision, Outage }
+import ./outage { Decision, Outage, is_forgiven }
 import ./plan { Plan }
 import ./stamp { Elapsed }
 import ./units { Celsius, Span, longest_gap, reading_interval }
@@ -53,6 +53,8 @@ pub type Firing {
   claim @events.last() is some(latest) and latest.leads_to(@course.stage, @course.soaked, 0s, @age)
   claim @course.is_given_up == @events.any(event => event.what.gives_up())
   claim @time_away == total_away(@events)
+  claim @time_forgiven.micros() == @events.sum(event => event.what.time_forgiven().micros())
+  claim @time_forgiven <= (@plan.limits.forgiveness?.time else 0s)
   claim @temperature <= @hottest
   claim @heat_work < full_work or @course.stage >= @plan.cooling_stage
   claim every event in @events { event.what.least_heat_work() <= @heat_work }
@@ -276,16 +278,16 @@ pub fn Firing.resume(edit self, temperature: Celsius, away: Elapsed) {
   (last_temperature, last_course) = (@temperature, @course)
   current = @plan.stages[@course.stage]
   needed = min(@hottest, current.temperature)
-  is_forgiven = outage.is_forgiven(away, last_temperature, @time_forgiven, @plan.limits)
+  forgives = is_forgiven(away, last_temperature, @time_forgiven, @plan.limits)
   facts = Outage {
     away,
-    total_away: if is_forgiven { @time_away } else { @time_away + away.time },
+    total_away: if forgives { @time_away } else { @time_away + away.time },
     heat_lost: needed - temperature,
     was_cooling: @is_cooling(),
     heat_work: @heat_work,
   }
 
-  decision: Decision = if is_forgiven {
+  decision: Decision = if forgives {
     :forgive
   } else {
     outage.decide(facts, was_soaking: current.soak is not none, @plan.limits, @plan.aim)
@@ -310,7 +312,7 @@ pub fn Firing.resume(edit self, temperature: Celsius, away: Elapsed) {
   resumption = Resumption { last_temperature, last_course, outage: facts, decision, revised }
   @take_reading(temperature, away.time)
   @time_away = facts.total_away
-  if is_forgiven { @time_forgiven += away.time }
+  if forgives { @time_forgiven += away.time }
   @course = revised
   @events.push(Event { at: @age, temperature, what: :resumed(resumption) })
   if decision is :cut_soak_short {

@@ -1,4 +1,5 @@
 import ./account
+import ./samples { forgive_line, plan_with }
 import ./stamp { Elapsed }
 import ./units { Celsius }
 
@@ -81,4 +82,41 @@ test "a damaged firing is refused, or is shown and resumed without a panic" (
   var progress = json.decode_saved<Progress>(saved) catch _ { return }
   if not progress.firing.is_over() { progress.firing.resume(temperature, away) }
   expect progress.account().starts_with("Firing begun ")
+}
+
+// Returns a saved firing whose two outages, of 4h and 1h, were forgiven.
+fn twice_forgiven() -> Text {
+  var firing = Firing.start(plan_with("ramp to 90 at 60/h\nramp to 80 at 60/h\n{forgive_line}"), 70)
+  firing.resume(40, Elapsed { time: 4h })
+  firing.resume(35, Elapsed { time: 1h })
+  json.encode(firing)
+}
+
+test "a firing is refused if what it forgave doesn't agree with its events or its schedule" {
+  (good, bad) = each(
+    (`"time_forgiven":18000`, `"time_forgiven":3600`),
+    (`"time_forgiven":18000,`, ""),
+    (`"decision":"forgive"`, `"decision":"carry_on"`),
+    (`"is_known":true`, `"is_known":false`),
+    (`"time":43200`, `"time":17999`),
+    (`"below":200`, `"below":70`),
+    (`"below":200`, `"below":1200`),
+    (`,"forgiveness":{"below":200.000,"time":43200}`, ""),
+  )
+  expect json.try_decode<Firing>(twice_forgiven()) is not none
+  expect json.try_decode<Firing>(twice_forgiven().replace(good, bad)) is none
+}
+
+test "a damaged firing that forgave is refused, or is shown and resumed without a panic" (
+  position: u16,
+  new_byte: u8?,
+  temperature: Celsius,
+  away: Elapsed,
+) {
+  var saved = twice_forgiven().into_bytes()
+  at = Int(position) % saved.size
+  if new_byte is some(byte) { saved[at] = byte } else { _ = saved.remove(at) }
+  var firing = json.decode<Firing>(saved) catch _ { return }
+  if not firing.is_over() { firing.resume(temperature, away) }
+  expect account.whole(firing).contains("Started.")
 }

@@ -10,14 +10,16 @@ fn Event.follows(self, earlier: Event, plan: Plan) -> Bool {
       length = plan.stages.get(stage)?.soak else 0s
       earlier.leads_to(stage, soaked, 0s, @at) and (stage >= plan.cooling_stage or soaked >= length)
     }
-    :resumed(Resumption { last_course, outage, decision, revised, .. }) => {
+    :resumed(Resumption { last_temperature, last_course, outage, decision, revised }) => {
       is_revision = if decision is :give_up(_) | :cool_early {
         skips_to_cooling(last_course, revised, plan)
       } else {
         revised.stage == last_course.stage and revised.soaked == last_course.soaked
       }
 
+      is_forgivable = is_forgiven(outage.away, last_temperature, forgiven: 0s, plan.limits)
       is_revision
+        and (decision is not :forgive or is_forgivable)
         and (decision is not :cool_early or plan.aim is some(aim) and aim.accepts(outage.heat_work))
         and (outage.heat_work < full_work or last_course.stage >= plan.cooling_stage)
         and earlier.leads_to(last_course.stage, last_course.soaked, outage.away.time, @at)
@@ -70,6 +72,10 @@ fn Happening.gives_up(self) -> Bool {
 
 pub fn Happening.forgives(self) -> Bool {
   self is :resumed(resumption) and resumption.decision is :forgive
+}
+
+fn Happening.time_forgiven(self) -> Span {
+  if self is :resumed(resumption) and @forgives() { resumption.outage.away.time } else { 0s }
 }
 
 // Returns the total that the latest outage recorded.
