@@ -2,7 +2,7 @@
 // happens to the tiles, and not at what the runner asks for.
 import ./firing { Firing }
 import ./kiln
-import ./plan { Allowance, Band, Limits, Plan, Stage }
+import ./plan { Allowance, Band, Forgiveness, Limits, Plan, Stage }
 import ./stamp { Elapsed }
 import ./units { Celsius, Degrees, Rate }
 
@@ -16,9 +16,15 @@ type Tolerance = Int where 1 <= it <= 30
 data Segment { level: Level, rate: Brisk, soak: Minutes }
 data SlowBand { low: Level, high: Level, rate: Brisk }
 data Break { after_readings: u8, away: Minutes }
+data Leeway { below: Level, time: Minutes }
 type Few<T> = List<T> where it.size <= 5
 
-fn plan_of(segments: [Segment], slow: [SlowBand], tolerance: Tolerance) -> Plan {
+fn plan_of(
+  segments: [Segment],
+  slow: [SlowBand],
+  tolerance: Tolerance,
+  leeway: Leeway? = none,
+) -> Plan {
   var stages: List<Stage> = [Stage { temperature: 100, rate: 9999 }]
   for Segment { level, rate, soak } in segments {
     temperature = Celsius(level * 10 + 5)
@@ -35,6 +41,9 @@ fn plan_of(segments: [Segment], slow: [SlowBand], tolerance: Tolerance) -> Plan 
     continue_within: Allowance { degrees: 5, time: 10m },
     reheat_rate: 80,
     give_up_past: Allowance { degrees: 40, time: 4h },
+    forgiveness: leeway.map(given => {
+      Forgiveness { below: Celsius(given.below * 10), time: given.time * 1m }
+    }),
   }
 
   Plan.of(stages, limits) else panic("the last stage is the coolest")
@@ -43,14 +52,26 @@ fn plan_of(segments: [Segment], slow: [SlowBand], tolerance: Tolerance) -> Plan 
 // Each run of 16 readings begins with the given gaps, and the rest are on time.
 fn check_firing(plan: Plan, breaks: [Break], gaps: [Gap]) {
   var firing = Firing.start(plan, 20), watched = List.filled(plan.stages.size, 0s)
-  var breaks_taken = 0, readings = 0
+  var breaks_taken = 0, readings = 0, forgiven = 0s, counted = 0s
   while not firing.is_over() {
     expect firing.age < 48h  // It doesn't get stuck.
     (before, stage, was_cooling) = (firing.temperature, firing.course.stage, firing.is_cooling())
     if breaks.get(breaks_taken) is some(next) and next.after_readings == readings {
       time = next.away * 1m
+      was_given_up = firing.course.is_given_up
       firing.resume(kiln.temperature_after(before, firing.course.target, time), Elapsed { time })
       (breaks_taken, readings) = (breaks_taken + 1, 0)
+
+      if plan.limits.forgiveness is some(line)
+          and before < line.below
+          and forgiven + time <= line.time {
+        forgiven += time
+        expect firing.course.is_given_up == was_given_up
+      } else {
+        counted += time
+      }
+
+      expect firing.time_forgiven == forgiven and firing.time_away == counted
     } else {
       seconds = gaps.get(readings % 16) else 30
       gap = seconds * 1s
@@ -87,8 +108,10 @@ test "the kiln keeps to the limits, is never reheated, gets its soaks, and ends"
   tolerance: Tolerance,
   breaks: Few<Break>,
   gaps: Few<Gap>,
+  leeway: Leeway,
 ) {
   check_firing(plan_of(segments, slow, tolerance), breaks, gaps)
+  check_firing(plan_of(segments, slow, tolerance, leeway), breaks, gaps)
 }
 
 test "a kiln that lags within the tolerance doesn't race through a slow band" {
@@ -100,8 +123,9 @@ test "from any stage, a firing ends even if no runner lives to take a second rea
   tolerance: Tolerance,
   healthy_stages: u8,
   gap: Gap,
+  leeway: Leeway,
 ) {
-  var firing = Firing.start(plan_of(segments, [], tolerance), 20)
+  var firing = Firing.start(plan_of(segments, [], tolerance, each(none, some(leeway))), 20)
   while firing.course.stage < Int(healthy_stages) % firing.plan.stages.size {
     firing.follow(kiln.temperature_after(firing.temperature, firing.course.target, 30s), 30s)
   }
