@@ -73,7 +73,7 @@ fn Happening.names_stage_below(self, count: Size) -> Bool {
 pub fn Firing.start(plan: Plan, temperature: Celsius) -> Firing {
   claim result.course == Course { stage: 0, soaked: 0s, target: temperature }
   claim result.plan == plan and result.time_away == 0s and result.hottest == temperature
-  claim result.heat_work == 0s
+  claim result.heat_work == 0s and result.time_forgiven == 0s
 
   events: List<Event> = [Event { at: 0s, temperature, what: :started }]
   Firing {
@@ -172,6 +172,7 @@ pub fn Firing.follow(edit self, temperature: Celsius, elapsed: Span) {
   claim keeps_cooling(was, self, temperature, elapsed)
   claim has_taken_reading(was, self, temperature)
   claim @time_away == was.time_away and @course.is_given_up == was.course.is_given_up
+  claim @time_forgiven == was.time_forgiven
 
   stage = @plan.stages[@course.stage]
   was_there = @plan.limits.is_at(@temperature, stage.temperature)
@@ -198,6 +199,7 @@ pub fn Firing.follow(edit self, temperature: Celsius, elapsed: Span) {
 pub fn Firing.resume(edit self, temperature: Celsius, away: Elapsed) {
   require not @is_over()
   spec was = old self
+  spec forgiven = is_forgivable(was, away)
   spec cools_early = has_enough(was)
     and (is_beyond_saving(was, temperature, away) or needs_reheat(was, temperature, away))
 
@@ -242,20 +244,33 @@ pub fn Firing.resume(edit self, temperature: Celsius, away: Elapsed) {
       and (was.is_cooling() or shown.target == @course.target)
       and recorded.outage.heat_work == @heat_work
       and (recorded.decision is :cool_early) == cools_early
+      and (recorded.decision is :forgive) == forgiven
+      and recorded.outage.away == away
+      and recorded.outage.total_away == @time_away
       and shown.is_given_up == @course.is_given_up
       and shown.stage <= @course.stage
       and (shown.stage > was.course.stage or not is_soak_out_of_time(was, away))
       and if shown.stage == @course.stage { shown.reheat_to == @course.reheat_to }
   }
 
-  claim @time_away == was.time_away + away.time
+  claim @time_away == if forgiven { was.time_away } else { was.time_away + away.time }
+  claim @time_forgiven == if forgiven { was.time_forgiven + away.time } else { was.time_forgiven }
+
+  // Forgiving never loses the firing or skips any of its heating, and never lets off a hot kiln.
+  claim if @time_forgiven > was.time_forgiven {
+    was.temperature < 600
+      and @course.is_given_up == was.course.is_given_up
+      and every stage in was.course.stage..@course.stage { may_end_at(@plan, stage, temperature) }
+  }
+
   claim if is_beyond_saving(was, temperature, away) and not has_enough(was) {
     @course.is_given_up and @is_cooling()
   } else {
     @course.is_given_up == was.course.is_given_up
   }
 
-  // Every outage adds to the time away, so restarts can't hold any soak for ever.
+  // Every outage adds to the time away or uses up forgiveness, so restarts can't hold any soak for
+  // ever.
   claim if is_soak_out_of_time(was, away) { @course.stage > was.course.stage }
 
   // That ends no other soak, and none while the time away is within the limit.
@@ -265,12 +280,15 @@ pub fn Firing.resume(edit self, temperature: Celsius, away: Elapsed) {
       or (cools_early and (stage < @plan.cooling_stage or is_below_soak(@plan, stage, temperature)))
   }
 
-  // A reheat wins back just the heat that was lost, and ends with its stage.
+  // A reheat wins back just the heat that was lost, and ends with its stage. One that has done so
+  // doesn't slow the climb after a forgiven outage.
   claim @course.reheat_to
     == if @course.stage != was.course.stage {
       none
     } else if needs_reheat(was, temperature, away) {
       some(heat_reached(was))
+    } else if forgiven and was.course.reheat_to is some(top) and was.temperature >= top {
+      none
     } else {
       was.course.reheat_to
     }
@@ -423,23 +441,38 @@ spec fn heat_reached(was: Firing) -> Celsius {
   if stage.temperature < was.hottest { stage.temperature } else { was.hottest }
 }
 
+// Says whether the kiln was last read below the schedule's temperature for forgiving, and this
+// outage is known to fit in its time, along with all those that were forgiven before.
+spec fn is_forgivable(was: Firing, away: Elapsed) -> Bool {
+  was.plan.limits.forgiveness is some(line)
+    and was.temperature < line.below
+    and away.is_known
+    and was.time_forgiven.micros() + away.time.micros() <= line.time.micros()
+}
+
 // Says whether the potter's limits say to give up after this outage.
 spec fn is_beyond_saving(was: Firing, temperature: Celsius, away: Elapsed) -> Bool {
   limit = was.plan.limits.give_up_past
   is_too_long = not away.is_known or was.time_away + away.time > limit.time
   is_too_cold = temperature + limit.degrees < heat_reached(was)
-  not was.is_cooling() and (is_too_long or is_too_cold)
+  not was.is_cooling() and not is_forgivable(was, away) and (is_too_long or is_too_cold)
 }
 
-// Says whether this outage came during a soak, and leaves the time away past the limit.
+// Says whether this outage came during a soak, isn't forgiven, and leaves the time away past the
+// limit.
 spec fn is_soak_out_of_time(was: Firing, away: Elapsed) -> Bool {
   was.plan.stages.get(was.course.stage)?.soak is not none
+    and not is_forgivable(was, away)
     and was.time_away + away.time > was.plan.limits.give_up_past.time
 }
 
-// Says whether this outage cost heat, and was past the potter's limits for just continuing.
+// Says whether this outage cost heat, isn't forgiven, and was past the potter's limits for
+// just continuing.
 spec fn needs_reheat(was: Firing, temperature: Celsius, away: Elapsed) -> Bool {
   limit = was.plan.limits.continue_within
   is_serious = away.time > limit.time or temperature + limit.degrees < heat_reached(was)
-  not was.is_cooling() and temperature < heat_reached(was) and is_serious
+  not was.is_cooling()
+    and not is_forgivable(was, away)
+    and temperature < heat_reached(was)
+    and is_serious
 }

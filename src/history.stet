@@ -17,9 +17,9 @@ fn Event.follows(self, earlier: Event, plan: Plan) -> Bool {
         revised.stage == last_course.stage and revised.soaked == last_course.soaked
       }
 
-      is_forgivable = is_forgiven(outage.away, last_temperature, forgiven: 0s, plan.limits)
+      is_within_line = is_forgiven(outage.away, last_temperature, forgiven: 0s, plan.limits)
       is_revision
-        and (decision is not :forgive or is_forgivable)
+        and (decision is not :forgive or is_within_line)
         and (decision is not :cool_early or plan.aim is some(aim) and aim.accepts(outage.heat_work))
         and (outage.heat_work < full_work or last_course.stage >= plan.cooling_stage)
         and earlier.leads_to(last_course.stage, last_course.soaked, outage.away.time, @at)

@@ -53,6 +53,16 @@ claim before Folder.save(_, saved) {
   }
 }
 
+// Nor has it less forgiven time, so a restart never wins any of that back.
+claim before Folder.save(_, saved) {
+  if Folder.save called {
+    last Folder.save(_, earlier) returned _
+      and earlier.firing.time_forgiven <= saved.firing.time_forgiven
+  } else if Folder.load called {
+    last Folder.load returned loaded and loaded.firing.time_forgiven <= saved.firing.time_forgiven
+  }
+}
+
 // The firing only hears of the latest reading, with the time from the one before it. If that time
 // isn't known, it's an outage.
 claim before Firing.follow(_, temperature, time) {

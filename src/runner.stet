@@ -115,6 +115,7 @@ fn Runner.keep_reading(edit self, first: Reading) {
     invariant last Folder.save(_, saved) returned _
       and saved.last_reading == @progress.last_reading
       and saved.firing.heat_work == @progress.firing.heat_work
+      and saved.firing.time_forgiven == @progress.firing.time_forgiven
 
     reading = @kiln.read()
     elapsed = @kiln.time_between(@progress.last_reading, reading.stamp)
