@@ -29,6 +29,10 @@ A firing's folder holds firing.json (the progress), kiln.json (the simulated kil
 `--speed` speeds up the kiln for the whole firing, outages included. Ctrl-C, SIGTERM and SIGHUP
 switch the elements off, and leave the firing to be resumed. `resume` is safe to run at every boot.
 
+At each reading, the progress is saved before the kiln is given its order. A kill between the two
+leaves the last order standing until it lapses, 2 minutes after the reading that it answered. So if
+that comes just as the cone is down, a kiln that was behind its ramp can still gain a few degrees.
+
 `fire` and `resume` print the account's entries as they happen, but the firing never depends on
 that. A reader who pauses gets every entry on coming back, and the runner waits for that once the
 firing is over. If the output is closed or full, the runner prints no more, and says once on standard
@@ -46,7 +50,7 @@ output is only a failure for `check` and `account`.
 ## The schedule
 [examples/glaze.txt](examples/glaze.txt) is a whole one. Temperatures are whole °C, and `#` begins a
 comment. The last ramp has to cool the kiln, and every limit but the second has to be given. The
-cone is optional. The file may have up to 2,000,000 bytes.
+cone and forgiving are optional. The file may have up to 2,000,000 bytes.
 
 | Line | Meaning |
 |-|-|
@@ -58,7 +62,19 @@ cone is optional. The file may have up to 2,000,000 bytes.
 | `continue within 15 degrees and 10m` | After an outage this slight, go on at the schedule's own rate |
 | `reheat at 80/h` | After a worse one, win back the lost heat no faster than this |
 | `give up past 300 degrees or 3h` | With more heat lost, or more time away in all, skip to the final cooling. Past that time, an outage in one of its soaks cuts that soak short |
+| `forgive outages below 200 for 12h` | Go on after outages that begin below this temperature, from 30 to 600 °C, for up to this time in all |
 | `fire to cone 6 and accept 90%` | End the heating by heat work, and settle for this share of it, from 50% to 100% |
+
+## Forgiving outages
+A long power cut while the tiles are drying harms nothing. With the `forgive` line, an outage is
+forgiven if the last reading before it was below that temperature, its length is known, and all the
+forgiven outages, with this one, fit in that time. Any other is decided by the limits.
+
+- The firing goes on, however much heat was lost. The kiln climbs back at the stage's own rate, or
+  gently if a reheat was under way, and a soak is then held for the time that it's still owed.
+- In the final cooling the kiln never climbs back, so a soak that it has fallen below is cut short.
+- Its time doesn't count as time away for `give up past`. The summary still has it, as in
+  `2 outages, with 4h20m away, of which 4h is forgiven.`
 
 ## Firing to a cone
 A glaze matures by heat work, which is temperature and time together. 26 minutes at the cone's
@@ -100,25 +116,30 @@ if its forecast from 20 °C is below the accepted share, or if a ramp falls befo
   cone ends the heating, and a revised schedule has all the time that's still owed to those. A
   firing only counts as fired, for exit code 0, if every soak earned its whole time. With a cone, it
   needs the accepted share in place of the soaks before the final cooling.
-- **No endless soaks.** An outage during any soak ends it if the total time away is then past the
-  potter's limit, and the revised schedule starts after it. An outage ends no other soak early,
-  unless the firing is given up, the cone ends the heating, or the kiln or its target is below the
-  soak's tolerance.
+- **No endless soaks.** An outage that isn't forgiven ends the soak that it came in if the time away
+  is then past the potter's limit, and the revised schedule starts after it. An outage ends no other
+  soak early, unless the firing is given up, the cone ends the heating, or the kiln or its target is
+  below the soak's tolerance.
 - **Whole ramps.** Unless giving up or the cone skips it, a ramp only ends with the kiln within the
   tolerance of its temperature, or below that in the final cooling.
-- **After an outage.** Before the final cooling, the firing is given up exactly when the heat lost
-  or the total time away is past the potter's limit, or the time is unknown. Otherwise it begins a
-  reheat exactly when it lost heat and the outage is past a limit for continuing. Heat lost is
-  measured from that stage's hottest reading, or its own temperature if that's lower. A reheat keeps
-  to the reheating rate until that heat is back, and ends with its stage. With the accepted share of
-  a cone, the final cooling begins in place of giving up or a reheat, and after no other outage is
-  the heating skipped.
+- **After an outage that isn't forgiven.** Before the final cooling, the firing is given up exactly
+  when the heat lost or the time away is past the potter's limit, or the time is unknown. Otherwise
+  it begins a reheat exactly when it lost heat and the outage is past a limit for continuing. Heat
+  lost is measured from that stage's hottest reading, or its own temperature if that's lower. A
+  reheat keeps to the reheating rate until that heat is back, and ends with its stage. With the
+  accepted share of a cone, the final cooling begins in place of giving up or a reheat, and after no
+  other outage is the heating skipped.
+- **Forgiving.** An outage is forgiven exactly when it meets the three conditions above. It then
+  earns no soak time or heat work, adds nothing to the time away, begins no reheat, and neither
+  gives the firing up nor skips any heating. A reheat that's under way is kept. The forgiven outages
+  never add up to more than the line allows, and no save has less forgiven time than the one before
+  it, even across a restart. That the climb back is no slower than it may be is only tested.
 - **Heat work.** Resuming adds none and loses none, and no save has less than the one before it.
   Before the final cooling, a reading adds the work of up to 30 s at the cooler of it and the last
   one, and after that it adds none. How much work that is at each temperature is only tested.
 - **The cone.** It's down at exactly the reading that brings the count to 100%. The final cooling
   then begins from the kiln's temperature, the firing isn't given up, and no later target is above
-  the kiln. That the kiln then gets no hotter is only tested, and NOTES.md has a case where it can.
+  the kiln. That the kiln then gets no hotter is only tested, and after a kill it can, as above.
   A firing that ends without being given up is underfired exactly when it's below the accepted
   share.
 - **The schedule.** One that's accepted keeps to its own heating limits, and that check refuses no
@@ -136,11 +157,11 @@ if its forecast from 20 °C is below the accepted share, or if a ramp falls befo
   fails, even if the kiln can't be read. After a kill or a panic, that's left to the kiln.
 
 ## What's checked at run time
-A saved firing is refused as it's read if its stage, soak time, time away or giving up doesn't agree
-with its own events, if it has less heat work than they show, or if it's still heating at 100%. So
-is one whose plan has a stage out of the kiln's reach, a soak without its ramp, or no overall
-heating limit. There's no checksum, so a change that still makes sense, such as another rate or soak
-length, isn't noticed.
+A saved firing is refused as it's read if its stage, soak time, time away, forgiven time or giving
+up doesn't agree with its own events, if it has less heat work than they show, if it forgave what
+its schedule doesn't, or if it's still heating at 100%. So is one whose plan has a stage out of the
+kiln's reach, a soak without its ramp, or no overall heating limit. There's no checksum, so a change
+that still makes sense, such as another rate or soak length, isn't noticed.
 
 ## What's only tested
 That a ramp does end once it may, how the simulated kiln heats, cools and switches itself off, the
