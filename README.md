@@ -97,61 +97,71 @@ The same goes for late readings, and for the start of the final cooling. Shares 
 if its forecast from 20 °C is below the accepted share, or if a ramp falls before the final cooling.
 
 ## What's proved
-- **Soak time.** Resuming adds none. Otherwise a soak gains the time between two readings, up to
-  30 s, and only if they're at most two minutes apart and both within the tolerance. A longer gap, one
-  of unknown length and a restart are always outages. Each gap is measured from the last saved
-  reading, by the uptime within one boot and by the date across a reboot. Reading those clocks is
-  only tested.
+A *reading* is the kiln's temperature as the runner reads it, every 30 s. The *target* is the
+temperature that the runner then asks for.
+
+Most of these rules are proved of how a firing answers one reading. Three steps around that are only
+tested: that each reading is answered just once, that each saved target is sent to the kiln, and
+that the program exits with the code that was chosen.
+
+- **Soak time.** An outage earns none. A soak only gains the time between two readings that are both
+  within the tolerance, and at most 30 s of it.
+- **What counts as an outage.** Every restart does, and so does a gap between readings that's over
+  two minutes or of unknown length. A gap is measured from the last saved reading, by the uptime
+  within one boot and by the date across a reboot. Reading those clocks is only tested.
 - **Heating.** A revised schedule starts no higher than the kiln, has no jumps, and keeps to every
-  heating limit at every temperature on its way. At each reading, the target is no further above the
-  last target, or above the kiln, than those limits and the stage's own rate allow in the time since
-  the last reading, or in 30 s if that's less. As the cone comes down, it's just no higher than the
-  kiln. That the next reading comes no sooner, and that the target rises as fast as it may, are only
+  heating limit. Each reading raises the target by at most 30 s of heating, at a rate that the
+  limits and the stage allow. That's measured from the last target, or from the kiln if it's cooler.
+  After an outage, or as the cone comes down, the target starts afresh, no higher than the kiln.
+  That readings come no sooner than they should, and that the kiln heats as fast as it may, are only
   tested.
-- **The final cooling.** It begins at the first fall that no rise follows, and no reading or outage
-  takes a firing out of it. During it the target never rises and is never above the latest reading,
-  and a revised schedule has no heating. Once it has begun, each reading on a ramp, even the first
-  after an outage, moves the target down at that ramp's rate, unless the kiln is too hot to keep up.
+- **The final cooling.** It begins at the first fall that no rise follows, and a firing never leaves
+  it. During it the target never rises and is never above the latest reading, and a revised schedule
+  has no heating. Each reading on a ramp, even the first after an outage, lowers the target at that
+  ramp's rate, for up to 30 s, unless the kiln is too hot to keep up.
 - **Whole soaks.** No soak before the final cooling ends early, unless the firing is given up or its
-  cone ends the heating, and a revised schedule has all the time that's still owed to those. A
-  firing only counts as fired, for exit code 0, if every soak earned its whole time. With a cone, it
-  needs the accepted share in place of the soaks before the final cooling.
+  cone ends the heating. A revised schedule has all the time that those soaks are still owed. A
+  firing only counts as fired if every soak earned its whole time. With a cone, the accepted share
+  takes the place of the soaks before the final cooling.
 - **No endless soaks.** An outage that isn't forgiven ends the soak that it came in if the time away
-  is then past the potter's limit, and the revised schedule starts after it. An outage ends no other
-  soak early, unless the firing is given up, the cone ends the heating, or the kiln or its target is
-  below the soak's tolerance.
+  is then past the limit, and the revised schedule starts after that soak. Otherwise an outage only
+  ends a soak early if the firing is given up, the cone ends the heating, or the kiln or its target
+  is below the soak's tolerance.
 - **Whole ramps.** Unless giving up or the cone skips it, a ramp only ends with the kiln within the
   tolerance of its temperature, or below that in the final cooling.
-- **After an outage that isn't forgiven.** Before the final cooling, the firing is given up exactly
-  when the heat lost or the time away is past the potter's limit, or the time is unknown. Otherwise
-  it begins a reheat exactly when it lost heat and the outage is past a limit for continuing. Heat
-  lost is measured from that stage's hottest reading, or its own temperature if that's lower. A
-  reheat keeps to the reheating rate until that heat is back, and ends with its stage. With the
-  accepted share of a cone, the final cooling begins in place of giving up or a reheat, and after no
-  other outage is the heating skipped.
-- **Forgiving.** An outage is forgiven exactly when it meets the three conditions above. It then
-  earns no soak time or heat work, adds nothing to the time away, begins no reheat, and neither
-  gives the firing up nor skips any heating. A reheat that's under way is kept. The forgiven outages
-  never add up to more than the line allows, and no save has less forgiven time than the one before
-  it, even across a restart. That the climb back is no slower than it may be is only tested.
-- **Heat work.** Resuming adds none and loses none, and no save has less than the one before it.
-  Before the final cooling, a reading adds the work of up to 30 s at the cooler of it and the last
-  one, and after that it adds none. How much work that is at each temperature is only tested.
+- **After an outage that isn't forgiven,** before the final cooling:
+  - The firing is given up exactly when the heat lost or the time away is past its limit, or the
+    time is unknown. Heat lost is measured from the stage's hottest reading, or from the stage's own
+    temperature if that's lower.
+  - Otherwise a reheat begins exactly when heat was lost and the outage is past a limit for
+    continuing. It's no faster than the reheating rate until that heat is back.
+  - With the accepted share of a cone, the final cooling begins in place of either of those. After
+    no other outage is the heating skipped.
+  - That a slighter outage goes on at the schedule's own rate isn't proved. Today, after a finished
+    reheat in the same stage, it gets the reheating rate (bug 1 in REVIEWS.md).
+- **Forgiving.** An outage is forgiven exactly when it meets the three conditions under "Forgiving
+  outages". It then earns no soak time or heat work, doesn't count toward the limit on time away,
+  begins no reheat, and neither gives the firing up nor skips any heating. A reheat that's under way
+  is kept. The forgiven outages never add up to more than the line allows, and no restart wins any
+  of that time back.
+- **Heat work.** An outage earns none, and none that was saved is lost. Before the final cooling,
+  a reading adds the work of up to 30 s at the cooler of it and the last one, and after that it adds
+  none. How much work that is at each temperature is only tested.
 - **The cone.** It's down at exactly the reading that brings the count to 100%. The final cooling
   then begins from the kiln's temperature, the firing isn't given up, and no later target is above
-  the kiln. That the kiln then gets no hotter is only tested, and after a kill it can, as above.
-  A firing that ends without being given up is underfired exactly when it's below the accepted
-  share.
-- **The schedule.** One that's accepted keeps to its own heating limits, and that check refuses no
-  other. One with a cone has no fall before its final cooling. That the file's lines are read as the
-  potter meant them is only tested, and so are the forecast and the refusal that goes by it.
-- **Saving.** The kiln is only given the target that has just been saved. The progress is saved
-  with a sync, and whatever was saved is read back as it was and never refused. `fire` only saves if
-  it found no firing. That the file is whole after a kill or a power cut is only tested.
+  the kiln. That the kiln then gets no hotter is only tested, and a kill just then can let it gain a
+  few degrees. A firing that ends without being given up is underfired exactly when it's below the
+  accepted share.
+- **The schedule.** One that's accepted keeps to its own heating limits, and one that keeps to them
+  is never refused as too fast. One with a cone has no fall before its final cooling. That the lines
+  are read as the potter meant them is only tested, as are the forecast and refusals that go by it.
+- **Saving.** The kiln is only given the target that has just been saved. The progress is synced to
+  the disk, and whatever was saved is read back as it was and never refused. `fire` only saves if it
+  found no firing. That the file is whole after a kill or a power cut is only tested.
 - **Readings and files.** A reading is always worked out from the kiln's last order, and never made
   up. A runner only reaches a firing's files through an open folder, and never by the folder's name.
-- **Printing.** The code that drives the kiln never prints. Once it has finished a firing, the exit
-  code is 0 or 3 by how that went, whatever becomes of the output. That the task which prints never
+- **Printing.** The code that drives the kiln never prints its entries itself. A firing that has
+  finished gets exit code 0 or 3 by how it went, whatever becomes of the output. That printing never
   holds up the firing, and gives a reader every entry once, is only tested.
 - **Stopping.** Once a runner drives the kiln, it tries to switch the elements off before it ends or
   fails, even if the kiln can't be read. After a kill or a panic, that's left to the kiln.
