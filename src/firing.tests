@@ -1,6 +1,7 @@
 import ./account
 import ./kiln
-import ./samples { forgive_line, glaze, plan_with }
+import ./plan_file
+import ./samples { cone_line, forgive_line, glaze, limit_lines, plan_with }
 
 // Follows the firing with a kiln that's always where it was told to be.
 fn Firing.follow_until(edit self, is_there: fn(Firing) -> Bool) {
@@ -514,4 +515,46 @@ test "a forgiven outage doesn't undo giving up" {
   expect firing.first_steps(1).starts_with("stage 4: cool from 119.2 ")
   firing.follow_until(now => now.is_over())
   expect firing.ending() == :given_up
+}
+
+// Returns a firing that has soaked for 15m at 300 °C. Its reheats are at 20/h, and its ramps 300/h.
+fn soaking_at_300(length: Str) -> Firing {
+  plan = plan_file.parse("""
+    ramp to 300 at 300/h
+    soak {length}
+    ramp to 400 at 300/h
+    ramp to 380 at 100/h
+    heat at most 300/h
+    tolerance 15 degrees
+    continue within 10 degrees and 10m
+    reheat at 20/h
+    give up past 300 degrees or 3h
+    """)
+  var firing = Firing.start(plan, 20)
+  firing.follow_until(now => now.course.soaked == 15m)
+  firing
+}
+
+test "a reheat late in a soak wins all its heat back, and the rest of the soak comes after it" {
+  (length, left) = each(("20m", 5m), ("15m1s", 30s))
+  var firing = soaking_at_300(length)
+  expect firing.after_outage(287.5, 13m) == :reheat
+  resumed_at = firing.age
+  firing.follow_until(now => now.course.target >= 300)
+  expect firing.age - resumed_at == 38m and firing.course.soaked == 15m
+
+  firing.follow_until(now => now.course.stage == 2)
+  expect firing.age - resumed_at == 38m + left and firing.temperature == 300
+}
+
+test "a cone that's due after a slight outage in a short soak does come down" {
+  stages = "ramp to 1220 at 100/h\nsoak 11m\nramp to 1100 at 150/h"
+  limits = limit_lines.replace("tolerance 5", "tolerance 15").replace("60/h", "100/h")
+  var firing = Firing.start(plan_file.parse("{stages}\n{limits}\n{cone_line}"), 20)
+  firing.follow_until(now => now.course.stage == 1)
+  expect firing.after_outage(1206.5, 4m + 43s) == :carry_on
+  expect account.entries(firing.events.last_items(1), firing.plan).contains("cone 6 is due")
+
+  firing.follow_until(now => now.is_over())
+  expect firing.ending() == :fired and firing.heat_work >= 26m
 }
