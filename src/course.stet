@@ -140,10 +140,12 @@ pub fn Course.pass_done_stages(edit self, plan: Plan, temperature: Celsius) {
   claim @stage <= max(old @stage, plan.stages.size)
   claim @target == old @target or @target == temperature
 
-  // Before the final cooling, it passes no soak that has time left.
+  // Before the final cooling, it passes no soak that has time left, and no ramp that's unfinished.
   claim every stage in (old @stage)..min(@stage, plan.cooling_stage) {
     if plan.stages[stage].soak is some(length) {
       length <= if stage == old @stage { old @soaked } else { 0s }
+    } else {
+      old @target == plan.stages[stage].temperature
     }
   }
 
@@ -151,6 +153,8 @@ pub fn Course.pass_done_stages(edit self, plan: Plan, temperature: Celsius) {
   claim every stage in (old @stage)..@stage { (old self).may_leave_soak(plan, stage, temperature) }
 
   while not @is_over(plan) {
+    invariant @stage >= plan.cooling_stage or @target == old @target
+
     if @is_cooling(plan) { @target = min(@target, temperature) }
     if not @is_stage_done(plan, temperature) { return }
     self = @next_stage()
@@ -247,7 +251,7 @@ pub fn Course.schedule(self, plan: Plan) -> List<Step> {
   }
 }
 
-spec fn Course.soak_owed(self, plan: Plan, stage: Int) -> Duration {
+pub spec fn Course.soak_owed(self, plan: Plan, stage: Int) -> Duration {
   length = plan.stages.get(stage)?.soak else 0s
   if stage < @stage { 0s } else if stage == @stage { length - @soaked } else { length }
 }

@@ -157,6 +157,8 @@ pub fn Firing.follow(edit self, temperature: Celsius, elapsed: Span) {
     may_end_at(@plan, stage, temperature) or (cone_falls and stage < @plan.cooling_stage)
   }
 
+  claim cone_falls or leaves_no_climb(was, self, was.course.target, temperature)
+
   // The target doesn't rise too fast, and nor does the kiln have to, to reach it by the next
   // reading. That may be on time even if this one was late. A cone starts the cooling from the
   // kiln.
@@ -222,6 +224,8 @@ pub fn Firing.resume(edit self, temperature: Celsius, away: Elapsed) {
     may_end_at(@plan, stage, temperature)
       or ((@course.is_given_up or cools_early) and stage < @plan.cooling_stage)
   }
+
+  claim @course.is_given_up or cools_early or leaves_no_climb(was, self, temperature, temperature)
 
   // The revised schedule starts no higher than the kiln, which would otherwise race up to it.
   claim @course.target <= temperature
@@ -379,6 +383,17 @@ spec fn soak_earned(was: Firing, temperature: Celsius, elapsed: Span) -> Duratio
   high = stage.temperature + was.plan.limits.tolerance
   is_held = low <= was.temperature <= high and low <= temperature <= high
   if stage.soak is not none and is_held { min(elapsed, 30s) } else { 0s }
+}
+
+// Before the final cooling, a ramp, or a soak that had time left, only ends once the kiln has been
+// asked for its temperature, and is there. So no later stage takes over a climb at its own rate.
+spec fn leaves_no_climb(was: Firing, now: Firing, target: Celsius, temperature: Celsius) -> Bool {
+  every at in was.course.stage..min(now.course.stage, was.plan.cooling_stage) {
+    stage = was.plan.stages[at]
+    if stage.soak is none or was.course.soak_owed(was.plan, at) > 0s {
+      target == stage.temperature and was.plan.limits.is_at(temperature, stage.temperature)
+    }
+  }
 }
 
 // A reading earns up to 30 s at the cooler of it and the last one, until the final cooling.
