@@ -22,6 +22,7 @@
 11. Time without readings earns no heat work, and a kill loses none that was saved.
 12. A forgiven outage earns no soak time and no heat work.
 13. No more time is forgiven than the schedule allows, however often the runner is restarted.
+14. A gentle reheat stays gentle until its heat is back, even with little of a soak left.
 
 ## Other rules
 - The kiln is read every 30 s of its time, and its target moves in one step at each reading. A

@@ -65,6 +65,10 @@ cone and forgiving are optional. The file may have up to 2,000,000 bytes.
 | `forgive outages below 200 for 12h` | Go on after outages that begin below this temperature, from 30 to 600 °C, for up to this time in all |
 | `fire to cone 6 and accept 90%` | End the heating by heat work, and settle for this share of it, from 50% to 100% |
 
+After any outage the kiln climbs back first, and then gets the rest of its soak. So before the final
+cooling, the time between two readings is soak time only if both are within the tolerance, and the
+kiln was being asked for the soak's own temperature between them.
+
 ## Forgiving outages
 A long power cut while the tiles are drying harms nothing. With the `forgive` line, an outage is
 forgiven if the last reading before it was below that temperature, its length is known, and all the
@@ -105,7 +109,8 @@ tested: that each reading is answered just once, that each saved target is sent 
 that the program exits with the code that was chosen.
 
 - **Soak time.** An outage earns none. A soak only gains the time between two readings that are both
-  within the tolerance, and at most 30 s of it.
+  within the tolerance, and at most 30 s of it. Before the final cooling, the target between them
+  has to be the soak's own temperature.
 - **What counts as an outage.** Every restart does, and so does a gap between readings that's over
   two minutes or of unknown length. A gap is measured from the last saved reading, by the uptime
   within one boot and by the date across a reboot. Reading those clocks is only tested.
@@ -129,6 +134,9 @@ that the program exits with the code that was chosen.
   is below the soak's tolerance.
 - **Whole ramps.** Unless giving up or the cone skips it, a ramp only ends with the kiln within the
   tolerance of its temperature, or below that in the final cooling.
+- **Whole climbs.** Before the final cooling, a ramp or a soak with time left only ends once the
+  target is its own temperature and the kiln is within the tolerance, unless giving up or the cone
+  skips it. So the next stage never takes over a reheat.
 - **After an outage that isn't forgiven,** before the final cooling:
   - The firing is given up exactly when the heat lost or the time away is past its limit, or the
     time is unknown. Heat lost is measured from the stage's hottest reading, or from the stage's own

@@ -44,12 +44,12 @@ test "the account of a firing with a reheat" {
                          stage 4: soak at 110 °C for 10m
                          stage 5: cool from 110 to 50 °C at 120/h
                          about 1h52m in all
-      2:32     140 °C  Stage 2 ended: soaked 20m of 20m at 140 °C.
-      3:02     110 °C  Stage 3 ended: the ramp to 110 °C.
-      3:12     110 °C  Stage 4 ended: soaked 10m of 10m at 110 °C.
-      3:42      50 °C  Stage 5 ended: the ramp to 50 °C.
+      2:36     140 °C  Stage 2 ended: soaked 20m of 20m at 140 °C.
+      3:06     110 °C  Stage 3 ended: the ramp to 110 °C.
+      3:16     110 °C  Stage 4 ended: soaked 10m of 10m at 110 °C.
+      3:46      50 °C  Stage 5 ended: the ramp to 50 °C.
 
-    Fired, with every soak held in full, in 3h42m30s.
+    Fired, with every soak held in full, in 3h46m.
     1 outage, with 45m away.
 
     """

@@ -179,9 +179,12 @@ pub fn Firing.follow(edit self, temperature: Celsius, elapsed: Span) {
   stage = @plan.stages[@course.stage]
   was_there = @plan.limits.is_at(@temperature, stage.temperature)
   is_there = @plan.limits.is_at(temperature, stage.temperature)
+
+  // A soak in the final cooling is held wherever the kiln is, since it's never climbed back to.
+  is_holding = @is_cooling() or @course.target == stage.temperature
   heat_work = @heat_work + @work_in_reading(temperature, elapsed)
   @take_reading(temperature, elapsed)
-  if stage.soak is not none and was_there and is_there {
+  if stage.soak is not none and is_holding and was_there and is_there {
     @course.soaked += min(elapsed, reading_interval)
   }
 
@@ -376,13 +379,14 @@ fn Firing.pass_done_stages(edit self) {
 }
 
 // The time between two readings counts toward a soak only if both were at its temperature, and
-// only up to 30 s.
+// only up to 30 s. Before the final cooling, that has to have been the target between them too.
 spec fn soak_earned(was: Firing, temperature: Celsius, elapsed: Span) -> Duration {
   stage = was.plan.stages.get(was.course.stage) else return 0s
   low = stage.temperature - was.plan.limits.tolerance
   high = stage.temperature + was.plan.limits.tolerance
   is_held = low <= was.temperature <= high and low <= temperature <= high
-  if stage.soak is not none and is_held { min(elapsed, 30s) } else { 0s }
+  is_asked_for = was.is_cooling() or was.course.target == stage.temperature
+  if stage.soak is not none and is_held and is_asked_for { min(elapsed, 30s) } else { 0s }
 }
 
 // Before the final cooling, a ramp, or a soak that had time left, only ends once the kiln has been

@@ -27,7 +27,11 @@ test "with a kiln that keeps up, each stage takes as long as the schedule says" 
 }
 
 test "soak time counts only between two readings that are both within the tolerance" {
-  var firing = glaze_at_stage(3)
+  // At this rate, none of these readings takes the target off the soak's temperature.
+  stages = "ramp to 1220 at 999/h\nsoak 20m\nramp to 80 at 100/h"
+  limits = limit_lines.replace("150/h", "999/h").replace("60/h", "999/h")
+  var firing = Firing.start(plan_file.parse("{stages}\n{limits}"), 20)
+  firing.follow_until(now => now.course.stage == 1)
   readings: List<(Celsius, Duration)> = [
     (1215, 30s),
     (1214.999, 30s),
@@ -41,6 +45,38 @@ test "soak time counts only between two readings that are both within the tolera
     firing.follow(temperature, 30s)
     expect firing.course.soaked == soaked
   }
+}
+
+test "soak time doesn't count until the target is back, whatever took it away" {
+  cases: List<(Span?, Celsius, Int)> = [
+    (none, 87, 2),  // The kiln fell behind, with no outage.
+    (1m, 87, 3),    // forgiven
+    (5m, 87, 3),    // slight
+    (15m, 87, 5),   // reheated
+    (5m, 89.999, 1),
+    (5m, 93, 3),
+    (5m, 90, 0),
+  ]
+  (away, temperature, readings_to_get_back) = cases[each(0..cases.size)]
+  var firing = drying_at(90, "forgive outages below 200 for 1m")
+  if away is some(time) {
+    firing.resume(temperature, Elapsed { time })
+  } else {
+    firing.follow(temperature, 30s)
+  }
+
+  soaked = firing.course.soaked
+  for _ in 0..readings_to_get_back { firing.follow(firing.course.target, 30s) }
+  expect firing.course.soaked == soaked and firing.course.target == 90
+  firing.follow(90, 30s)
+  expect firing.course.soaked == soaked + 30s
+}
+
+test "a soak in the final cooling still counts with its target below its own temperature" {
+  var firing = glaze_at_stage(5)
+  expect firing.after_outage(996, 3m) == :keep_cooling
+  firing.follow(996, 30s)
+  expect firing.course.soaked == 30s and firing.course.target == 996
 }
 
 test "a reading earns the time since the last one, up to 30 s, and a late one isn't time away" {
