@@ -594,3 +594,15 @@ test "a cone that's due after a slight outage in a short soak does come down" {
   firing.follow_until(now => now.is_over())
   expect firing.ending() == :fired and firing.heat_work >= 26m
 }
+
+test "a slight outage keeps a reheat gentle, unless that had won its heat back" {
+  cases: List<(Celsius, Span, Int)> = [(299.9, 15m, 20), (300, 15m, 300), (300, 45m, 300)]
+  (reached, soaked, rate) = cases[each(0..cases.size)]
+  var firing = soaking_at_300("6h")
+  expect firing.after_outage(280, 20m) == :reheat
+  firing.follow_until(now => now.temperature >= reached and now.course.soaked >= soaked)
+  for left in [292, 291] {
+    expect firing.after_outage(Celsius(left), 10m) == :carry_on
+    expect firing.first_steps(1) == "stage 2: heat from {left} to 300 °C at {rate}/h"
+  }
+}
