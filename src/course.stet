@@ -76,6 +76,11 @@ pub fn Course.next_ramp(self, plan: Plan) -> Ramp {
     result.rate <= plan.limits.reheat_rate
   }
 
+  // Only a reheat or a heating limit makes it slower than the stage's own rate.
+  claim result.rate == plan.stages[@stage].rate
+    or (@reheat_to is some(top) and result.to <= top and result.rate == plan.limits.reheat_rate)
+    or is_at_a_limit(result, plan.limits)
+
   stage = plan.stages[@stage]
   goal = if @is_cooling(plan) { min(stage.temperature, @target) } else { stage.temperature }
   var wanted = Ramp { from: @target, to: goal, rate: stage.rate }
@@ -88,11 +93,19 @@ pub fn Course.next_ramp(self, plan: Plan) -> Ramp {
   within_limits(wanted, plan.limits)
 }
 
+// Says whether the whole ramp is inside a band, and as fast as that allows.
+spec fn is_at_a_limit(ramp: Ramp, limits: Limits) -> Bool {
+  any band in limits.bands {
+    band.low <= ramp.from and ramp.to <= band.high and ramp.rate == band.rate
+  }
+}
+
 // Slows a rising ramp to the limit where it starts, and ends it where that limit may change.
 fn within_limits(wanted: Ramp, limits: Limits) -> Ramp {
   require wanted.from < wanted.to
   claim result.from == wanted.from < result.to <= wanted.to and result.rate <= wanted.rate
   claim is_allowed(limits, result.from, result.to, result.rate)
+  claim result.rate == wanted.rate or is_at_a_limit(result, limits)
 
   var to = wanted.to, rate = wanted.rate
   for band in limits.bands {

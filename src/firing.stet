@@ -288,16 +288,16 @@ pub fn Firing.resume(edit self, temperature: Celsius, away: Elapsed) {
   }
 
   // A reheat wins back just the heat that was lost, and ends with its stage. One that has done so
-  // doesn't slow the climb after a forgiven outage.
+  // doesn't slow a later climb.
   claim @course.reheat_to
     == if @course.stage != was.course.stage {
       none
     } else if needs_reheat(was, temperature, away) {
       some(heat_reached(was))
-    } else if forgiven and was.course.reheat_to is some(top) and was.temperature >= top {
-      none
+    } else if was.course.reheat_to is some(top) and was.temperature < top {
+      some(top)
     } else {
-      was.course.reheat_to
+      none
     }
 
   (last_temperature, last_course) = (@temperature, @course)
