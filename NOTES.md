@@ -52,8 +52,8 @@
   undo.
 - The climb back after a forgiven outage keeps to the heating limits. In a dip, it only climbs to
   the stage's own temperature.
-- For a forgiven outage, a reheat is under way if the last reading was below the heat that it's
-  winning back. One that had got there doesn't slow the climb.
+- At an outage, a reheat is under way only if the last reading was below the heat that it's winning
+  back. One that had got there doesn't slow the climb.
 - Heat that a forgiven outage lost, and the kiln hasn't yet won back, still counts as lost at a
   later outage in that stage that isn't forgiven.
 - A forgiven outage never ends the heating, even with the accepted share of a cone.

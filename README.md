@@ -145,8 +145,8 @@ that the program exits with the code that was chosen.
     continuing. It's no faster than the reheating rate until that heat is back.
   - With the accepted share of a cone, the final cooling begins in place of either of those. After
     no other outage is the heating skipped.
-  - That a slighter outage goes on at the schedule's own rate isn't proved. Today, after a finished
-    reheat in the same stage, it gets the reheating rate (bug 1 in REVIEWS.md).
+- **No needless slowing.** An outage only keeps a reheat if the last reading was below the heat that
+  it's winning back. A climb's rate is the stage's own, unless a reheat or a heating limit sets it.
 - **Forgiving.** An outage is forgiven exactly when it meets the three conditions under "Forgiving
   outages". It then earns no soak time or heat work, doesn't count toward the limit on time away,
   begins no reheat, and neither gives the firing up nor skips any heating. A reheat that's under way

@@ -319,17 +319,12 @@ pub fn Firing.resume(edit self, temperature: Celsius, away: Elapsed) {
   }
 
   revised = match decision {
-    :carry_on => Course { ..@course, target: temperature }
-    :forgive => Course {
+    :carry_on | :forgive | :keep_cooling | :cut_soak_short => Course {
       ..@course,
       target: if facts.was_cooling { min(@course.target, temperature) } else { temperature },
       reheat_to: @reheat_under_way(),
     }
     :reheat => Course { ..@course, target: temperature, reheat_to: needed }
-    :keep_cooling | :cut_soak_short => Course {
-      ..@course,
-      target: min(@course.target, temperature),
-    }
     :give_up(_) => Course { stage: @plan.cooling_stage, target: temperature, is_given_up: true }
     :cool_early => @course.cooling_from(@plan, temperature)
   }
