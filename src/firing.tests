@@ -2,6 +2,7 @@ import ./account
 import ./kiln
 import ./plan_file
 import ./samples { cone_line, forgive_line, glaze, limit_lines, plan_with }
+import ./units { Degrees }
 
 // Follows the firing with a kiln that's always where it was told to be.
 fn Firing.follow_until(edit self, is_there: fn(Firing) -> Bool) {
@@ -605,4 +606,39 @@ test "a slight outage keeps a reheat gentle, unless that had won its heat back" 
     expect firing.after_outage(Celsius(left), 10m) == :carry_on
     expect firing.first_steps(1) == "stage 2: heat from {left} to 300 °C at {rate}/h"
   }
+}
+
+// Returns a firing that has climbed to 188.3 °C, since a forgiven outage in its soak at 550 °C.
+fn climbing_back() -> Firing {
+  var firing = Firing.start(
+    plan_with(
+      "ramp to 550 at 60/h\nsoak 1h\nramp to 500 at 100/h\nforgive outages below 600 for 5h"
+    ),
+    20,
+  )
+  firing.follow_until(now => now.course.soaked == 10m)
+  expect firing.after_outage(178.3, 4h + 52m) == :forgive
+  firing.follow_until(now => now.temperature == 188.3)
+  firing
+}
+
+fn Firing.latest_loss(self) -> Degrees {
+  some(:resumed(resumption)) = @events.last_where(event => event.what is :resumed(_))?.what
+    else panic("there has been an outage")
+  resumption.outage.heat_lost
+}
+
+test "after a forgiven outage, heat lost is measured from the hottest reading since" {
+  var firing = climbing_back()
+  expect firing.after_outage(185.2, 10m) == :carry_on and firing.latest_loss() == 3.1
+  expect firing.after_outage(173, 10m) == :reheat and firing.latest_loss() == 15.3
+  expect firing.course.reheat_to == 188.3
+}
+
+test "a reheat that's under way stays gentle as far as it would have, even if another begins" {
+  var firing = drying_at(500, "forgive outages below 600 for 30m")
+  expect firing.after_outage(400, 1h) == :reheat
+  expect firing.after_outage(350, 30m) == :forgive
+  expect firing.after_outage(320, 20m) == :reheat and firing.latest_loss() == 30
+  expect firing.first_steps(1) == "stage 2: heat from 320 to 500 °C at 80/h"
 }

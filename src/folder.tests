@@ -120,3 +120,21 @@ test "a damaged firing that forgave is refused, or is shown and resumed without 
   if not firing.is_over() { firing.resume(temperature, away) }
   expect account.whole(firing).contains("Started.")
 }
+
+// These were saved when heat that a forgiven outage lost still counted. Each had one in a soak at
+// 550 °C. The first had since climbed to 188.078 °C, and the second to 385.578 °C before an outage
+// that wasn't forgiven.
+const climbing_back: [u8] = embed "golden/climbing_back.json"
+const reheating_after_forgiven: [u8] = embed "golden/reheating_after_forgiven.json"
+
+test "an older firing isn't charged for the heat that a forgiven outage lost" {
+  (saved, temperature, verdict, rate) = each(
+    (climbing_back, 185, "Continuing: it lost 3.1 degrees", 300),
+    (reheating_after_forgiven, 372, "Continuing: it lost 13.6 degrees", 80),
+    (reheating_after_forgiven, 200, "Reheating gently: it lost 185.6 degrees", 80),
+  )
+  var firing = json.decode_saved<Progress>(saved).firing
+  firing.resume(Celsius(temperature), Elapsed { time: 10m })
+  entry = account.entries(firing.events.last_items(1), firing.plan)
+  expect entry.contains(verdict) and entry.contains("from {temperature} to 550 °C at {rate}/h")
+}
