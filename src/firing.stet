@@ -172,7 +172,7 @@ pub fn Firing.follow(edit self, temperature: Celsius, elapsed: Span) {
 
   claim is_never_reheated(was, self, temperature)
   claim keeps_cooling(was, self, temperature, elapsed)
-  claim has_taken_reading(was, self, temperature)
+  claim has_taken_reading(was, self, temperature, forgiven: false)
   claim @time_away == was.time_away and @course.is_given_up == was.course.is_given_up
   claim @time_forgiven == was.time_forgiven
 
@@ -241,7 +241,7 @@ pub fn Firing.resume(edit self, temperature: Celsius, away: Elapsed) {
 
   claim is_never_reheated(was, self, temperature)
   claim keeps_cooling(was, self, temperature, away.time)
-  claim has_taken_reading(was, self, temperature)
+  claim has_taken_reading(was, self, temperature, forgiven)
 
   // The account draws the revised schedule from this event, so it has to be the one that's
   // followed.
@@ -299,6 +299,13 @@ pub fn Firing.resume(edit self, temperature: Celsius, away: Elapsed) {
     } else {
       none
     }
+
+  // No outage takes anything off a reheat that's under way.
+  claim if @course.stage == was.course.stage
+    and was.course.reheat_to is some(top)
+    and was.temperature < top {
+    @course.reheat_to is some(kept) and kept >= top
+  }
 
   (last_temperature, last_course) = (@temperature, @course)
   current = @plan.stages[@course.stage]
@@ -441,11 +448,11 @@ spec fn keeps_cooling(was: Firing, now: Firing, temperature: Celsius, elapsed: S
   }
 }
 
-// The firing remembers the reading, and the hottest one since its stage began. The final cooling
-// has no use for that.
-spec fn has_taken_reading(was: Firing, now: Firing, temperature: Celsius) -> Bool {
-  is_same_stage = now.course.stage == was.course.stage
-  hottest = if is_same_stage { max(was.hottest, temperature) } else { temperature }
+// The firing remembers the reading, and the hottest one since its stage began or an outage was
+// forgiven. The final cooling has no use for that.
+spec fn has_taken_reading(was: Firing, now: Firing, temperature: Celsius, forgiven: Bool) -> Bool {
+  starts_afresh = forgiven or now.course.stage != was.course.stage
+  hottest = if starts_afresh { temperature } else { max(was.hottest, temperature) }
   now.temperature == temperature and (now.is_cooling() or now.hottest == hottest)
 }
 

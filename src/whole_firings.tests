@@ -49,10 +49,16 @@ fn plan_of(
   Plan.of(stages, limits) else panic("the last stage is the coolest")
 }
 
+fn is_past(limit: Allowance, lost: Degrees, time: Duration) -> Bool {
+  lost > limit.degrees or time > limit.time
+}
+
 // Each run of 16 readings begins with the given gaps, and the rest are on time.
 fn check_firing(plan: Plan, breaks: [Break], gaps: [Gap]) {
   var firing = Firing.start(plan, 20), watched = List.filled(plan.stages.size, 0s)
   var breaks_taken = 0, readings = 0, forgiven = 0s, counted = 0s
+  var hottest: Celsius = 20   // since the stage began, or an outage was forgiven
+  var gentle_to: Celsius = 0  // the heat that a reheat has yet to win back
   while not firing.is_over() {
     expect firing.age < 48h  // It doesn't get stuck.
     (before, stage, was_cooling) = (firing.temperature, firing.course.stage, firing.is_cooling())
@@ -61,14 +67,20 @@ fn check_firing(plan: Plan, breaks: [Break], gaps: [Gap]) {
       was_given_up = firing.course.is_given_up
       firing.resume(kiln.temperature_after(before, firing.course.target, time), Elapsed { time })
       (breaks_taken, readings) = (breaks_taken + 1, 0)
+      needed = min(hottest, plan.stages[stage].temperature)
+      lost = needed - firing.temperature
 
       if plan.limits.forgiveness is some(line)
           and before < line.below
           and forgiven + time <= line.time {
         forgiven += time
+        hottest = firing.temperature
         expect firing.course.is_given_up == was_given_up
       } else {
         counted += time
+        is_lost = not was_cooling and is_past(plan.limits.give_up_past, lost, counted)
+        expect firing.course.is_given_up == (was_given_up or is_lost)
+        if is_past(plan.limits.continue_within, lost, time) { gentle_to = max(gentle_to, needed) }
       }
 
       expect firing.time_forgiven == forgiven and firing.time_away == counted
@@ -83,6 +95,10 @@ fn check_firing(plan: Plan, breaks: [Break], gaps: [Gap]) {
         (firing.temperature - plan.stages[stage].temperature).abs(),
       )
       if off_by <= plan.limits.tolerance { watched[stage] += min(gap, 30s) }
+      if before < gentle_to {
+        expect (firing.temperature - before) * 3600 <= Degrees(plan.limits.reheat_rate) * seconds
+      }
+
       for band in plan.limits.bands {
         in_band: Degrees = min(firing.temperature, band.high) - max(before, band.low)
         expect in_band * 3600 <= Degrees(band.rate) * seconds
@@ -90,6 +106,8 @@ fn check_firing(plan: Plan, breaks: [Break], gaps: [Gap]) {
     }
 
     if was_cooling { expect firing.temperature <= before }
+    if firing.course.stage != stage or firing.temperature > hottest { hottest = firing.temperature }
+    if firing.temperature >= gentle_to { gentle_to = 0 }
   }
 
   for event in firing.events {
@@ -112,6 +130,22 @@ test "the kiln keeps to the limits, is never reheated, gets its soaks, and ends"
 ) {
   check_firing(plan_of(segments, slow, tolerance), breaks, gaps)
   check_firing(plan_of(segments, slow, tolerance, leeway), breaks, gaps)
+}
+
+type Soon = u8 where it <= 10
+
+test "outages that come close together are each charged only for heat that wasn't forgiven" (
+  segment: Segment,
+  tolerance: Tolerance,
+  outages: Few<(Soon, Minutes)>,
+  leeway: Leeway,
+) {
+  // The first comes near 100 °C. It's past the limit for continuing, and nearly for giving up.
+  var breaks: List<Break> = [Break { after_readings: 24, away: 120 }]
+  for (after_readings, away) in outages { breaks.push(Break { after_readings, away }) }
+  for given in [leeway, Leeway { below: 15, time: 120 }] {
+    check_firing(plan_of([segment], [], tolerance, given), breaks, [])
+  }
 }
 
 test "a kiln that lags within the tolerance doesn't race through a slow band" {
