@@ -23,6 +23,7 @@
 12. A forgiven outage earns no soak time and no heat work.
 13. No more time is forgiven than the schedule allows, however often the runner is restarted.
 14. A gentle reheat stays gentle until its heat is back, even with little of a soak left.
+15. Heat lost in a forgiven outage never gives a firing up.
 
 ## Other rules
 - The kiln is read every 30 s of its time, and its target moves in one step at each reading. A
@@ -54,8 +55,8 @@
   the stage's own temperature.
 - At an outage, a reheat is under way only if the last reading was below the heat that it's winning
   back. One that had got there doesn't slow the climb.
-- Heat that a forgiven outage lost, and the kiln hasn't yet won back, still counts as lost at a
-  later outage in that stage that isn't forgiven.
+- A gentle climb that an older version began stays gentle, as its entry promised, even if today's
+  rules wouldn't have slowed it.
 - A forgiven outage never ends the heating, even with the accepted share of a cone.
 - A cone is named just as the list has it, so 06 isn't 6, and 006 is refused.
 - The reading that ends the heating still earns heat work. If it brings the cone down, the account
@@ -85,6 +86,7 @@
 - If standard error is stalled too, the notice that printing has failed waits for it until 2 s after
   the firing ends, and is then dropped.
 - firing.json has no checksum, so an edit that still makes sense is fired as it stands.
+- An older version can't open a firing once this one has saved it.
 - A saved firing that's refused as damaged is left as it is, and the kiln is given no order.
 - account.txt is rewritten at each event and at a clean stop. A signal that comes during a save
   skips that, and the closing summary. `kiln account` is always up to date.

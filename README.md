@@ -76,6 +76,9 @@ forgiven outages, with this one, fit in that time. Any other is decided by the l
 
 - The firing goes on, however much heat was lost. The kiln climbs back at the stage's own rate, or
   gently if a reheat was under way, and a soak is then held for the time that it's still owed.
+- The heat that it lost is never charged to a later outage. From then on in that stage, heat lost is
+  measured from the hottest reading since, including the one that ended the outage, or from the
+  stage's own temperature if that's lower.
 - In the final cooling the kiln never climbs back, so a soak that it has fallen below is cut short.
 - Its time doesn't count as time away for `give up past`. The summary still has it, as in
   `2 outages, with 4h20m away, of which 4h is forgiven.`
@@ -139,10 +142,12 @@ that the program exits with the code that was chosen.
   skips it. So the next stage never takes over a reheat.
 - **After an outage that isn't forgiven,** before the final cooling:
   - The firing is given up exactly when the heat lost or the time away is past its limit, or the
-    time is unknown. Heat lost is measured from the stage's hottest reading, or from the stage's own
-    temperature if that's lower.
+    time is unknown. Heat lost is measured from the hottest reading since the stage began or an
+    outage was forgiven, or from the stage's own temperature if that's lower. Finding that reading
+    in a firing that an older version saved is only tested.
   - Otherwise a reheat begins exactly when heat was lost and the outage is past a limit for
-    continuing. It's no faster than the reheating rate until that heat is back.
+    continuing. It's no faster than the reheating rate until that heat is back, and no later
+    outage or reheat shortens that.
   - With the accepted share of a cone, the final cooling begins in place of either of those. After
     no other outage is the heating skipped.
 - **No needless slowing.** An outage only keeps a reheat if the last reading was below the heat that

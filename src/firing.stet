@@ -43,7 +43,8 @@ pub type Firing {
   pub readonly time_away: Span = 0s,  // in the outages that weren't forgiven
   pub readonly heat_work: Span = 0s,  // toward the plan's cone, if it has one
   pub readonly time_forgiven: Span = 0s,
-  // Outages are measured from the stage's hottest reading, so a run of small losses adds up.
+  // Outages are measured from the stage's hottest reading, so a run of small losses adds up. One
+  // that's forgiven starts it afresh.
   hottest: Celsius,
 }
   // These are tested as a saved firing is read, so a damaged one is refused there.
@@ -287,23 +288,27 @@ pub fn Firing.resume(edit self, temperature: Celsius, away: Elapsed) {
       or (cools_early and (stage < @plan.cooling_stage or is_below_soak(@plan, stage, temperature)))
   }
 
-  // A reheat wins back just the heat that was lost, and ends with its stage. One that has done so
-  // doesn't slow a later climb.
+  // A reheat wins back just the heat that was lost, or that an earlier one still owes, and ends
+  // with its stage. One that has done so doesn't slow a later climb.
+  spec owed = if was.course.reheat_to is some(top) and was.temperature < top {
+    some(top)
+  } else {
+    none
+  }
+
   claim @course.reheat_to
     == if @course.stage != was.course.stage {
       none
     } else if needs_reheat(was, temperature, away) {
-      some(heat_reached(was))
-    } else if was.course.reheat_to is some(top) and was.temperature < top {
-      some(top)
+      some(max(heat_reached(was), owed else 0))
     } else {
-      none
+      owed
     }
 
   // No outage takes anything off a reheat that's under way.
   claim if @course.stage == was.course.stage
-    and was.course.reheat_to is some(top)
-    and was.temperature < top {
+      and was.course.reheat_to is some(top)
+      and was.temperature < top {
     @course.reheat_to is some(kept) and kept >= top
   }
 
@@ -331,7 +336,11 @@ pub fn Firing.resume(edit self, temperature: Celsius, away: Elapsed) {
       target: if facts.was_cooling { min(@course.target, temperature) } else { temperature },
       reheat_to: @reheat_under_way(),
     }
-    :reheat => Course { ..@course, target: temperature, reheat_to: needed }
+    :reheat => Course {
+      ..@course,
+      target: temperature,
+      reheat_to: max(needed, @reheat_under_way() else needed),
+    }
     :give_up(_) => Course { stage: @plan.cooling_stage, target: temperature, is_given_up: true }
     :cool_early => @course.cooling_from(@plan, temperature)
   }
@@ -339,7 +348,11 @@ pub fn Firing.resume(edit self, temperature: Celsius, away: Elapsed) {
   resumption = Resumption { last_temperature, last_course, outage: facts, decision, revised }
   @take_reading(temperature, away.time)
   @time_away = facts.total_away
-  if forgives { @time_forgiven += away.time }
+  if forgives {
+    @time_forgiven += away.time
+    @hottest = temperature
+  }
+
   @course = revised
   @events.push(Event { at: @age, temperature, what: :resumed(resumption) })
   if decision is :cut_soak_short {
@@ -351,6 +364,25 @@ pub fn Firing.resume(edit self, temperature: Celsius, away: Elapsed) {
 
   // Otherwise a runner that kept dying before its second reading would hold the kiln where it is.
   if facts.was_cooling and not @is_over() { @course.steer(@plan, temperature, away.time) }
+}
+
+// Works the hottest reading out again from the events, if an outage in this stage was forgiven.
+// Between two events the kiln only goes one way, so it was hottest at one end.
+pub fn Firing.forget_forgiven_heat(edit self) {
+  claim self == Firing { ..old self, hottest: @hottest }
+
+  var hottest = @temperature
+  for event in reverse @events {
+    :resumed(resumption) = event.what else return
+    if resumption.last_course.stage != @course.stage { return }
+    hottest = max(hottest, event.temperature)
+    if resumption.decision is :forgive {
+      @hottest = hottest
+      return
+    }
+
+    hottest = max(hottest, resumption.last_temperature)
+  }
 }
 
 // The course keeps a reheat until its stage ends, even once the heat is back.

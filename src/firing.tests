@@ -476,10 +476,10 @@ test "forgiven time doesn't count toward giving up when the kiln is hot" {
   expect firing.after_outage(400, 1s) == :give_up(:too_long)
 }
 
-test "any loss of heat is forgiven, but it counts at the next outage that isn't" {
+test "any loss of heat is forgiven, and doesn't count at the next outage that isn't" {
   var firing = drying_at(500, "forgive outages below 600 for 12h")
   expect firing.after_outage(44, 12h) == :forgive
-  expect firing.after_outage(44, 1s) == :give_up(:too_cold)
+  expect firing.after_outage(44, 1s) == :carry_on
 }
 
 test "the climb after a forgiven outage keeps to the heating limits, even in a fast dip" {

@@ -13,7 +13,21 @@ pub type Folder { files: io.Folder }
 
 pub data Progress { began: Moment, speed: Speed, last_reading: Stamp, firing: Firing }
 
-Progress is Json { is_saved = true }
+Progress is Json {
+  is_saved = true
+  version = 2
+
+  fn upgrade(take old: ProgressV1) -> Progress {
+    var firing = take old.firing
+    firing.forget_forgiven_heat()
+    Progress { began: old.began, speed: old.speed, last_reading: old.last_reading, firing }
+  }
+}
+
+// Its firing's hottest reading may be from before an outage that was forgiven.
+data ProgressV1 { began: Moment, speed: Speed, last_reading: Stamp, firing: Firing }
+
+ProgressV1 is Json
 
 const progress_file = "firing.json"
 

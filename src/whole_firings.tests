@@ -65,6 +65,12 @@ fn check_firing(plan: Plan, breaks: [Break], gaps: [Gap]) {
     if breaks.get(breaks_taken) is some(next) and next.after_readings == readings {
       time = next.away * 1m
       was_given_up = firing.course.is_given_up
+
+      // An older firing's events are enough to find the same hottest reading.
+      var upgraded = copy firing
+      upgraded.forget_forgiven_heat()
+      expect upgraded == firing
+
       firing.resume(kiln.temperature_after(before, firing.course.target, time), Elapsed { time })
       (breaks_taken, readings) = (breaks_taken + 1, 0)
       needed = min(hottest, plan.stages[stage].temperature)
