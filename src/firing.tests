@@ -642,3 +642,16 @@ test "a reheat that's under way stays gentle as far as it would have, even if an
   expect firing.after_outage(320, 20m) == :reheat and firing.latest_loss() == 30
   expect firing.first_steps(1) == "stage 2: heat from 320 to 500 °C at 80/h"
 }
+
+test "each quick restart takes the final cooling down by 0.001 degrees, or by its rate if more" {
+  cases: List<(Span, Degrees)> = [(0s, 0.001), (100ms, 0.001), (719ms, 0.001), (720ms, 0.002)]
+  (away, step) = cases[each(0..cases.size)]
+  var firing = Firing.start(plan_with("ramp to 1000 at 60/h\nramp to 900 at 10/h"), 1000)
+  firing.follow_until(now => now.course.target < 995)
+  from = firing.course.target
+  for _ in 0..300 {
+    expect firing.after_outage(firing.course.target, away) == :keep_cooling
+  }
+
+  expect firing.course.target == from - step * 300
+}
