@@ -470,13 +470,14 @@ spec fn is_never_reheated(was: Firing, now: Firing, temperature: Celsius) -> Boo
 }
 
 // In the final cooling, every reading takes a kiln that has kept up further down its ramp, whatever
-// came before that reading. So nothing can hold the tiles at their peak.
+// came before that reading, and however soon. So nothing can hold the tiles at their peak.
 spec fn keeps_cooling(was: Firing, now: Firing, temperature: Celsius, elapsed: Span) -> Bool {
   stage = now.plan.stages.get(now.course.stage) else return true
   has_kept_up = temperature <= was.course.target + was.plan.limits.tolerance
   fall = stage.rate * min(elapsed, reading_interval).ms() / 3600
   if was.is_cooling() and has_kept_up {
     now.course.target.units <= max(was.course.target.units - fall, stage.temperature.units)
+      and (now.course.target < was.course.target or now.course.target <= stage.temperature)
   }
 }
 
