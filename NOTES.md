@@ -29,6 +29,8 @@
 - The kiln is read every 30 s of its time, and its target moves in one step at each reading. A
   step is never more than 30 s of its ramp, so late readings make a ramp take longer, as they do a
   soak. At a high `--speed` every reading is a little late, by about 3% at 1200.
+- On a ramp of the final cooling, a reading lowers the target by at least 0.001 degrees, however
+  soon it comes, unless the kiln is too hot. Following a cooler kiln down counts toward that.
 - Readings over 2 minutes apart are an outage, even if the runner never died. So is every restart.
   At a high `--speed`, a slow disk can cause one. A shorter gap isn't counted as time away.
 - The kiln holds its last target for 2 minutes from that reading, and then switches itself off.

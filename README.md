@@ -126,7 +126,7 @@ that the program exits with the code that was chosen.
 - **The final cooling.** It begins at the first fall that no rise follows, and a firing never leaves
   it. During it the target never rises and is never above the latest reading, and a revised schedule
   has no heating. Each reading on a ramp, even the first after an outage, lowers the target at that
-  ramp's rate, for up to 30 s, unless the kiln is too hot to keep up.
+  ramp's rate, for up to 30 s, and by at least 0.001 degrees, unless the kiln is too hot to keep up.
 - **Whole soaks.** No soak before the final cooling ends early, unless the firing is given up or its
   cone ends the heating. A revised schedule has all the time that those soaks are still owed. A
   firing only counts as fired if every soak earned its whole time. With a cone, the accepted share

@@ -3,6 +3,9 @@
 import ./plan { Limits, Plan }
 import ./units { Celsius, Degrees, Rate, Span, reading_interval }
 
+// Otherwise, restarts that come quickly enough would round every step down to nothing.
+const least_cooling_step: Degrees = 0.001
+
 pub data Course {
   stage: Size = 0,             // this is the number of stages once the firing is over
   soaked: Span = 0s,           // in this stage
@@ -39,9 +42,11 @@ pub spec fn is_allowed_rise(limits: Limits, from: Celsius, to: Celsius, time: Sp
 }
 
 // Says whether the stage allows moving the target from `from` to where it is in this time. It's
-// never faster than the stage's own rate, up or down, and a reheat is gentle.
+// never faster than the stage's own rate, up or down, and a reheat is gentle. But the final cooling
+// may always fall by 0.001 degrees.
 pub spec fn Course.keeps_pace(self, plan: Plan, from: Celsius, time: Span) -> Bool {
   stage = plan.stages.get(@stage) else return true
+  if @is_cooling(plan) and from - @target == 0.001 { return true }
   rise = (@target.units - from.units) * 3600
   is_reheating = @reheat_to is some(top) and from < top
   -stage.rate * time.ms() <= rise <= stage.rate * time.ms()
@@ -124,8 +129,14 @@ fn within_limits(wanted: Ramp, limits: Limits) -> Ramp {
 // Moves the target along its ramp, by as much as the time since the last reading allows. Nothing is
 // ever caught up on, which the kiln would do at full power, even through a slow band. So a rise
 // starts from the kiln if that has fallen behind, and a late reading counts as one that's on time.
-// A fall waits for a kiln that's still too hot.
-pub fn Course.steer(edit self, plan: Plan, temperature: Celsius, elapsed: Span) {
+// A fall waits for a kiln that's still too hot. `last_target` is the one from before this reading.
+pub fn Course.steer(
+  edit self,
+  plan: Plan,
+  last_target: Celsius,
+  temperature: Celsius,
+  elapsed: Span,
+) {
   require not @is_over(plan)
   spec time = min(elapsed, reading_interval)
   claim is_allowed_rise(plan.limits, min(old @target, temperature), @target, time)
@@ -139,7 +150,9 @@ pub fn Course.steer(edit self, plan: Plan, temperature: Celsius, elapsed: Span) 
   if to > from {
     @target = min(from + change, to)
   } else if plan.limits.is_at(temperature, from) {
-    @target = max(from - change, to)
+    has_to_move = @is_cooling(plan) and from == last_target
+    fall = if has_to_move { max(change, least_cooling_step) } else { change }
+    @target = max(from - fall, to)
   }
 }
 

@@ -178,11 +178,12 @@ pub fn Firing.follow(edit self, temperature: Celsius, elapsed: Span) {
   claim @time_forgiven == was.time_forgiven
 
   stage = @plan.stages[@course.stage]
+  asked_for = @course.target
   was_there = @plan.limits.is_at(@temperature, stage.temperature)
   is_there = @plan.limits.is_at(temperature, stage.temperature)
 
   // A soak in the final cooling is held wherever the kiln is, since it's never climbed back to.
-  is_holding = @is_cooling() or @course.target == stage.temperature
+  is_holding = @is_cooling() or asked_for == stage.temperature
   heat_work = @heat_work + @work_in_reading(temperature, elapsed)
   @take_reading(temperature, elapsed)
   if stage.soak is not none and is_holding and was_there and is_there {
@@ -198,7 +199,7 @@ pub fn Firing.follow(edit self, temperature: Celsius, elapsed: Span) {
 
   @heat_work = heat_work
   @pass_done_stages()
-  if not @is_over() { @course.steer(@plan, temperature, elapsed) }
+  if not @is_over() { @course.steer(@plan, asked_for, temperature, elapsed) }
 }
 
 // Takes the first reading after an outage, decides what to do, and revises the course.
@@ -363,7 +364,9 @@ pub fn Firing.resume(edit self, temperature: Celsius, away: Elapsed) {
   @pass_done_stages()
 
   // Otherwise a runner that kept dying before its second reading would hold the kiln where it is.
-  if facts.was_cooling and not @is_over() { @course.steer(@plan, temperature, away.time) }
+  if facts.was_cooling and not @is_over() {
+    @course.steer(@plan, last_course.target, temperature, away.time)
+  }
 }
 
 // Works the hottest reading out again from the events, if an outage in this stage was forgiven.
