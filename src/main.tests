@@ -495,6 +495,33 @@ test "a resume that can't print ends with how the firing went, even if it was al
   })
 }
 
+// Puts a folder in account.txt's place. test/output.py checks what the runner says of that.
+fn block_account() {
+  remove_file("f/account.txt")
+  write_file("f/account.txt/notes", "mine\n")
+}
+
+test "a firing goes on when account.txt can't be written, and ends with how it went" {
+  (away, exit_code) = each((10s, 0), (4h, 3))
+  in_workshop(() => {
+    runner = start_command("fire short.txt f")
+    wait(5m)
+    block_account()
+    wait(9m + 45s)
+    expect runner.exit_code() is none and elements_are_on()
+
+    runner.signal(:kill)
+    wait(away)
+    for _ in 0..2 {
+      result = resume_to_end()
+      expect result.exit_code == exit_code and result.stdout.contains("\n1 outage, ")
+      expect run_command("account f").stdout.ends_with(result.stdout) and not elements_are_on()
+    }
+
+    expect read_file("f/account.txt/notes") == "mine\n"
+  })
+}
+
 test "a runner that can't read the kiln switches the elements off, and can be resumed" {
   in_workshop(() => {
     runner = start_command("fire short.txt f")
