@@ -21,10 +21,23 @@ type Runner {
   events_told: Size,
 }
 
+// Once a runner has its firing, it only fails if it can't save that, or read or order the kiln.
+spec fn has_lost_control() -> Bool {
+  Folder.save failed
+    or Kiln.set_up failed
+    or Kiln.read failed
+    or Kiln.set_target failed
+    or Kiln.switch_off failed
+    or stamp.now failed
+}
+
 // Starts a firing, and returns it once it's over or the task is canceled.
 pub fn fire(folder: Folder, plan: Plan, speed: Speed) -> Firing {
   claim before Folder.has_firing(_) { Folder.lock(folder) returned _ }
   claim before Folder.save(_, _) { Folder.has_firing(folder) returned false }
+  claim if fails {
+    after Folder.has_firing(_) returned false { has_lost_control() }
+  }
 
   // It never goes by the folder's name, which may come to mean one that it hasn't locked.
   claim never uses files except [
@@ -59,6 +72,10 @@ pub fn fire(folder: Folder, plan: Plan, speed: Speed) -> Firing {
 pub fn resume(folder: Folder) -> Firing {
   claim before Firing.follow(_, _, _) { Firing.resume called }
   claim before Folder.load(_) { Folder.lock(folder) returned _ }
+  claim if fails {
+    after Folder.load(_) returned _ { has_lost_control() }
+  }
+
   claim never uses files except [stamp.now, io.Folder.lock, io.Folder.read, io.Folder.save]
   claim never uses Console
   claim never uses Log except [io.Folder.lock]
@@ -85,6 +102,7 @@ pub fn resume(folder: Folder) -> Firing {
 // canceled. However that ends, the elements are switched off.
 fn Runner.drive(edit self, first: Reading) {
   claim Kiln.switch_off called
+  claim if fails { has_lost_control() }
 
   @keep_reading(first) catch failure {
     // If this fails too, the kiln's last order lapses by itself.
@@ -109,6 +127,7 @@ fn Runner.keep_reading(edit self, first: Reading) {
   claim before Firing.follow(_, _, time) { time <= 2m }
   claim before Firing.resume(_, _, away) { not away.is_known or away.time > 2m }
   claim Kiln.switch_off never called
+  claim if fails { has_lost_control() }
 
   @act_on(first)
   while not @progress.firing.is_over() and @wait_for_next_reading() {
