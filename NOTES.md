@@ -24,6 +24,7 @@
 13. No more time is forgiven than the schedule allows, however often the runner is restarted.
 14. A gentle reheat stays gentle until its heat is back, even with little of a soak left.
 15. Heat lost in a forgiven outage never gives a firing up.
+16. What becomes of account.txt never changes the firing or its exit code.
 
 ## Other rules
 - The kiln is read every 30 s of its time, and its target moves in one step at each reading. A
@@ -80,13 +81,14 @@
   earlier firing left a kiln.json there. After that, a missing kiln.json is a failure.
 - A runner keeps to the folder that it opened. If that's moved, it goes on there, and if it's
   removed, it stops. The folder may be a link, but the files in it may not.
-- If the runner can't read the kiln or save, it stops and switches the elements off. If that order
-  can't be written either, the kiln's last one lapses.
+- If the runner can't read or order the kiln, or save the progress, it stops and switches the
+  elements off. If that order can't be written either, the kiln's last one lapses.
 - A runner that's waiting for its reader, with the firing over, has let go of the folder.
 - After a signal or a failure, a stalled reader is waited for just 2 s, and then misses the rest.
   The message about a failure waits for standard error, with the elements off.
 - If standard error is stalled too, the notice that printing has failed waits for it until 2 s after
-  the firing ends, and is then dropped.
+  the firing ends, and is then dropped. The one about account.txt waits until 2 s after the
+  printing has ended as well.
 - firing.json has no checksum, so an edit that still makes sense is fired as it stands.
 - An older version can't open a firing once this one has saved it.
 - A saved firing that's refused as damaged is left as it is, and the kiln is given no order.

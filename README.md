@@ -39,13 +39,17 @@ firing is over. If the output is closed or full, the runner prints no more, and 
 error that the rest is in account.txt. Linux itself can still freeze it, which is an outage: when
 it's a background job on a terminal with `stty tostop`, or prints to a file on a disk that has hung.
 
+If account.txt can't be written, as with a link or a folder in its place, the firing goes on. Each
+run says so once on standard error, and tries again at each event and as it stops. `kiln account`
+still shows the account.
+
 After a reboot, only the date can tell the time away. A date that puts the last reading after the
 boot is known to be wrong. One that's behind by less than the machine was off can't be told from a
 right one, and makes the time away that much too short.
 
 It exits with 0 if the tiles were fired, 3 if the firing was given up or underfired or a soak in its
 final cooling was cut short, 2 for a bad schedule or command line, and 1 for any other failure. Lost
-output is only a failure for `check` and `account`.
+output is only a failure for `check` and `account`, and an unwritten account.txt never is.
 
 ## The schedule
 [examples/glaze.txt](examples/glaze.txt) is a whole one. Temperatures are whole °C, and `#` begins a
@@ -177,7 +181,9 @@ that the program exits with the code that was chosen.
   finished gets exit code 0 or 3 by how it went, whatever becomes of the output. That printing never
   holds up the firing, and gives a reader every entry once, is only tested.
 - **Stopping.** Once a runner drives the kiln, it tries to switch the elements off before it ends or
-  fails, even if the kiln can't be read. After a kill or a panic, that's left to the kiln.
+  fails, even if the kiln can't be read. After a kill or a panic, that's left to the kiln. With its
+  firing found, it only fails if it can't save the progress, read the clock, or read or order the
+  kiln, and so never for account.txt. That it says so and tries again is only tested.
 
 ## What's checked at run time
 A saved firing is refused as it's read if its stage, soak time, time away, forgiven time or giving
@@ -194,4 +200,5 @@ and late readings anywhere, compare heat work and forecasts with plain sums of t
 the whole program on a simulated machine with kills, power cuts, a failing disk and runners that
 start together. test/run.sh uses real signals, test/moved.sh moves and removes a running firing's
 folder, and test/output.py, which needs Python, fires into real pipes, sockets and terminals that
-are closed, full or unread. A real suspend or reboot isn't tried.
+are closed, full or unread, and with links, folders and pipes in account.txt's place. A real suspend
+or reboot isn't tried.

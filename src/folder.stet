@@ -30,6 +30,7 @@ data ProgressV1 { began: Moment, speed: Speed, last_reading: Stamp, firing: Firi
 ProgressV1 is Json
 
 const progress_file = "firing.json"
+const account_file = "account.txt"
 
 pub fn Folder.open_or_create(path: Path) -> Folder {
   Folder { files: io.Folder.open_or_create(path) }
@@ -94,7 +95,9 @@ pub fn Folder.save(self, progress: Progress) {
 }
 
 pub fn Folder.save_account(self, progress: Progress) {
-  @files.save("account.txt", progress.account())
+  // `save` refuses a link too, but also says so on standard error, which may be stalled.
+  if @files.stat(account_file)?.kind == :link { fail @files.error(account_file, :link) }
+  @files.save(account_file, progress.account())
 }
 
 pub fn Progress.account(self) -> Text {

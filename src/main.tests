@@ -522,6 +522,24 @@ test "a firing goes on when account.txt can't be written, and ends with how it w
   })
 }
 
+test "account.txt is tried again at each event, and the firing is just as it would have been" {
+  sim.set_max_delay(0ms)  // The two firings are compared to the second.
+  in_workshop(() => {
+    write_file("f/account.txt", "mine\n")
+    main_host().edit_disk(disk => { disk.denied = ["f/account.txt"] })
+    runner = start_command("fire short.txt f")
+    untroubled = start_command("fire short.txt g")
+    wait(15m)
+    expect account_file() == "mine\n"
+
+    main_host().edit_disk(disk => { disk.denied = [] })
+    wait(10m)
+    expect account_file().contains("Stage 2 ended")
+    expect runner.wait_for_exit(1h) == 0 and untroubled.wait_for_exit(1m) == 0
+    expect runner.stdout() == untroubled.stdout() and account_file() == read_file("g/account.txt")
+  })
+}
+
 test "a runner that can't read the kiln switches the elements off, and can be resumed" {
   in_workshop(() => {
     runner = start_command("fire short.txt f")

@@ -44,6 +44,7 @@ pub fn fire(folder: Folder, plan: Plan, speed: Speed) -> Firing {
     stamp.now,
     io.Folder.lock,
     io.Folder.exists,
+    io.Folder.stat,
     io.Folder.read,
     io.Folder.save,
   ]
@@ -76,7 +77,13 @@ pub fn resume(folder: Folder) -> Firing {
     after Folder.load(_) returned _ { has_lost_control() }
   }
 
-  claim never uses files except [stamp.now, io.Folder.lock, io.Folder.read, io.Folder.save]
+  claim never uses files except [
+    stamp.now,
+    io.Folder.lock,
+    io.Folder.stat,
+    io.Folder.read,
+    io.Folder.save,
+  ]
   claim never uses Console
   claim never uses Log except [io.Folder.lock]
   claim never uses Stderr
@@ -84,7 +91,7 @@ pub fn resume(folder: Folder) -> Firing {
   lock = folder.lock()
   var progress = folder.load()
   if progress.firing.is_over() {
-    folder.save_account(progress)  // The last runner may have been killed just before this.
+    update_account(folder, progress)  // The last runner may have been killed just before this.
     return progress.firing
   }
 
@@ -112,7 +119,7 @@ fn Runner.drive(edit self, first: Reading) {
 
   as_cleanup(() => {
     @switch_off()
-    @folder.save_account(@progress)
+    update_account(@folder, @progress)
   })
 }
 
@@ -162,9 +169,17 @@ fn Runner.act_on(edit self, reading: Reading) {
 fn Runner.tell_new_events(edit self) {
   events = @progress.firing.events
   if @events_told == events.size { return }
-  @folder.save_account(@progress)
+  update_account(@folder, @progress)
   output.print(account.entries(events[@events_told..], @progress.firing.plan))
   @events_told = events.size
+}
+
+// The account can always be made again from the progress, so no firing stops for it.
+fn update_account(folder: Folder, progress: Progress) {
+  folder.save_account(progress) catch e {
+    // A signal cancels any file call that's under way, which isn't worth reporting.
+    if e.reason is not :canceled { output.report_unwritten_account(e.reason) }
+  }
 }
 
 // Returns false if the runner has been asked to stop.

@@ -1,6 +1,7 @@
 #!/usr/bin/env python3
 # Fires with the built program, $PROGRAM, for every pair of fates that its standard output and
-# standard error can meet. The simulated machine has no reader that stalls.
+# standard error can meet, and with things in account.txt's way. The simulated machine has no
+# reader that stalls.
 import itertools
 import os
 import pty
@@ -30,6 +31,15 @@ give up past 200 degrees or 999h
 
 FATES = ["read", "closed", "full", "missing", "unread pipe", "unread socket", "paused terminal"]
 NOTICE = r"kiln: standard output: [^.\n]+\. The rest is in account\.txt\.\n"
+UNWRITTEN = r"kiln: account\.txt couldn't be written: [^.\n]+\. Use 'kiln account' instead\.\n"
+
+OBSTACLES = {
+    "folder": Path.mkdir,
+    "pipe": os.mkfifo,
+    "link": lambda path: path.symlink_to("notes"),
+    "link out": lambda path: path.symlink_to("../short.txt"),
+    "broken link": lambda path: path.symlink_to("nothing"),
+}
 
 
 class Stream:
@@ -183,6 +193,46 @@ def check_late_reader(fates):
         await_elements_off(folder)
 
 
+def blocked_folder(name, obstacle):
+    folder = Path(name)
+    folder.mkdir()
+    (folder / "notes").write_text("mine")
+    OBSTACLES[obstacle](folder / "account.txt")
+    return folder
+
+
+def check_unwritten_account(case):
+    """The `resume` finds the firing over."""
+    obstacle, out_fate, err_fate = case
+    folder = blocked_folder(", ".join(case), obstacle)
+    for command in [f"fire short.txt '{folder}' --speed 120", f"resume '{folder}'"]:
+        out, err = Stream(out_fate), Stream(err_fate)
+        with running(command, out, err) as runner:
+            assert runner.wait() == 0, f"{case}: it ended with {runner.returncode}"
+
+        printed, said = out.read_to_end(), err.read_to_end()
+        assert printed is None or "\nFired, " in printed, f"{case}: it printed {printed!r}"
+        if err_fate == "read":
+            rest, count = re.subn(UNWRITTEN, "", said)
+            assert count == 1, f"{case}: it said {said!r}"
+            assert re.fullmatch(NOTICE if printed is None else "", rest), f"{case}: also {rest!r}"
+
+    assert sorted(os.listdir(folder)) == ["account.txt", "firing.json", "kiln.json", "notes"]
+    assert (folder / "notes").read_text() == "mine" and Path("short.txt").read_text() == SCHEDULE
+
+
+def check_mended_account():
+    """It's mended during the firing. The reader of both streams comes back long after the end."""
+    both, folder = Stream("paused terminal"), blocked_folder("mended", "folder")
+    with running(f"fire short.txt '{folder}' --speed 60", both, both) as runner:
+        await_file(folder / "firing.json", lambda progress: "stage_ended" in progress)
+        (folder / "account.txt").rmdir()
+        await_file(folder / "account.txt", lambda account: "\nFired, " in account)
+        time.sleep(3)
+        assert re.subn(UNWRITTEN, "", both.read_to_end()) == (entries(folder), 1)
+        assert runner.wait() == 0
+
+
 Path("short.txt").write_text(SCHEDULE)
 Path("long.txt").write_text(SCHEDULE.replace("soak 1m\n", "soak 1h\n" * 200))
 check_resume("closed")
@@ -191,3 +241,8 @@ with ThreadPoolExecutor(8) as pool:
     list(pool.map(check_firing, itertools.product(FATES, FATES + ["the same"])))
     list(pool.map(check_stop, [("signal", -signal.SIGTERM, ""), ("failure", 1, "kiln: .*\n")]))
     list(pool.map(check_late_reader, [("unread pipe", "read"), ("closed", "paused terminal")]))
+    cases = {(obstacle, "read", "read") for obstacle in OBSTACLES}
+    cases |= set(itertools.product(["link"], ["read", "closed"], FATES))
+    list(pool.map(check_unwritten_account, sorted(cases)))
+
+check_mended_account()
