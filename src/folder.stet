@@ -6,6 +6,7 @@ import time
 import ./account
 import ./firing { Firing }
 import ./kiln { Kiln, Speed }
+import ./saving { save_unless_canceled }
 import ./stamp { Stamp }
 
 // It's held open, so it stays the same folder even if it's moved, or another one takes its name.
@@ -91,13 +92,13 @@ pub fn Folder.save(self, progress: Progress) {
     }
   }
 
-  @files.save(progress_file, json.encode(progress))
+  save_unless_canceled(@files, progress_file, json.encode(progress))
 }
 
 pub fn Folder.save_account(self, progress: Progress) {
-  // `save` refuses a link too, but also says so on standard error, which may be stalled.
+  // A save refuses a link too, but also says so on standard error, which may be stalled.
   if @files.stat(account_file)?.kind == :link { fail @files.error(account_file, :link) }
-  @files.save(account_file, progress.account())
+  save_unless_canceled(@files, account_file, progress.account())
 }
 
 pub fn Progress.account(self) -> Text {

@@ -3,6 +3,7 @@
 import error
 import io
 import json { Json }
+import ./saving { save_unless_canceled }
 import ./stamp { Elapsed, Stamp }
 import ./units { Celsius, Degrees, Span, longest_gap, room }
 
@@ -72,7 +73,7 @@ pub fn Kiln.set_target(self, reading: Reading, target: Celsius) {
 
   claim if succeeds { io.Folder.save returned _ }
 
-  @folder.save(order_file, json.encode(Order { reading, target }))
+  save_unless_canceled(@folder, order_file, json.encode(Order { reading, target }))
 }
 
 // A kiln that can't be read still has to go off, so the order then dates from its last reading.
