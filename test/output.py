@@ -237,12 +237,12 @@ Path("short.txt").write_text(SCHEDULE)
 Path("long.txt").write_text(SCHEDULE.replace("soak 1m\n", "soak 1h\n" * 200))
 check_resume("closed")
 check_resume("full")
-with ThreadPoolExecutor(8) as pool:
+with ThreadPoolExecutor(16) as pool:
     list(pool.map(check_firing, itertools.product(FATES, FATES + ["the same"])))
     list(pool.map(check_stop, [("signal", -signal.SIGTERM, ""), ("failure", 1, "kiln: .*\n")]))
     list(pool.map(check_late_reader, [("unread pipe", "read"), ("closed", "paused terminal")]))
     cases = {(obstacle, "read", "read") for obstacle in OBSTACLES}
     cases |= set(itertools.product(["link"], ["read", "closed"], FATES))
+    mended = pool.submit(check_mended_account)
     list(pool.map(check_unwritten_account, sorted(cases)))
-
-check_mended_account()
+    mended.result()
