@@ -1,10 +1,7 @@
 # Notes
 
 ## Open questions
-- The ticket has the kiln climb back after a forgiven outage, which rule 3 forbids in the final
-  cooling. Rule 3 is kept. The outage is still forgiven, with the same verdict, but the kiln cools
-  on from where it is, and a soak that it has fallen below is cut short. Should the verdict there
-  say that it's cooling on?
+None.
 
 ## Rules that must always hold
 1. Time without readings is never credited as soak time. No reading earns more than 30 s of it.

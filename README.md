@@ -84,6 +84,7 @@ forgiven outages, with this one, fit in that time. Any other is decided by the l
   measured from the hottest reading since, including the one that ended the outage, or from the
   stage's own temperature if that's lower.
 - In the final cooling the kiln never climbs back, so a soak that it has fallen below is cut short.
+  The verdict there begins `Cooling on from here`, and not `Continuing`.
 - Its time doesn't count as time away for `give up past`. The summary still has it, as in
   `2 outages, with 4h20m away, of which 4h is forgiven.`
 

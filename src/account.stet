@@ -113,7 +113,12 @@ fn resumption_lines(resumption: Resumption, plan: Plan) -> List<Text> {
     :cool_early => "Cooling from here: {share_text(outage.heat_work, cone_of(plan))} is enough."
     :forgive => {
       forgiveness = plan.limits.forgiveness else panic("only a schedule that says so forgives")
-      "Continuing: an outage below {degrees_text(forgiveness.below)} °C is forgiven."
+      reason = "an outage below {degrees_text(forgiveness.below)} °C is forgiven"
+      if outage.was_cooling {
+        "Cooling on from here: {reason}, but the final cooling had begun."
+      } else {
+        "Continuing: {reason}."
+      }
     }
   }
 
