@@ -37,8 +37,8 @@ None.
 - The limit on time away is for all of a firing's outages together, apart from the forgiven ones.
 - Before the final cooling, a firing is given up if the time away can't be known, as when the date
   has plainly gone back after a reboot, unless it has the accepted share of its cone.
-- Heat lost is measured from the stage's hottest reading, or from the stage's own temperature if
-  that's lower. If none was lost, there's no reheat.
+- Heat lost is measured from the hottest reading since the stage began or an outage was forgiven, or
+  from the stage's own temperature if that's lower. If none was lost, there's no reheat.
 - An outage exactly at a limit is within it. Where the limits overlap, giving up wins.
 - A reheat is never faster than the stage's own ramp. A soak goes by the ramp before it.
 - A firing that's given up takes the final cooling's ramps from where the kiln is, without its soaks.
@@ -89,5 +89,6 @@ None.
 - firing.json has no checksum, so an edit that still makes sense is fired as it stands.
 - An older version can't open a firing once this one has saved it.
 - A saved firing that's refused as damaged is left as it is, and the kiln is given no order.
-- account.txt is rewritten at each event and at a clean stop. A signal that comes during a save
-  skips that, and the closing summary. `kiln account` is always up to date.
+- account.txt is rewritten at each event and at a clean stop. A signal that comes while a reading
+  is being taken or saved may skip that, and the closing summary. `kiln account` is always up to
+  date.

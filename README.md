@@ -156,7 +156,8 @@ that the program exits with the code that was chosen.
   - With the accepted share of a cone, the final cooling begins in place of either of those. After
     no other outage is the heating skipped.
 - **No needless slowing.** An outage only keeps a reheat if the last reading was below the heat that
-  it's winning back. A climb's rate is the stage's own, unless a reheat or a heating limit sets it.
+  it's winning back. The rate that's chosen for a climb is the stage's own, unless a reheat or a
+  heating limit sets it. That the schedule and the target then go that fast is only tested.
 - **Forgiving.** An outage is forgiven exactly when it meets the three conditions under "Forgiving
   outages". It then earns no soak time or heat work, doesn't count toward the limit on time away,
   begins no reheat, and neither gives the firing up nor skips any heating. A reheat that's under way
@@ -197,9 +198,9 @@ that still makes sense, such as another rate or soak length, isn't noticed.
 That a ramp does end once it may, how the simulated kiln heats, cools and switches itself off, the
 lock that keeps a second runner out, signals, the exit codes of failures, the account and the
 schedules as it words them, and that a firing ends. The tests run generated schedules with outages
-and late readings anywhere, compare heat work and forecasts with plain sums of their own, and run
+and late readings anywhere, compare heat lost, heat work and forecasts with their own sums, and run
 the whole program on a simulated machine with kills, power cuts, a failing disk and runners that
 start together. test/run.sh uses real signals, test/moved.sh moves and removes a running firing's
 folder, and test/output.py, which needs Python, fires into real pipes, sockets and terminals that
-are closed, full or unread, and with links, folders and pipes in account.txt's place. A real suspend
-or reboot isn't tried.
+are closed, full or unread, and with links, folders and pipes in account.txt's place. A real
+suspend or reboot isn't tried.
