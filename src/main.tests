@@ -7,33 +7,12 @@ import server/scenarios {
   start_command, wait, write_file,
 }
 import ./samples { cone_line, forgive_line, glaze_file, limit_lines }
-
-with scenarios
-
-const boot_id = "/proc/sys/kernel/random/boot_id"
-
-// This takes 40 minutes. It soaks from 10m to 20m, and then begins its final cooling.
-const short_file = """
-  ramp to 70 at 300/h
-  soak 10m
-  ramp to 67 at 9/h
-  heat at most 300/h
-  tolerance 1 degrees
-  continue within 2 degrees and 10m
-  reheat at 60/h
-  give up past 20 degrees or 3h
-  """
-
-fn in_workshop(scene: fn()) {
-  files: List<(Str, [u8])> = [
-    ("glaze.txt", glaze_file),
-    ("short.txt", short_file),
-    (boot_id, "first boot\n"),
-  ]
-  scenarios.run(main, autostart: false, files: files, scene)
+import ./tests/workshop {
+  account_file, boot_id, elements_are_on, fire_and_cut_power, in_workshop, resume_and_kill,
+  resume_to_end, run_on, short_schedule, start_firing,
 }
 
-fn account_file() -> Text { read_file("f/account.txt") else panic("there's no account") }
+with scenarios
 
 test "check shows the example's steps" {
   in_workshop(() => {
@@ -57,23 +36,20 @@ test "a schedule that's missing or wrong ends with 2" {
     expect run_command("check nothing.txt")
       == CommandResult { exit_code: 2, stderr: "kiln: nothing.txt: no such file or folder\n" }
 
-    write_file("bad.txt", "soak 5m")
-    expect run_command("check bad.txt") == CommandResult {
+    expect run_on("soak 5m") == CommandResult {
       exit_code: 2,
-      stderr: "kiln: bad.txt: line 1: a soak has to come after a ramp\n",
+      stderr: "kiln: schedule.txt: line 1: a soak has to come after a ramp\n",
     }
   })
 }
 
 test "a schedule of over 2,000,000 bytes is refused with 2, and starts nothing" {
   in_workshop(() => {
-    largest = "{short_file}\n#".pad_end(2_000_000)
-    write_file("large.txt", largest)
-    expect run_command("check large.txt") == run_command("check short.txt")
+    largest = "{short_schedule()}\n#".pad_end(2_000_000)
+    expect run_on(largest) == run_command("check short.txt")
 
-    write_file("large.txt", "{largest} ")
-    expect run_command(each("check large.txt", "fire large.txt f"))
-      == CommandResult { exit_code: 2, stderr: "kiln: large.txt: it's too large\n" }
+    expect run_on("{largest} ", each("check schedule.txt", "fire schedule.txt f"))
+      == CommandResult { exit_code: 2, stderr: "kiln: schedule.txt: it's too large\n" }
     expect read_file("f/firing.json") is none
   })
 }
@@ -144,8 +120,7 @@ test "a late reading is an outage only if it's over two minutes after the last" 
 test "missed readings earn no soak time, though they're no outage" {
   in_workshop(() => {
     stages = "ramp to 40 at 300/h\nsoak 20m\nramp to 35 at 300/h"
-    write_file("soak.txt", "{stages}\n{limit_lines.replace("150/h", "300/h")}")
-    runner = start_command("fire soak.txt f")
+    runner = start_firing("{stages}\n{limit_lines.replace("150/h", "300/h")}")
     wait(4m + 35s)
 
     // It takes one reading between each freeze and the next.
@@ -196,20 +171,6 @@ test "a gap of unknown length is an outage, even if it looks short and the runne
   })
 }
 
-// Starts the short firing, and cuts the power after this long.
-fn fire_and_cut_power(after: Duration) {
-  _ = start_command("fire short.txt f")
-  wait(after, jumps: 1000)
-  main_host().power_loss()
-  main_host().start()
-}
-
-fn resume_to_end() -> CommandResult {
-  runner = start_command("resume f")
-  exit_code = runner.wait_for_exit(5h) else panic("the firing didn't end")
-  CommandResult { exit_code, stdout: runner.stdout(), stderr: runner.stderr() }
-}
-
 test "what a resumed firing does depends on how long it was left" {
   (away, exit_code, verdict) = each(
     (10s, 0, "Continuing"),
@@ -218,7 +179,7 @@ test "what a resumed firing does depends on how long it was left" {
     (4h, 3, "and the limit is 3h."),
   )
   in_workshop(() => {
-    fire_and_cut_power(14m + 45s)
+    fire_and_cut_power(short_schedule(), after: 14m + 45s)
     wait(away)
     result = resume_to_end()
     expect result.exit_code == exit_code and result.stderr == ""
@@ -245,21 +206,15 @@ test "an outage goes by the firing's speed, both for its length and for the heat
 
 test "a restart earns no soak time, however quick it is" {
   in_workshop(() => {
-    fire_and_cut_power(14m + 45s)
-    for _ in 0..20 {
-      runner = start_command("resume f")
-      wait(25s)
-      runner.signal(:kill)
-      wait(20s)
-    }
-
+    fire_and_cut_power(short_schedule(), after: 14m + 45s)
+    resume_and_kill(times: 20, alive_for: 25s, dead_for: 20s)
     expect run_command("account f").stdout.contains("in stage 2 with 4m of 10m soaked.\n20 outages")
   })
 }
 
 test "a firing that's resumed in its final cooling isn't reheated" {
   in_workshop(() => {
-    fire_and_cut_power(22m)
+    fire_and_cut_power(short_schedule(), after: 22m)
     wait(10m)
     result = resume_to_end()
     expect result.exit_code == 0 and result.stdout.contains("Cooling on from here")
@@ -269,32 +224,24 @@ test "a firing that's resumed in its final cooling isn't reheated" {
 
 test "a firing that's given up cools, even if its runner is killed again and again" {
   in_workshop(() => {
-    write_file("short.txt", short_file.replace("or 3h", "or 1m"))
-    fire_and_cut_power(14m + 45s)
+    fire_and_cut_power(short_schedule(give_up_after: "1m"), after: 14m + 45s)
 
     // No runner lives to take a second reading, and no order lapses.
-    for _ in 0..50 {
-      runner = start_command("resume f")
-      wait(25s)
-      runner.signal(:kill)
-      wait(5s)
-    }
-
+    resume_and_kill(times: 50, alive_for: 25s, dead_for: 5s)
     expect run_command("account f").stdout.contains("\nGiven up, and cooled after")
   })
 }
 
 test "a soak in the final cooling that's cut short ends with 3" {
   in_workshop(() => {
-    write_file("short.txt", "{short_file}\nsoak 30m")
-    fire_and_cut_power(45m)
+    fire_and_cut_power("{short_schedule()}\nsoak 30m", after: 45m)
     wait(30m)
     result = resume_to_end()
     expect result.exit_code == 3 and result.stdout.contains("Stage 4 was cut short")
   })
 }
 
-const cooling_soak_file = """
+const cooling_soak_schedule = """
   ramp to 60 at 300/h
   ramp to 59 at 10/h
   soak 10m
@@ -308,7 +255,6 @@ const cooling_soak_file = """
 
 test "check shows a soak in the final cooling" {
   in_workshop(() => {
-    write_file("down.txt", cooling_soak_file)
     stdout = """
       stage 1: heat from 20 to 60 °C at 300/h
       stage 2: cool from 60 to 59 °C at 10/h
@@ -317,24 +263,20 @@ test "check shows a soak in the final cooling" {
       about 48m in all
 
       """
-    expect run_command("check down.txt") == CommandResult { stdout }
+    expect run_on(cooling_soak_schedule) == CommandResult { stdout }
   })
 }
 
 test "restarts can't hold a soak in the final cooling past the time for giving up" {
   in_workshop(() => {
-    write_file("short.txt", cooling_soak_file)
-    fire_and_cut_power(15m + 5s)
+    fire_and_cut_power(cooling_soak_schedule, after: 15m + 5s)
 
     // Each outage is 70 s, so the 13th takes the total past 15m.
-    for _ in 0..13 {
-      expect not account_file().contains("cut short")
-      wait(65s)
-      runner = start_command("resume f")
-      wait(5s)
-      runner.signal(:kill)
-    }
+    wait(65s)
+    resume_and_kill(times: 12, alive_for: 5s, dead_for: 65s)
+    expect not account_file().contains("cut short")
 
+    resume_and_kill(times: 1, alive_for: 5s, dead_for: 0s)
     expect account_file().contains("Stage 3 was cut short: soaked 0s of 10m at 59 °C.")
     result = resume_to_end()
     expect result.exit_code == 3 and result.stdout.contains("final cooling was cut short.")
@@ -343,7 +285,7 @@ test "restarts can't hold a soak in the final cooling past the time for giving u
 
 test "a reboot that sets the date back gives the firing up" {
   in_workshop(() => {
-    fire_and_cut_power(15m)
+    fire_and_cut_power(short_schedule(), after: 15m)
     write_file(boot_id, "second boot\n")
     move_clock(-1h)
     result = resume_to_end()
@@ -374,8 +316,7 @@ test "a firing that's running can be looked at, but not resumed" {
 
 test "of three runners that resume together, only one drives the kiln" {
   in_workshop(() => {
-    write_file("short.txt", "ramp to 31 at 150/h\nramp to 30 at 150/h\n{limit_lines}")
-    fire_and_cut_power(4m)
+    fire_and_cut_power("ramp to 31 at 150/h\nramp to 30 at 150/h\n{limit_lines}", after: 4m)
     results = simulate(only: [], () => tasks.map_index(3, _ => resume_to_end()))
     expect results.map(result => result.exit_code).sorted() == [0, 1, 1]
     expect results.count(result => result.stderr.contains("another runner is driving")) == 2
@@ -385,7 +326,7 @@ test "of three runners that resume together, only one drives the kiln" {
 
 test "a resumed runner keeps others out for as long as it runs, even while it's frozen" {
   in_workshop(() => {
-    fire_and_cut_power(1m)
+    fire_and_cut_power(short_schedule(), after: 1m)
     runner = start_command("resume f")
     wait(5m + 15s)
     if each(false, true) { runner.signal(:stop) }
@@ -400,7 +341,7 @@ test "a missing or damaged firing is refused, and left as it is" {
     expect run_command("resume f")
       == CommandResult { exit_code: 1, stderr: "kiln: there's no firing in f\n" }
 
-    fire_and_cut_power(12m)
+    fire_and_cut_power(short_schedule(), after: 12m)
     (file, good, bad) = each(
       ("f/firing.json", "}}", ""),
       ("f/firing.json", `"cooling_stage":2`, `"cooling_stage":1`),
@@ -430,7 +371,7 @@ test "a firing whose stage was changed isn't taken for one that's further on, or
 
 test "a kiln that can't be read isn't taken for a cold one" {
   in_workshop(() => {
-    fire_and_cut_power(12m)
+    fire_and_cut_power(short_schedule(), after: 12m)
     saved = read_file("f/firing.json")
     remove_file("f/kiln.json")
     write_file("f/kiln.json/in the way", "")
@@ -442,7 +383,7 @@ test "a kiln that can't be read isn't taken for a cold one" {
 
 test "a kiln whose file has gone isn't taken for a cold one either" {
   in_workshop(() => {
-    fire_and_cut_power(12m)
+    fire_and_cut_power(short_schedule(), after: 12m)
     saved = read_file("f/firing.json")
     remove_file("f/kiln.json")
     expect resume_to_end()
@@ -450,8 +391,6 @@ test "a kiln whose file has gone isn't taken for a cold one either" {
     expect read_file("f/firing.json") == saved
   })
 }
-
-fn elements_are_on() -> Bool { (read_file("f/kiln.json") else "").contains(`"target"`) }
 
 test "a signal switches the elements off, and the firing can be resumed" {
   (signal, exit_code) = each((unix.SignalKind.int, 130), (:term, 143), (:hup, 129))
@@ -485,7 +424,7 @@ test "a runner that can't print fires just as one that can" {
 test "a resume that can't print ends with how the firing went, even if it was already over" {
   (away, exit_code) = each((10s, 0), (4h, 3))
   in_workshop(() => {
-    fire_and_cut_power(14m + 45s)
+    fire_and_cut_power(short_schedule(), after: 14m + 45s)
     wait(away)
     for _ in 0..2 {
       runner = start_command("resume f")
@@ -580,12 +519,12 @@ test "a runner that can't save stops, and the firing can be resumed" {
 
 test "whatever fails, the firing isn't lost, and its soak is held in full" {
   in_workshop(() => {
-    write_file("tiny.txt", "ramp to 31 at 150/h\nsoak 1m\nramp to 30 at 150/h\n{limit_lines}")
-    _ = simulate(() => run_command("fire tiny.txt f"))
+    write_file("schedule.txt", "ramp to 31 at 150/h\nsoak 1m\nramp to 30 at 150/h\n{limit_lines}")
+    _ = simulate(() => run_command("fire schedule.txt f"))
 
     is_saved = read_file("f/firing.json") is not none
     expect is_saved or not elements_are_on()
-    if not is_saved { _ = run_command("fire tiny.txt f") }
+    if not is_saved { _ = run_command("fire schedule.txt f") }
     expect resume_to_end().exit_code == 0
 
     main_host().power_loss()
@@ -690,20 +629,13 @@ test "an older firing that's over still ends as it did" {
 
 test "an older firing that's held in a soak past the limit is moved on by its next outage" {
   in_workshop(() => {
-    write_file("short.txt", cooling_soak_file)
-    fire_and_cut_power(15m + 5s)  // This leaves a kiln at 59 °C.
+    fire_and_cut_power(cooling_soak_schedule, after: 15m + 5s)  // This leaves a kiln at 59 °C.
     write_file("f/firing.json", held_soak)
     past_entries = run_command("account f").stdout.cut_text("\nUnfinished").0
     result = resume_to_end()
     expect result.exit_code == 3 and result.stdout.contains("Cutting the soak short")
     expect account_file() == past_entries + result.stdout
   })
-}
-
-// Runs a command on cone.txt, which holds this schedule.
-fn run_on(schedule: Str, command: Str = "check cone.txt") -> CommandResult {
-  write_file("cone.txt", schedule)
-  run_command(command)
 }
 
 test "check shows every step of a schedule with a cone, and then when the cone is due" {
@@ -772,8 +704,8 @@ test "a forecast leaves out the final cooling, and is refused only below the acc
     """
   in_workshop(() => {
     expect run_on(schedule) == CommandResult { stdout }
-    stderr = "kiln: cone.txt: cone 6 only gets to 91%, which is below the accepted share\n"
-    expect run_on(schedule.replace("91%", "92%"), each("check cone.txt", "fire cone.txt f"))
+    stderr = "kiln: schedule.txt: cone 6 only gets to 91%, which is below the accepted share\n"
+    expect run_on(schedule.replace("91%", "92%"), each("check schedule.txt", "fire schedule.txt f"))
       == CommandResult { exit_code: 2, stderr }
     expect read_file("f/firing.json") is none
   })
@@ -788,14 +720,14 @@ test "a wrong cone or share, or a dip with a cone, ends with 2 and starts nothin
     (with_plain_limits("{dip}\nramp to 80 at 100/h\n{cone_line}"), "line 3: a cone forbids"),
   )
   in_workshop(() => {
-    result = run_on(schedule, each("check cone.txt", "fire cone.txt f"))
+    result = run_on(schedule, each("check schedule.txt", "fire schedule.txt f"))
     expect result.exit_code == 2 and result.stdout == "" and result.stderr.contains(problem)
     expect read_file("f/firing.json") is none
   })
 }
 
 // The kiln is at 998 °C after about 3h30m, and the cone is down a quarter of an hour later.
-const bisque_file = """
+const bisque_schedule = """
   ramp to 998 at 400/h
   soak 1h
   ramp to 990 at 100/h
@@ -810,8 +742,7 @@ const bisque_file = """
 
 test "a firing to a cone ends with 0 once the cone is down and the kiln has cooled" {
   in_workshop(() => {
-    write_file("short.txt", bisque_file)
-    runner = start_command("fire short.txt f")
+    runner = start_firing(bisque_schedule)
     expect runner.wait_for_exit(5h) == 0 and not elements_are_on()
     expect runner.stdout().contains("Cone 06 is down, in stage 2 with ")
     expect runner.stdout().contains("Stage 4 ended: soaked 5m")
@@ -824,8 +755,7 @@ test "a firing to a cone ends with 0 once the cone is down and the kiln has cool
 test "a power cut keeps the heat work that was saved, and that decides how the firing goes on" {
   (fired_for, verdict) = each((212m, "Reheating gently"), (224m, "Cooling from here"))
   in_workshop(() => {
-    write_file("short.txt", bisque_file)
-    fire_and_cut_power(fired_for + 15s)
+    fire_and_cut_power(bisque_schedule, after: fired_for + 15s)
     saved_work = run_command("account f").stdout.cut_text("\nHeat work: ").1 else "none"
     wait(3m)
     result = resume_to_end()
@@ -837,9 +767,8 @@ test "a power cut keeps the heat work that was saved, and that decides how the f
 test "a firing that's underfired ends with 3" {
   in_workshop(() => {
     // The kiln can't keep to this ramp, and the tolerance lets the heating end well short of it.
-    schedule = bisque_file.replace("soak 1h", "soak 20m").replace("tolerance 2", "tolerance 90")
-    write_file("short.txt", schedule.replace("400/h", "9999/h").replace("to 998", "to 1000"))
-    runner = start_command("fire short.txt f")
+    schedule = bisque_schedule.replace("soak 1h", "soak 20m").replace("tolerance 2", "tolerance 90")
+    runner = start_firing(schedule.replace("400/h", "9999/h").replace("to 998", "to 1000"))
     expect runner.wait_for_exit(5h) == 3
     expect runner.stdout().contains("\nUnderfired, and cooled after 3h")
     expect run_command("resume f").exit_code == 3
@@ -896,7 +825,7 @@ test "a bad or second line that forgives outages ends with 2, and starts nothing
     (drying_stages, "ignore outages below 200 for 12h", "give up, fire or forgive\n"),
   )
   in_workshop(() => {
-    command = each("check cone.txt", "fire cone.txt f")
+    command = each("check schedule.txt", "fire schedule.txt f")
     result = run_on("{with_plain_limits(stages)}\n{lines}\n", command)
     expect result.exit_code == 2 and result.stdout == "" and result.stderr.contains(problem)
     expect read_file("f/firing.json") is none
@@ -907,8 +836,7 @@ test "a night's drying goes on after a long power cut, though one when it's hott
   sim.set_max_delay(0ms)  // The time away is compared to the second.
   in_workshop(() => {
     stages = "ramp to 90 at 150/h\nsoak 30m\nramp to 240 at 150/h\nramp to 230 at 150/h"
-    write_file("short.txt", "{with_plain_limits(stages)}\n{forgive_line}")
-    fire_and_cut_power(40m + 15s)
+    fire_and_cut_power("{with_plain_limits(stages)}\n{forgive_line}", after: 40m + 15s)
     wait(4h - 14.5s)  // The runner took a few ms to start, and times are rounded down.
     runner = start_command("resume f")
     wait(90m + 15s, jumps: 1000)
@@ -927,22 +855,15 @@ test "a night's drying goes on after a long power cut, though one when it's hott
 test "restarts get no more time forgiven than the line allows, and earn no soak time" {
   sim.set_max_delay(0ms)  // The time away is compared to the second.
   in_workshop(() => {
-    write_file(
-      "short.txt",
-      "{short_file.replace("or 3h", "or 5m")}\nforgive outages below 200 for 10m30s",
-    )
-    fire_and_cut_power(14m + 45s)
+    schedule = "{short_schedule(give_up_after: "5m")}\nforgive outages below 200 for 10m30s"
+    fire_and_cut_power(schedule, after: 14m + 45s)
 
     // Each outage is a minute, so ten are forgiven, and the sixth after those gives up.
     wait(45.5s)
-    for _ in 0..16 {
-      expect not account_file().contains("Giving up")
-      runner = start_command("resume f")
-      wait(5s)
-      runner.signal(:kill)
-      wait(55s)
-    }
+    resume_and_kill(times: 15, alive_for: 5s, dead_for: 55s)
+    expect not account_file().contains("Giving up")
 
+    resume_and_kill(times: 1, alive_for: 5s, dead_for: 55s)
     expect account_file().count("in stage 2 with 4m of 10m soaked.") == 16
     expect account_file().contains("Giving up: the time away comes to 6m, and the limit is 5m.")
     expect account_file().ends_with("\n16 outages, with 16m away, of which 10m is forgiven.\n")
@@ -951,8 +872,7 @@ test "restarts get no more time forgiven than the line allows, and earn no soak 
 
 test "a runner that's frozen has its outage forgiven too" {
   in_workshop(() => {
-    write_file("short.txt", "{short_file}\n{forgive_line}")
-    runner = start_command("fire short.txt f")
+    runner = start_firing("{short_schedule()}\n{forgive_line}")
     wait(15m)
     main_host().pause(4h)
     expect runner.wait_for_exit(5h) == 0
