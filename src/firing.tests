@@ -30,7 +30,7 @@ test "with a kiln that keeps up, each stage takes as long as the schedule says" 
 test "soak time counts only between two readings that are both within the tolerance" {
   // At this rate, none of these readings takes the target off the soak's temperature.
   stages = "ramp to 1220 at 999/h\nsoak 20m\nramp to 80 at 100/h"
-  limits = limit_lines.replace("150/h", "999/h").replace("60/h", "999/h")
+  limits = limit_lines(heat_at_most: "999/h", slow_band: "999/h")
   var firing = Firing.start(plan_file.parse("{stages}\n{limits}"), 20)
   firing.follow_until(now => now.course.stage == 1)
   readings: List<(Celsius, Duration)> = [
@@ -586,7 +586,7 @@ test "a reheat late in a soak wins all its heat back, and the rest of the soak c
 
 test "a cone that's due after a slight outage in a short soak does come down" {
   stages = "ramp to 1220 at 100/h\nsoak 11m\nramp to 1100 at 150/h"
-  limits = limit_lines.replace("tolerance 5", "tolerance 15").replace("60/h", "100/h")
+  limits = limit_lines(slow_band: "100/h", tolerance: 15)
   var firing = Firing.start(plan_file.parse("{stages}\n{limits}\n{cone_line}"), 20)
   firing.follow_until(now => now.course.stage == 1)
   expect firing.after_outage(1206.5, 4m + 43s) == :carry_on

@@ -6,7 +6,7 @@ import server/scenarios {
   CommandResult, main_host, move_clock, read_file, remove_file, run_command, set_disk_fault,
   start_command, wait, write_file,
 }
-import ./samples { cone_line, forgive_line, glaze_file, limit_lines }
+import ./samples { cone_line, forgive_line, glaze_file, limit_lines, with_plain_limits }
 import ./tests/workshop {
   account_file, boot_id, elements_are_on, fire_and_cut_power, in_workshop, resume_and_kill,
   resume_to_end, run_on, short_schedule, start_firing,
@@ -120,7 +120,7 @@ test "a late reading is an outage only if it's over two minutes after the last" 
 test "missed readings earn no soak time, though they're no outage" {
   in_workshop(() => {
     stages = "ramp to 40 at 300/h\nsoak 20m\nramp to 35 at 300/h"
-    runner = start_firing("{stages}\n{limit_lines.replace("150/h", "300/h")}")
+    runner = start_firing("{stages}\n{limit_lines(heat_at_most: "300/h")}")
     wait(4m + 35s)
 
     // It takes one reading between each freeze and the next.
@@ -316,7 +316,7 @@ test "a firing that's running can be looked at, but not resumed" {
 
 test "of three runners that resume together, only one drives the kiln" {
   in_workshop(() => {
-    fire_and_cut_power("ramp to 31 at 150/h\nramp to 30 at 150/h\n{limit_lines}", after: 4m)
+    fire_and_cut_power("ramp to 31 at 150/h\nramp to 30 at 150/h\n{limit_lines()}", after: 4m)
     results = simulate(only: [], () => tasks.map_index(3, _ => resume_to_end()))
     expect results.map(result => result.exit_code).sorted() == [0, 1, 1]
     expect results.count(result => result.stderr.contains("another runner is driving")) == 2
@@ -519,7 +519,7 @@ test "a runner that can't save stops, and the firing can be resumed" {
 
 test "whatever fails, the firing isn't lost, and its soak is held in full" {
   in_workshop(() => {
-    write_file("schedule.txt", "ramp to 31 at 150/h\nsoak 1m\nramp to 30 at 150/h\n{limit_lines}")
+    write_file("schedule.txt", "ramp to 31 at 150/h\nsoak 1m\nramp to 30 at 150/h\n{limit_lines()}")
     _ = simulate(() => run_command("fire schedule.txt f"))
 
     is_saved = read_file("f/firing.json") is not none
@@ -650,11 +650,6 @@ test "check shows every step of a schedule with a cone, and then when the cone i
   })
 }
 
-// Adds the glaze's limits, without its slow band.
-fn with_plain_limits(lines: Str) -> Text {
-  "{lines}\n{limit_lines.replace("heat at most 60/h from 540 to 600\n", "")}"
-}
-
 test "the cone may be due with stages of heating still to come" {
   schedule = with_plain_limits("""
     ramp to 1200 at 120/h
@@ -765,10 +760,21 @@ test "a power cut keeps the heat work that was saved, and that decides how the f
 }
 
 test "a firing that's underfired ends with 3" {
+  // The kiln can't keep to this ramp, and the tolerance lets the heating end well short of it.
+  schedule = """
+    ramp to 1000 at 9999/h
+    soak 20m
+    ramp to 990 at 100/h
+    soak 5m
+    heat at most 9999/h
+    tolerance 90 degrees
+    continue within 2 degrees and 10m
+    reheat at 60/h
+    give up past 100 degrees or 3h
+    fire to cone 06 and accept 70%
+    """
   in_workshop(() => {
-    // The kiln can't keep to this ramp, and the tolerance lets the heating end well short of it.
-    schedule = bisque_schedule.replace("soak 1h", "soak 20m").replace("tolerance 2", "tolerance 90")
-    runner = start_firing(schedule.replace("400/h", "9999/h").replace("to 998", "to 1000"))
+    runner = start_firing(schedule)
     expect runner.wait_for_exit(5h) == 3
     expect runner.stdout().contains("\nUnderfired, and cooled after 3h")
     expect run_command("resume f").exit_code == 3

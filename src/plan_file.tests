@@ -72,7 +72,7 @@ test "a bad line is refused, with its number" {
     ("ramp to 500 at 99/h", "the last ramp has to cool the kiln, as in 'ramp to 80 at 100/h'"),
     ("", "the last ramp has to cool the kiln, as in 'ramp to 80 at 100/h'"),
   )
-  expect complaint("{lines}\n{limit_lines}") == expected
+  expect complaint("{lines}\n{limit_lines()}") == expected
 }
 
 test "a ramp has to keep to the slowest band that it crosses, wherever the file gives that" {
@@ -88,7 +88,7 @@ test "a ramp has to keep to the slowest band that it crosses, wherever the file 
     ),
   )
   band = "heat at most 40/h from 650 to 660"
-  limits = each("{band}\n{limit_lines}", "{limit_lines}\n{band}")
+  limits = each("{band}\n{limit_lines()}", "{limit_lines()}\n{band}")
   expect complaint("{stages}\nramp to 80 at 100/h\n{limits}") == expected
 }
 
@@ -143,7 +143,7 @@ test "a cone forbids a fall before the final cooling, however slight or early" {
     ("ramp to 1220 at 60/h\nsoak 20m\nramp to 1050 at 150/h\nramp to 1100 at 100/h", 3),
     ("ramp to 100 at 60/h\nramp to 99 at 60/h\nramp to 1250 at 60/h", 2),
   )
-  text = "{stages}\nramp to 80 at 100/h\n{limit_lines}"
+  text = "{stages}\nramp to 80 at 100/h\n{limit_lines()}"
   expect complaint(text) == "none"
   expect complaint("{text}\nfire to cone 6 and accept 90%")
     == "line {line}: a cone forbids a falling ramp before the final cooling"

@@ -4,14 +4,24 @@ import ./plan_file
 
 pub const glaze_file: [u8] = embed "../examples/glaze.txt"
 
-pub const limit_lines = """
-  heat at most 150/h
-  heat at most 60/h from 540 to 600
-  tolerance 5 degrees
-  continue within 15 degrees and 10m
-  reheat at 80/h
-  give up past 300 degrees or 3h
+// Returns the glaze's limits, apart from any that are given. The slow band is from 540 to 600 °C.
+pub fn limit_lines(
+  heat_at_most: Str = "150/h",
+  slow_band: Str? = "60/h",
+  tolerance: Int = 5,
+) -> Text {
+  band_line = if slow_band is some(rate) { "\nheat at most {rate} from 540 to 600" } else { "" }
   """
+    heat at most {heat_at_most}{band_line}
+    tolerance {tolerance} degrees
+    continue within 15 degrees and 10m
+    reheat at 80/h
+    give up past 300 degrees or 3h
+    """
+}
+
+// Adds the glaze's limits, without its slow band.
+pub fn with_plain_limits(lines: Str) -> Text { "{lines}\n{limit_lines(slow_band: none)}" }
 
 pub fn glaze() -> Plan { plan_file.parse(glaze_file.utf8_lossy()) }
 
@@ -22,4 +32,4 @@ pub fn cone_glaze() -> Plan { plan_file.parse("{glaze_file.utf8_lossy()}{cone_li
 pub const forgive_line = "forgive outages below 200 for 12h"
 
 // Returns a plan with these stages, and the same limits as the glaze.
-pub fn plan_with(stage_lines: Str) -> Plan { plan_file.parse("{stage_lines}\n{limit_lines}") }
+pub fn plan_with(stage_lines: Str) -> Plan { plan_file.parse("{stage_lines}\n{limit_lines()}") }
