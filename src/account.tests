@@ -1,5 +1,6 @@
 import ./samples { cone_glaze, cone_line, forgive_line, plan_with }
 import ./stamp { Elapsed }
+import ./tests/on_target { fired_for, follow_for, follow_until }
 
 const stages = """
   ramp to 140 at 120/h
@@ -9,21 +10,11 @@ const stages = """
   ramp to 50 at 120/h
   """
 
-// Follows the firing for this long, or to its end, with a kiln that's always on target.
-fn follow_for(edit firing: Firing, time: Duration) {
-  for _ in 0..time / 30s {
-    if not firing.is_over() { firing.follow(firing.course.target, 30s) }
-  }
-}
-
-fn fired_for(time: Duration) -> Firing {
-  var firing = Firing.start(plan_with(stages), 20)
-  follow_for(edit firing, time)
-  firing
-}
+fn low_plan() -> Plan { plan_with(stages) }
+fn forgiving_plan() -> Plan { plan_with("{stages}\n{forgive_line}") }
 
 test "the account of a firing with a reheat" {
-  var firing = fired_for(68m + 30s)
+  var firing = fired_for(low_plan(), 68m + 30s)
   firing.resume(100, Elapsed { time: 45m })
   follow_for(edit firing, 24h)
   expect whole(firing) == """
@@ -67,7 +58,7 @@ test "each decision is explained, and so is how the firing ended" {
     (115m, 90, Elapsed { time: 1h }, "Stage 4 was cut short: soaked 4m30s of 10m", "\nFired in "),
   ]
   (before, temperature, away, explanation, ending) = cases[each(0..cases.size)]
-  var firing = fired_for(before)
+  var firing = fired_for(low_plan(), before)
   firing.resume(temperature, away)
   follow_for(edit firing, 24h)
   expect entries(firing.events, firing.plan).contains(explanation)
@@ -75,7 +66,7 @@ test "each decision is explained, and so is how the firing ended" {
 }
 
 test "a firing that's given up on the way up isn't said to have cooled from heat it never had" {
-  var firing = fired_for(30m)
+  var firing = fired_for(low_plan(), 30m)
   firing.resume(60, Elapsed { time: 4h })
   expect whole(firing).contains("Stage 3 was overtaken: the kiln was already below 110 °C.")
 }
@@ -85,7 +76,7 @@ test "wherever an outage comes, what's said of each ramp's end is true" (
   degrees_lost: u8,
   minutes_away: u8,
 ) {
-  var firing = fired_for(Int(minutes_fired) % 150 * 1m)
+  var firing = fired_for(low_plan(), Int(minutes_fired) % 150 * 1m)
   left = max(firing.temperature - Celsius(degrees_lost), 20)
   firing.resume(left, Elapsed { time: Int(minutes_away) * 1m })
   follow_for(edit firing, 24h)
@@ -103,13 +94,13 @@ test "wherever an outage comes, what's said of each ramp's end is true" (
 }
 
 test "giving up for too long away names the total" {
-  var firing = fired_for(70m)
+  var firing = fired_for(low_plan(), 70m)
   for _ in 0..2 { firing.resume(130, Elapsed { time: 2h }) }
   expect whole(firing).contains("Giving up: the time away comes to 4h, and the limit is 3h.")
 }
 
 test "a soak that time away cuts short is explained, and left out of the revised schedule" {
-  var firing = fired_for(115m)
+  var firing = fired_for(low_plan(), 115m)
   firing.resume(109, Elapsed { time: 4h })
   expect entries(firing.events.last_items(2), firing.plan) == """
       5:55     109 °C  OUTAGE: no readings for 4h.
@@ -123,21 +114,15 @@ test "a soak that time away cuts short is explained, and left out of the revised
 }
 
 test "an unfinished firing says where it stands" {
-  expect summary(fired_for(65m))
+  expect summary(fired_for(low_plan(), 65m))
     == "\nUnfinished after 1h5m, at 140 °C in stage 2 with 4m30s of 20m soaked.\n"
 }
 
-fn cone_glaze_after(time: Duration) -> Firing {
-  var firing = Firing.start(cone_glaze(), 20)
-  follow_for(edit firing, time)
-  firing
-}
-
 test "with a cone, the summary's second line is the heat work" {
-  expect summary(cone_glaze_after(0s))
+  expect summary(fired_for(cone_glaze(), 0s))
     == "\nUnfinished after 0s, at 20 °C in stage 1.\nHeat work: 0% of cone 6.\n"
 
-  var firing = cone_glaze_after(650m)
+  var firing = fired_for(cone_glaze(), 650m)
   firing.resume(1220, Elapsed { time: 1m })
   expect summary(firing) == """
 
@@ -153,7 +138,7 @@ fn cone_entry(heating: Str, before: fn(edit Firing)) -> Text {
   plan = plan_with("{heating}\nramp to 80 at 100/h\n{cone_line}")
   var firing = Firing.start(plan, 1222)
   before(edit firing)
-  while not firing.is_cooling() { firing.follow(firing.course.target, 30s) }
+  follow_until(edit firing, now => now.is_cooling())
   event_lines(firing.events[firing.events.size - 1], plan)[0]
 }
 
@@ -171,7 +156,7 @@ test "the cone may come down on a ramp, in a reheat, or just as a stage would ha
 }
 
 test "the entry for the cone gives the revised schedule" {
-  firing = cone_glaze_after(11h)
+  firing = fired_for(cone_glaze(), 11h)
   expect entries(firing.events.last_items(1), firing.plan) == """
      10:53    1220 °C  Cone 6 is down, in stage 4 with 12m30s of 20m soaked.
                          stage 5: cool from 1220 to 1000 °C at 150/h
@@ -183,7 +168,7 @@ test "the entry for the cone gives the revised schedule" {
 }
 
 test "with a cone, an outage gives the heat work so far, and each schedule has its forecast" {
-  var firing = cone_glaze_after(650m)
+  var firing = fired_for(cone_glaze(), 650m)
   expect entries(firing.events[..1], firing.plan).ends_with("""
     about 22h10m in all
                          cone 6 is due in stage 4, after about 10h53m
@@ -213,7 +198,7 @@ test "giving up has no forecast, and an outage in the final cooling says nothing
     (650m, "Heat work: 87% of cone 6.\n                   Giving up: ", 1),
     (11h, "in stage 5.\n                   Cooling on from here", 0),
   )
-  var firing = cone_glaze_after(time_fired)
+  var firing = fired_for(cone_glaze(), time_fired)
   told = firing.events.size
   firing.resume(1100, Elapsed { time: 4h })
   words = entries(firing.events[told..], firing.plan)
@@ -221,7 +206,7 @@ test "giving up has no forecast, and an outage in the final cooling says nothing
 }
 
 test "an outage that ends the heating says so, and keeps the final cooling's soaks" {
-  var firing = cone_glaze_after(652m)
+  var firing = fired_for(cone_glaze(), 652m)
   firing.resume(1132, Elapsed { time: 20m })
   expect entries(firing.events.last_items(1), firing.plan) == """
      11:12    1132 °C  OUTAGE: no readings for 20m.
@@ -236,14 +221,8 @@ test "an outage that ends the heating says so, and keeps the final cooling's soa
     """
 }
 
-fn forgiving_after(time: Duration) -> Firing {
-  var firing = Firing.start(plan_with("{stages}\n{forgive_line}"), 20)
-  follow_for(edit firing, time)
-  firing
-}
-
 test "a forgiven outage has its verdict, and then the revised schedule" {
-  var firing = forgiving_after(68m + 30s)
+  var firing = fired_for(forgiving_plan(), 68m + 30s)
   firing.resume(60, Elapsed { time: 4h })
   expect entries(firing.events.last_items(1), firing.plan) == """
       5:08      60 °C  OUTAGE: no readings for 4h.
@@ -267,14 +246,14 @@ test "the summary counts forgiven outages, and mentions forgiving only if there 
     ([13h], "1 outage, with 13h away."),
   ]
   (times, line) = cases[each(0..cases.size)]
-  var firing = forgiving_after(70m)
+  var firing = fired_for(forgiving_plan(), 70m)
   for time in times { firing.resume(130, Elapsed { time }) }
   expect summary(firing).ends_with("\n{line}\n")
 }
 
 test "the time away that's quoted beside the limit leaves out what's forgiven" {
   (time_fired, verdict) = each((70m, "Giving up"), (115m, "Cutting the soak short"))
-  var firing = forgiving_after(time_fired)
+  var firing = fired_for(forgiving_plan(), time_fired)
   for time in [10h, 4h] { firing.resume(109, Elapsed { time }) }
   expect whole(firing).contains("{verdict}: the time away comes to 4h, and the limit is 3h.")
 }

@@ -1,14 +1,16 @@
 // Fires odd schedules to a cone on the simulated kiln, with outages and late readings anywhere, and
-// keeps a count of its own from the ticket's words.
+// keeps a count of its own: 26 minutes at the cone's temperature is 100%, and the pace doubles
+// every 18 degrees.
 import json
 import ./account
-import ./cone { Aim, Cone, Share }
+import ./cone { Aim, Cone }
 import ./firing { Firing }
 import ./kiln
 import ./plan { Plan, Stage }
 import ./samples { cone_glaze, glaze }
 import ./stamp { Elapsed }
 import ./units { Celsius, Degrees, Rate }
+import ./tests/on_target { fired_until }
 
 // The kiln starts near the cone's temperature and stops not far below it, so firings are short.
 type Offset = Int where -60 <= it <= 35
@@ -86,8 +88,7 @@ test "the count is right, a cone that's down stays down, and the ending goes by 
 }
 
 fn saved_at(is_there: fn(Firing) -> Bool) -> Text {
-  var firing = Firing.start(cone_glaze(), 20)
-  while not is_there(firing) { firing.follow(firing.course.target, 30s) }
+  var firing = fired_until(cone_glaze(), is_there)
   firing.resume(1100, Elapsed { time: 30m })
   json.encode(firing)
 }

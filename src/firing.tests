@@ -1,19 +1,12 @@
 import ./account
 import ./kiln
 import ./plan_file
-import ./samples { cone_line, forgive_line, glaze, limit_lines, plan_with }
+import ./samples { cone_line, forgive_line, limit_lines, plan_with }
+import ./tests/on_target {
+  after_outage, drying_at, fired_until, first_steps, follow_until, glaze_after_8m_of_soak,
+  glaze_at_stage,
+}
 import ./units { Degrees }
-
-// Follows the firing with a kiln that's always where it was told to be.
-fn Firing.follow_until(edit self, is_there: fn(Firing) -> Bool) {
-  while not is_there(self) { @follow(@course.target, 30s) }
-}
-
-fn glaze_at_stage(stage: Size) -> Firing {
-  var firing = Firing.start(glaze(), 20)
-  firing.follow_until(now => now.course.stage == stage)
-  firing
-}
 
 test "with a kiln that keeps up, each stage takes as long as the schedule says" {
   firing = glaze_at_stage(7)
@@ -31,8 +24,7 @@ test "soak time counts only between two readings that are both within the tolera
   // At this rate, none of these readings takes the target off the soak's temperature.
   stages = "ramp to 1220 at 999/h\nsoak 20m\nramp to 80 at 100/h"
   limits = limit_lines(heat_at_most: "999/h", slow_band: "999/h")
-  var firing = Firing.start(plan_file.parse("{stages}\n{limits}"), 20)
-  firing.follow_until(now => now.course.stage == 1)
+  var firing = fired_until(plan_file.parse("{stages}\n{limits}"), now => now.course.stage == 1)
   readings: List<(Celsius, Duration)> = [
     (1215, 30s),
     (1214.999, 30s),
@@ -75,7 +67,7 @@ test "soak time doesn't count until the target is back, whatever took it away" {
 
 test "a soak in the final cooling still counts with its target below its own temperature" {
   var firing = glaze_at_stage(5)
-  expect firing.after_outage(996, 3m) == :keep_cooling
+  expect after_outage(edit firing, 996, 3m) == :keep_cooling
   firing.follow(996, 30s)
   expect firing.course.soaked == 30s and firing.course.target == 996
 }
@@ -114,34 +106,16 @@ test "in the final cooling the target follows the kiln down, and never goes back
   expect firing.course.target == 1100
 }
 
-// Resumes the firing, and returns what was decided.
-fn Firing.after_outage(edit self, temperature: Celsius, time: Span) -> Decision {
-  at = @events.size
-  @resume(temperature, Elapsed { time })
-  :resumed(resumption) = @events[at].what else panic("an outage is noted first")
-  resumption.decision
-}
-
-fn Firing.first_steps(self, count: Size) -> Text {
-  account.schedule_lines(@course.schedule(@plan)).first_items(count).join("\n")
-}
-
-fn glaze_after_8m_of_soak() -> Firing {
-  var firing = glaze_at_stage(3)
-  firing.follow_until(now => now.course.soaked == 8m)
-  firing
-}
-
 test "an outage earns no soak time, even if the kiln stayed at temperature" {
   var firing = glaze_after_8m_of_soak()
-  expect firing.after_outage(1220, 1m) == :carry_on
-  expect firing.first_steps(1) == "stage 4: soak at 1220 °C for 12m"
+  expect after_outage(edit firing, 1220, 1m) == :carry_on
+  expect first_steps(firing, 1) == "stage 4: soak at 1220 °C for 12m"
 }
 
 test "a slight loss is made up at the schedule's own rate" {
   var firing = glaze_after_8m_of_soak()
-  expect firing.after_outage(1210, 4m) == :carry_on
-  expect firing.first_steps(2) == """
+  expect after_outage(edit firing, 1210, 4m) == :carry_on
+  expect first_steps(firing, 2) == """
     stage 4: heat from 1210 to 1220 °C at 100/h
     stage 4: soak at 1220 °C for 12m
     """
@@ -149,9 +123,9 @@ test "a slight loss is made up at the schedule's own rate" {
 
 test "a reheat is gentle up to where the kiln was, and slower still where a limit says so" {
   var firing = glaze_at_stage(2)
-  firing.follow_until(now => now.temperature >= 700)
-  expect firing.after_outage(500, 90m) == :reheat
-  expect firing.first_steps(4) == """
+  follow_until(edit firing, now => now.temperature >= 700)
+  expect after_outage(edit firing, 500, 90m) == :reheat
+  expect first_steps(firing, 4) == """
     stage 3: heat from 500 to 540 °C at 80/h
     stage 3: heat from 540 to 600 °C at 60/h
     stage 3: heat from 600 to 700.8 °C at 80/h
@@ -161,34 +135,33 @@ test "a reheat is gentle up to where the kiln was, and slower still where a limi
 
 test "a reheat is no faster than a slow stage's own rate" {
   var firing = Firing.start(plan_with("ramp to 100 at 10/h\nramp to 50 at 50/h"), 90)
-  expect firing.after_outage(60, 2h) == :reheat
-  expect firing.first_steps(1) == "stage 1: heat from 60 to 100 °C at 10/h"
+  expect after_outage(edit firing, 60, 2h) == :reheat
+  expect first_steps(firing, 1) == "stage 1: heat from 60 to 100 °C at 10/h"
 }
 
 test "outages in a row are measured from the hottest reading" {
   var firing = glaze_after_8m_of_soak()
-  expect firing.after_outage(1210, 4m) == :carry_on
-  expect firing.after_outage(1200, 4m) == :reheat
-  expect firing.after_outage(950, 1h) == :reheat
-  expect firing.after_outage(900, 15m) == :give_up(:too_cold)
+  expect after_outage(edit firing, 1210, 4m) == :carry_on
+  expect after_outage(edit firing, 1200, 4m) == :reheat
+  expect after_outage(edit firing, 950, 1h) == :reheat
+  expect after_outage(edit firing, 900, 15m) == :give_up(:too_cold)
 }
 
 test "giving up goes by the time away in all, across readings and stages" {
   var firing = glaze_at_stage(1)
-  expect firing.after_outage(540, 90m) == :carry_on
-  firing.follow_until(now => now.course.stage == 3)
-  expect firing.after_outage(1220, 90m) == :carry_on
-  expect firing.after_outage(1220, 1s) == :give_up(:too_long)
+  expect after_outage(edit firing, 540, 90m) == :carry_on
+  follow_until(edit firing, now => now.course.stage == 3)
+  expect after_outage(edit firing, 1220, 90m) == :carry_on
+  expect after_outage(edit firing, 1220, 1s) == :give_up(:too_long)
 }
 
 const dip = "ramp to 500 at 99/h\nramp to 300 at 99/h\nramp to 450 at 99/h\nramp to 80 at 99/h"
 
 test "on the rise after a dip, heat lost isn't measured from the earlier peak" {
-  var firing = Firing.start(plan_with(dip), 20)
-  firing.follow_until(now => now.course.stage == 2)
-  expect firing.after_outage(285, 5m) == :carry_on
-  expect firing.after_outage(250, 1h) == :reheat
-  expect firing.first_steps(2) == """
+  var firing = fired_until(plan_with(dip), now => now.course.stage == 2)
+  expect after_outage(edit firing, 285, 5m) == :carry_on
+  expect after_outage(edit firing, 250, 1h) == :reheat
+  expect first_steps(firing, 2) == """
     stage 3: heat from 250 to 300 °C at 80/h
     stage 3: heat from 300 to 450 °C at 99/h
     """
@@ -196,11 +169,11 @@ test "on the rise after a dip, heat lost isn't measured from the earlier peak" {
 
 test "a dip waits for a kiln that can't cool so fast, and isn't over until the kiln is down" {
   var firing = Firing.start(plan_with(dip), 500)
-  firing.follow_until(now => now.course.stage == 1)
+  follow_until(edit firing, now => now.course.stage == 1)
   for _ in 0..100 { firing.follow(500, 30s) }
   expect 494 <= firing.course.target < 495
 
-  firing.follow_until(now => now.course.target == 300)
+  follow_until(edit firing, now => now.course.target == 300)
   firing.follow(305.001, 30s)
   expect firing.course.stage == 1
   firing.follow(305, 30s)
@@ -209,34 +182,33 @@ test "a dip waits for a kiln that can't cool so fast, and isn't over until the k
 
 test "a reheat ends with its stage, and doesn't slow a later rise" {
   var firing = Firing.start(plan_with(dip), 480)
-  expect firing.after_outage(400, 1h) == :reheat
-  firing.follow_until(now => now.course.stage == 2)
-  expect firing.first_steps(1) == "stage 3: heat from 300.8 to 450 °C at 99/h"
+  expect after_outage(edit firing, 400, 1h) == :reheat
+  follow_until(edit firing, now => now.course.stage == 2)
+  expect first_steps(firing, 1) == "stage 3: heat from 300.8 to 450 °C at 99/h"
 }
 
 test "the target rises gently in a reheat, even after a further outage that's slight" {
   var firing = glaze_after_8m_of_soak()
-  expect firing.after_outage(1200, 15m) == :reheat
+  expect after_outage(edit firing, 1200, 15m) == :reheat
   firing.follow(1200, 27s)
   expect firing.course.target == 1200.6
-  expect firing.after_outage(1210, 3m) == :carry_on
+  expect after_outage(edit firing, 1210, 3m) == :carry_on
   firing.follow(1210, 27s)
   expect firing.course.target == 1210.6
 }
 
 test "in a dip between two peaks, only the heat below the dip counts as lost" {
-  var firing = Firing.start(plan_with(dip), 20)
-  firing.follow_until(now => now.course.stage == 1)
-  expect firing.after_outage(350, 90m) == :carry_on
-  expect firing.first_steps(1) == "stage 2: cool from 350 to 300 °C at 99/h"
-  expect firing.after_outage(250, 80m) == :reheat
-  expect firing.first_steps(1) == "stage 2: heat from 250 to 300 °C at 80/h"
+  var firing = fired_until(plan_with(dip), now => now.course.stage == 1)
+  expect after_outage(edit firing, 350, 90m) == :carry_on
+  expect first_steps(firing, 1) == "stage 2: cool from 350 to 300 °C at 99/h"
+  expect after_outage(edit firing, 250, 80m) == :reheat
+  expect first_steps(firing, 1) == "stage 2: heat from 250 to 300 °C at 80/h"
 }
 
 test "giving up takes the final cooling's ramps, without its soaks" {
   var firing = glaze_after_8m_of_soak()
-  expect firing.after_outage(1100, 4h) == :give_up(:too_long)
-  expect firing.first_steps(2) == """
+  expect after_outage(edit firing, 1100, 4h) == :give_up(:too_long)
+  expect first_steps(firing, 2) == """
     stage 5: cool from 1100 to 1000 °C at 150/h
     stage 7: cool from 1000 to 80 °C at 100/h
     """
@@ -244,48 +216,47 @@ test "giving up takes the final cooling's ramps, without its soaks" {
 
 test "an outage in the final cooling drops a soak that only reheating could finish" {
   var firing = glaze_at_stage(5)
-  firing.follow_until(now => now.course.soaked == 10m)
-  expect firing.after_outage(990, 5m) == :keep_cooling
+  follow_until(edit firing, now => now.course.soaked == 10m)
+  expect after_outage(edit firing, 990, 5m) == :keep_cooling
   expect firing.events.last()?.what == :stage_ended(5, 10m)
-  expect firing.first_steps(1) == "stage 7: cool from 989.2 to 80 °C at 100/h"  // one step on
+  expect first_steps(firing, 1) == "stage 7: cool from 989.2 to 80 °C at 100/h"  // one step on
 }
 
 test "a kiln that has gone cold ends the firing at once" {
   var firing = glaze_at_stage(each(0..7))
-  _ = firing.after_outage(20, 9999h)
+  _ = after_outage(edit firing, 20, 9999h)
   expect firing.is_over()
 }
 
 test "a soak in the final cooling is cut short only once the time away is past the limit" {
   var firing = glaze_at_stage(1)
-  expect firing.after_outage(540, 2h) == :carry_on
-  firing.follow_until(now => now.course.stage == 5 and now.course.soaked == 10m)
+  expect after_outage(edit firing, 540, 2h) == :carry_on
+  follow_until(edit firing, now => now.course.stage == 5 and now.course.soaked == 10m)
   is_known = each(true, false)
   firing.resume(1000, Elapsed { time: 1h, is_known })
   expect firing.course.stage == 5 and firing.course.soaked == 10m
 
   firing.resume(1000, Elapsed { time: 1ms, is_known })
   expect firing.events.last()?.what == :stage_ended(5, 10m)
-  expect firing.first_steps(1) == "stage 7: cool from 1000 to 80 °C at 100/h"
+  expect first_steps(firing, 1) == "stage 7: cool from 1000 to 80 °C at 100/h"
 }
 
 test "time away cuts short only the soak that the outage came in" {
   stages = "ramp to 100 at 99/h\nramp to 90 at 99/h\nsoak 5m\nsoak 7m\nramp to 80 at 99/h"
-  var firing = Firing.start(plan_with(stages), 20)
-  firing.follow_until(now => now.course.stage == 1)
-  expect firing.after_outage(90, 4h) == :keep_cooling
-  expect firing.first_steps(1) == "stage 3: soak at 90 °C for 5m"
-  expect firing.after_outage(90, 1s) == :cut_soak_short
+  var firing = fired_until(plan_with(stages), now => now.course.stage == 1)
+  expect after_outage(edit firing, 90, 4h) == :keep_cooling
+  expect first_steps(firing, 1) == "stage 3: soak at 90 °C for 5m"
+  expect after_outage(edit firing, 90, 1s) == :cut_soak_short
 
-  firing.follow_until(now => now.is_over())
+  follow_until(edit firing, now => now.is_over())
   expect firing.events.any(event => event.what == :stage_ended(3, 7m))
   expect firing.ending() == :soak_cut_short
 }
 
 test "cutting short a soak that's the last stage ends the firing" {
-  var firing = Firing.start(plan_with("ramp to 100 at 99/h\nramp to 90 at 99/h\nsoak 5m"), 20)
-  firing.follow_until(now => now.course.stage == 2)
-  expect firing.after_outage(90, 4h) == :cut_soak_short
+  plan = plan_with("ramp to 100 at 99/h\nramp to 90 at 99/h\nsoak 5m")
+  var firing = fired_until(plan, now => now.course.stage == 2)
+  expect after_outage(edit firing, 90, 4h) == :cut_soak_short
   expect account.whole(firing).contains("but a soak in the final cooling was cut short.")
 }
 
@@ -314,17 +285,17 @@ test "a reading earns heat work for the time since the last, up to 30 s, at the 
 test "an outage earns no heat work and loses none, and the reheat after it counts" {
   var firing = cone_6_from(1222, "ramp to 1222 at 60/h\nsoak 1h")
   firing.follow(1222, 30s)
-  expect firing.after_outage(1222, each(1s, 30s, 9m)) == :carry_on and firing.heat_work == 30s
-  expect firing.after_outage(1186, 20m) == :reheat and firing.heat_work == 30s
+  expect after_outage(edit firing, 1222, each(1s, 30s, 9m)) == :carry_on and firing.heat_work == 30s
+  expect after_outage(edit firing, 1186, 20m) == :reheat and firing.heat_work == 30s
   firing.follow(1187, 30s)
   expect firing.heat_work == 37.5s
 }
 
 test "the reading that ends the heating is the last to earn heat work" {
   var firing = cone_6_from(1222, "ramp to 1222 at 60/h\nsoak 1m")
-  firing.follow_until(now => now.is_cooling())
+  follow_until(edit firing, now => now.is_cooling())
   expect firing.heat_work == 90s
-  firing.follow_until(now => now.is_over())
+  follow_until(edit firing, now => now.is_over())
   expect firing.heat_work == 90s
 }
 
@@ -338,12 +309,12 @@ test "the cone is down at the reading that brings the count to exactly 100%" {
 
   firing.follow(1222, 1us)
   expect firing.events.last()?.what is some(:cone_down(_, _)) and not firing.course.is_given_up
-  expect firing.first_steps(2) == """
+  expect first_steps(firing, 2) == """
     stage 5: cool from 1222 to 1000 °C at 150/h
     stage 6: soak at 1000 °C for 30m
     """
 
-  firing.follow_until(now => now.is_over())
+  follow_until(edit firing, now => now.is_over())
   expect firing.heat_work == 26m
   expect firing.events.any(event => event.what == :stage_ended(5, 30m))
 }
@@ -384,14 +355,15 @@ test "with the accepted share, an outage cools the kiln where it would have rehe
 test "with the accepted share, an outage that needs no reheat is still carried on from" {
   (temperature, time) = each((1207, 10m), (1222, 3h))
   var firing = soaking_with(25m)
-  expect firing.after_outage(Celsius(temperature), time) == :carry_on and not firing.is_cooling()
+  expect after_outage(edit firing, Celsius(temperature), time) == :carry_on
+    and not firing.is_cooling()
 }
 
 test "an outage that ends the heating counts toward the time that cuts a later soak short" {
   var firing = soaking_with(13m)
-  expect firing.after_outage(1100, 4h) == :cool_early
-  firing.follow_until(now => now.course.soaked == 10m)
-  expect firing.after_outage(1000, 1s) == :cut_soak_short
+  expect after_outage(edit firing, 1100, 4h) == :cool_early
+  follow_until(edit firing, now => now.course.soaked == 10m)
+  expect after_outage(edit firing, 1000, 1s) == :cut_soak_short
 }
 
 test "heating that runs out below the accepted share cools as written, and is underfired" {
@@ -399,7 +371,7 @@ test "heating that runs out below the accepted share cools as written, and is un
   (last_reading, ending) = each((30s, Ending.fired), (30s - 1us, Ending.underfired))
   var firing = cone_6_from(1222, "ramp to 1222 at 60/h\nsoak 12m30s", accepted: 50)
   firing.follow(1222, last_reading)
-  firing.follow_until(now => now.is_over())
+  follow_until(edit firing, now => now.is_over())
   expect firing.ending() == ending
   expect firing.events.any(event => event.what == :stage_ended(3, 30m))
 }
@@ -412,31 +384,23 @@ test "giving up is reported before underfiring, and that before a soak that's cu
     ("1h", 3, :soak_cut_short),
   )
   var firing = cone_6_from(1222, "ramp to 1222 at 60/h\nsoak {soak}")
-  firing.follow_until(now => now.course.stage == stage)
+  follow_until(edit firing, now => now.course.stage == stage)
   firing.resume(20, Elapsed { time: 24h })
   expect firing.ending() == ending
 }
 
-// Returns a firing that has soaked for 3h of 8h, at a temperature that it rose to at 120/h.
-fn drying_at(temperature: Int, line: Str = forgive_line) -> Firing {
-  stages = "ramp to {temperature} at 120/h\nsoak 8h\nramp to 540 at 150/h\nramp to 80 at 100/h"
-  var firing = Firing.start(plan_with("{stages}\n{line}"), 20)
-  firing.follow_until(now => now.course.soaked == 3h)
-  firing
-}
-
 test "after a forgiven outage the kiln climbs at the stage's rate, and gets the soak that's owed" {
   var firing = drying_at(90)
-  expect firing.after_outage(46, 4h) == :forgive
+  expect after_outage(edit firing, 46, 4h) == :forgive
   expect firing.time_away == 0s and firing.time_forgiven == 4h
-  expect firing.first_steps(2) == """
+  expect first_steps(firing, 2) == """
     stage 2: heat from 46 to 90 °C at 120/h
     stage 2: soak at 90 °C for 5h
     """
 
   firing.follow(46, 30s)
   expect firing.course.target == 47 and firing.course.soaked == 3h
-  firing.follow_until(now => now.is_over())
+  follow_until(edit firing, now => now.is_over())
   expect firing.ending() == :fired
 }
 
@@ -460,97 +424,95 @@ test "an outage is forgiven only if it's known, begins below the temperature and
 
 test "forgiven outages add up, and one that doesn't fit counts whole and uses none of the time" {
   var firing = drying_at(90)
-  expect firing.after_outage(30, 11h) == :forgive
-  expect firing.after_outage(25, 2h) == :reheat
-  expect firing.after_outage(24, 1h) == :forgive
-  expect firing.after_outage(23, 1h) == :reheat
+  expect after_outage(edit firing, 30, 11h) == :forgive
+  expect after_outage(edit firing, 25, 2h) == :reheat
+  expect after_outage(edit firing, 24, 1h) == :forgive
+  expect after_outage(edit firing, 23, 1h) == :reheat
   expect firing.time_forgiven == 12h and firing.time_away == 3h
-  expect firing.after_outage(23, 1s) == :give_up(:too_long)
+  expect after_outage(edit firing, 23, 1s) == :give_up(:too_long)
 }
 
 test "forgiven time doesn't count toward giving up when the kiln is hot" {
   var firing = drying_at(90)
-  expect firing.after_outage(46, 4h) == :forgive
-  firing.follow_until(now => now.temperature >= 500)
-  expect firing.after_outage(400, 3h) == :reheat
-  expect firing.after_outage(400, 1s) == :give_up(:too_long)
+  expect after_outage(edit firing, 46, 4h) == :forgive
+  follow_until(edit firing, now => now.temperature >= 500)
+  expect after_outage(edit firing, 400, 3h) == :reheat
+  expect after_outage(edit firing, 400, 1s) == :give_up(:too_long)
 }
 
 test "any loss of heat is forgiven, and doesn't count at the next outage that isn't" {
   var firing = drying_at(500, "forgive outages below 600 for 12h")
-  expect firing.after_outage(44, 12h) == :forgive
-  expect firing.after_outage(44, 1s) == :carry_on
+  expect after_outage(edit firing, 44, 12h) == :forgive
+  expect after_outage(edit firing, 44, 1s) == :carry_on
 }
 
 test "the climb after a forgiven outage keeps to the heating limits, even in a fast dip" {
   stages = "ramp to 190 at 99/h\nramp to 150 at 999/h\nramp to 300 at 99/h\nramp to 80 at 99/h"
-  var firing = Firing.start(plan_with("{stages}\n{forgive_line}"), 20)
-  firing.follow_until(now => now.course.stage == 1)
-  expect firing.after_outage(80, 4h) == :forgive
-  expect firing.first_steps(1) == "stage 2: heat from 80 to 150 °C at 150/h"
+  var firing = fired_until(plan_with("{stages}\n{forgive_line}"), now => now.course.stage == 1)
+  expect after_outage(edit firing, 80, 4h) == :forgive
+  expect first_steps(firing, 1) == "stage 2: heat from 80 to 150 °C at 150/h"
 }
 
 test "a forgiven outage keeps a reheat gentle, unless that had won its heat back" {
   (reached, rate) = each((Celsius(70), 80), (89, 80), (90, 120))
   var firing = drying_at(90, "forgive outages below 200 for 1h")
-  expect firing.after_outage(60, 2h) == :reheat
-  firing.follow_until(now => now.temperature >= reached)
+  expect after_outage(edit firing, 60, 2h) == :reheat
+  follow_until(edit firing, now => now.temperature >= reached)
   for left in [55, 50] {
-    expect firing.after_outage(Celsius(left), 30m) == :forgive
-    expect firing.first_steps(1) == "stage 2: heat from {left} to 90 °C at {rate}/h"
+    expect after_outage(edit firing, Celsius(left), 30m) == :forgive
+    expect first_steps(firing, 1) == "stage 2: heat from {left} to 90 °C at {rate}/h"
   }
 }
 
 test "a forgiven outage earns no heat work, and doesn't end the heating at the accepted share" {
   lines = "ramp to 1222 at 60/h\nsoak 1h\nforgive outages below 600 for 12h"
   var firing = cone_6_from(1222, lines)
-  firing.follow_until(now => now.heat_work >= 20m)
+  follow_until(edit firing, now => now.heat_work >= 20m)
   firing.follow(599, 30s)
   (heat_work, soaked) = (firing.heat_work, firing.course.soaked)
-  expect firing.after_outage(Celsius(each(200, 1222)), 4h) == :forgive and not firing.is_cooling()
+  expect after_outage(edit firing, Celsius(each(200, 1222)), 4h) == :forgive
+    and not firing.is_cooling()
   expect firing.heat_work == heat_work and firing.course.soaked == soaked
 }
 
 // Returns a firing that has just begun its final cooling, which has a soak at 90 °C.
 fn cooling_from_100(time_to_forgive: Str) -> Firing {
   stages = "ramp to 100 at 120/h\nramp to 90 at 120/h\nsoak 1h\nramp to 40 at 120/h"
-  var firing =
-    Firing.start(plan_with("{stages}\nforgive outages below 200 for {time_to_forgive}"), 20)
-  firing.follow_until(now => now.is_cooling())
-  firing
+  plan = plan_with("{stages}\nforgive outages below 200 for {time_to_forgive}")
+  fired_until(plan, now => now.is_cooling())
 }
 
 test "a forgiven outage in the final cooling is never climbed back from" {
   var firing = cooling_from_100("12h")
-  firing.follow_until(now => now.course.soaked == 10m)
-  expect firing.after_outage(92, 1s) == :forgive and firing.course.target == 90
-  expect firing.after_outage(70, 1h) == :forgive
+  follow_until(edit firing, now => now.course.soaked == 10m)
+  expect after_outage(edit firing, 92, 1s) == :forgive and firing.course.target == 90
+  expect after_outage(edit firing, 70, 1h) == :forgive
   expect firing.events.last()?.what == :stage_ended(2, 10m)
-  expect firing.first_steps(1) == "stage 4: cool from 69 to 40 °C at 120/h"  // one step on
+  expect first_steps(firing, 1) == "stage 4: cool from 69 to 40 °C at 120/h"  // one step on
 }
 
 test "forgiven time doesn't cut a soak in the final cooling short, and can't hold it for ever" {
   var firing = cooling_from_100("4h")
-  firing.follow_until(now => now.course.soaked == 10m)
-  expect firing.after_outage(90, 4h) == :forgive
-  expect firing.after_outage(90, 3h) == :keep_cooling and firing.course.soaked == 10m
-  expect firing.after_outage(90, 1s) == :cut_soak_short
+  follow_until(edit firing, now => now.course.soaked == 10m)
+  expect after_outage(edit firing, 90, 4h) == :forgive
+  expect after_outage(edit firing, 90, 3h) == :keep_cooling and firing.course.soaked == 10m
+  expect after_outage(edit firing, 90, 1s) == :cut_soak_short
 }
 
 test "a forgiven outage cuts no soak short, even with the time away already past the limit" {
   var firing = cooling_from_100("1h")
-  expect firing.after_outage(95, 4h) == :keep_cooling
-  firing.follow_until(now => now.course.soaked == 10m)
-  expect firing.after_outage(90, 1h) == :forgive and firing.course.soaked == 10m
-  expect firing.after_outage(90, 1s) == :cut_soak_short
+  expect after_outage(edit firing, 95, 4h) == :keep_cooling
+  follow_until(edit firing, now => now.course.soaked == 10m)
+  expect after_outage(edit firing, 90, 1h) == :forgive and firing.course.soaked == 10m
+  expect after_outage(edit firing, 90, 1s) == :cut_soak_short
 }
 
 test "a forgiven outage doesn't undo giving up" {
   var firing = drying_at(190, "forgive outages below 200 for 1h")
-  expect firing.after_outage(150, 4h) == :give_up(:too_long)
-  expect firing.after_outage(120, 1h) == :forgive
-  expect firing.first_steps(1).starts_with("stage 4: cool from 119.2 ")
-  firing.follow_until(now => now.is_over())
+  expect after_outage(edit firing, 150, 4h) == :give_up(:too_long)
+  expect after_outage(edit firing, 120, 1h) == :forgive
+  expect first_steps(firing, 1).starts_with("stage 4: cool from 119.2 ")
+  follow_until(edit firing, now => now.is_over())
   expect firing.ending() == :given_up
 }
 
@@ -567,32 +529,30 @@ fn soaking_at_300(length: Str) -> Firing {
     reheat at 20/h
     give up past 300 degrees or 3h
     """)
-  var firing = Firing.start(plan, 20)
-  firing.follow_until(now => now.course.soaked == 15m)
-  firing
+  fired_until(plan, now => now.course.soaked == 15m)
 }
 
 test "a reheat late in a soak wins all its heat back, and the rest of the soak comes after it" {
   (length, left) = each(("20m", 5m), ("15m1s", 30s))
   var firing = soaking_at_300(length)
-  expect firing.after_outage(287.5, 13m) == :reheat
+  expect after_outage(edit firing, 287.5, 13m) == :reheat
   resumed_at = firing.age
-  firing.follow_until(now => now.course.target >= 300)
+  follow_until(edit firing, now => now.course.target >= 300)
   expect firing.age - resumed_at == 38m and firing.course.soaked == 15m
 
-  firing.follow_until(now => now.course.stage == 2)
+  follow_until(edit firing, now => now.course.stage == 2)
   expect firing.age - resumed_at == 38m + left and firing.temperature == 300
 }
 
 test "a cone that's due after a slight outage in a short soak does come down" {
   stages = "ramp to 1220 at 100/h\nsoak 11m\nramp to 1100 at 150/h"
   limits = limit_lines(slow_band: "100/h", tolerance: 15)
-  var firing = Firing.start(plan_file.parse("{stages}\n{limits}\n{cone_line}"), 20)
-  firing.follow_until(now => now.course.stage == 1)
-  expect firing.after_outage(1206.5, 4m + 43s) == :carry_on
+  plan = plan_file.parse("{stages}\n{limits}\n{cone_line}")
+  var firing = fired_until(plan, now => now.course.stage == 1)
+  expect after_outage(edit firing, 1206.5, 4m + 43s) == :carry_on
   expect account.entries(firing.events.last_items(1), firing.plan).contains("cone 6 is due")
 
-  firing.follow_until(now => now.is_over())
+  follow_until(edit firing, now => now.is_over())
   expect firing.ending() == :fired and firing.heat_work >= 26m
 }
 
@@ -600,57 +560,53 @@ test "a slight outage keeps a reheat gentle, unless that had won its heat back" 
   cases: List<(Celsius, Span, Int)> = [(299.9, 15m, 20), (300, 15m, 300), (300, 45m, 300)]
   (reached, soaked, rate) = cases[each(0..cases.size)]
   var firing = soaking_at_300("6h")
-  expect firing.after_outage(280, 20m) == :reheat
-  firing.follow_until(now => now.temperature >= reached and now.course.soaked >= soaked)
+  expect after_outage(edit firing, 280, 20m) == :reheat
+  follow_until(edit firing, now => now.temperature >= reached and now.course.soaked >= soaked)
   for left in [292, 291] {
-    expect firing.after_outage(Celsius(left), 10m) == :carry_on
-    expect firing.first_steps(1) == "stage 2: heat from {left} to 300 °C at {rate}/h"
+    expect after_outage(edit firing, Celsius(left), 10m) == :carry_on
+    expect first_steps(firing, 1) == "stage 2: heat from {left} to 300 °C at {rate}/h"
   }
 }
 
 // Returns a firing that has climbed to 188.3 °C, since a forgiven outage in its soak at 550 °C.
 fn climbing_back() -> Firing {
-  var firing = Firing.start(
-    plan_with(
-      "ramp to 550 at 60/h\nsoak 1h\nramp to 500 at 100/h\nforgive outages below 600 for 5h"
-    ),
-    20,
-  )
-  firing.follow_until(now => now.course.soaked == 10m)
-  expect firing.after_outage(178.3, 4h + 52m) == :forgive
-  firing.follow_until(now => now.temperature == 188.3)
+  stages = "ramp to 550 at 60/h\nsoak 1h\nramp to 500 at 100/h"
+  plan = plan_with("{stages}\nforgive outages below 600 for 5h")
+  var firing = fired_until(plan, now => now.course.soaked == 10m)
+  expect after_outage(edit firing, 178.3, 4h + 52m) == :forgive
+  follow_until(edit firing, now => now.temperature == 188.3)
   firing
 }
 
-fn Firing.latest_loss(self) -> Degrees {
-  some(:resumed(resumption)) = @events.last_where(event => event.what is :resumed(_))?.what
+fn latest_loss(firing: Firing) -> Degrees {
+  some(:resumed(resumption)) = firing.events.last_where(event => event.what is :resumed(_))?.what
     else panic("there has been an outage")
   resumption.outage.heat_lost
 }
 
 test "after a forgiven outage, heat lost is measured from the hottest reading since" {
   var firing = climbing_back()
-  expect firing.after_outage(185.2, 10m) == :carry_on and firing.latest_loss() == 3.1
-  expect firing.after_outage(173, 10m) == :reheat and firing.latest_loss() == 15.3
+  expect after_outage(edit firing, 185.2, 10m) == :carry_on and latest_loss(firing) == 3.1
+  expect after_outage(edit firing, 173, 10m) == :reheat and latest_loss(firing) == 15.3
   expect firing.course.reheat_to == 188.3
 }
 
 test "a reheat that's under way stays gentle as far as it would have, even if another begins" {
   var firing = drying_at(500, "forgive outages below 600 for 30m")
-  expect firing.after_outage(400, 1h) == :reheat
-  expect firing.after_outage(350, 30m) == :forgive
-  expect firing.after_outage(320, 20m) == :reheat and firing.latest_loss() == 30
-  expect firing.first_steps(1) == "stage 2: heat from 320 to 500 °C at 80/h"
+  expect after_outage(edit firing, 400, 1h) == :reheat
+  expect after_outage(edit firing, 350, 30m) == :forgive
+  expect after_outage(edit firing, 320, 20m) == :reheat and latest_loss(firing) == 30
+  expect first_steps(firing, 1) == "stage 2: heat from 320 to 500 °C at 80/h"
 }
 
 test "each quick restart takes the final cooling down by 0.001 degrees, or by its rate if more" {
   cases: List<(Span, Degrees)> = [(0s, 0.001), (100ms, 0.001), (719ms, 0.001), (720ms, 0.002)]
   (away, step) = cases[each(0..cases.size)]
   var firing = Firing.start(plan_with("ramp to 1000 at 60/h\nramp to 900 at 10/h"), 1000)
-  firing.follow_until(now => now.course.target < 995)
+  follow_until(edit firing, now => now.course.target < 995)
   from = firing.course.target
   for _ in 0..300 {
-    expect firing.after_outage(firing.course.target, away) == :keep_cooling
+    expect after_outage(edit firing, firing.course.target, away) == :keep_cooling
   }
 
   expect firing.course.target == from - step * 300

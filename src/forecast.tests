@@ -46,7 +46,8 @@ test "a soak may be as long as time itself, at either end of the kiln's range" {
   expect last_line(Course { target: 20 }, cool).starts_with("cone 06 is due in stage 3")
 }
 
-// A slow model, from the ticket's words. It returns the share that the steps earn in this time.
+// A slow model, which returns the share that the steps earn in this time. The whole takes 26
+// minutes at the cone's temperature, and the pace doubles every 18 degrees.
 fn share_within(time: Span, steps: [Step], cone: Cone) -> F64 {
   var share = 0.0, left = time.float_seconds()
   for step in steps {
