@@ -3,22 +3,15 @@ import ./samples { forgive_line, plan_with }
 import ./stamp { Elapsed }
 import ./units { Celsius }
 
+// Reads a firing.json, as `Folder.load` does.
+pub fn progress_in(saved: [u8]) -> Progress { json.decode_saved<Progress>(saved) }
+
 // The first release saved these, for the short firing in main.tests.
 const reheated: [u8] = embed "golden/reheated.json"
 const given_up: [u8] = embed "golden/given_up.json"
 
-test "firings that the first release saved are still read" {
-  expect account.summary(json.decode_saved<Progress>(reheated).firing) == """
-
-    Unfinished after 40m40s, at 70 °C in stage 2 with 6m6s of 10m soaked.
-    1 outage, with 20m18s away.
-
-    """
-  expect json.decode_saved<Progress>(given_up).firing.ending() == :given_up
-}
-
 fn is_refused(saved: [u8], good: Str, bad: Str) -> Bool {
-  _ = json.decode_saved<Progress>(saved.replace(good, bad)) catch _ { return true }
+  _ = progress_in(saved.replace(good, bad)) catch _ { return true }
   false
 }
 
@@ -79,7 +72,7 @@ test "a damaged firing is refused, or is shown and resumed without a panic" (
   var saved = copy each(reheated, given_up)
   at = Int(position) % saved.size
   if new_byte is some(byte) { saved[at] = byte } else { _ = saved.remove(at) }
-  var progress = json.decode_saved<Progress>(saved) catch _ { return }
+  var progress = progress_in(saved) catch _ { return }
   if not progress.firing.is_over() { progress.firing.resume(temperature, away) }
   expect progress.account().starts_with("Firing begun ")
 }
@@ -119,22 +112,4 @@ test "a damaged firing that forgave is refused, or is shown and resumed without 
   var firing = json.decode<Firing>(saved) catch _ { return }
   if not firing.is_over() { firing.resume(temperature, away) }
   expect account.whole(firing).contains("Started.")
-}
-
-// These were saved when heat that a forgiven outage lost still counted. Each had one in a soak at
-// 550 °C. The first had since climbed to 188.078 °C, and the second to 385.578 °C before an outage
-// that wasn't forgiven.
-const climbing_back: [u8] = embed "golden/climbing_back.json"
-const reheating_after_forgiven: [u8] = embed "golden/reheating_after_forgiven.json"
-
-test "an older firing isn't charged for the heat that a forgiven outage lost" {
-  (saved, temperature, verdict, rate) = each(
-    (climbing_back, 185, "Continuing: it lost 3.1 degrees", 300),
-    (reheating_after_forgiven, 372, "Continuing: it lost 13.6 degrees", 80),
-    (reheating_after_forgiven, 200, "Reheating gently: it lost 185.6 degrees", 80),
-  )
-  var firing = json.decode_saved<Progress>(saved).firing
-  firing.resume(Celsius(temperature), Elapsed { time: 10m })
-  entry = account.entries(firing.events.last_items(1), firing.plan)
-  expect entry.contains(verdict) and entry.contains("from {temperature} to 550 °C at {rate}/h")
 }

@@ -21,6 +21,19 @@ pub fn short_schedule(give_up_after: Str = "3h") -> Text {
     """
 }
 
+// Its only soak is in the final cooling, from 14m to 24m.
+pub const cooling_soak_schedule = """
+  ramp to 60 at 300/h
+  ramp to 59 at 10/h
+  soak 10m
+  ramp to 55 at 10/h
+  heat at most 300/h
+  tolerance 2 degrees
+  continue within 15 degrees and 10m
+  reheat at 80/h
+  give up past 300 degrees or 15m
+  """
+
 // No test changes glaze.txt or short.txt. Any other schedule goes in schedule.txt.
 pub fn in_workshop(scene: fn()) {
   short = short_schedule()
