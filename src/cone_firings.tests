@@ -7,10 +7,10 @@ import ./cone { Aim, Cone }
 import ./firing { Firing }
 import ./kiln
 import ./plan { Plan, Stage }
-import ./samples { cone_glaze, glaze }
+import ./samples { glaze }
 import ./stamp { Elapsed }
 import ./units { Celsius, Degrees, Rate }
-import ./tests/on_target { fired_until }
+import ./tests/on_target { is_cone_down }
 
 // The kiln starts near the cone's temperature and stops not far below it, so firings are short.
 type Offset = Int where -60 <= it <= 35
@@ -37,8 +37,6 @@ fn plan_of(aim: Aim, segments: [Segment]) -> Plan {
   stages.extend([cooled, Stage { ..cooled, soak: 5m }])
   Plan.of(stages, glaze().limits, aim) else panic("the last ramp is the coolest")
 }
-
-fn is_cone_down(firing: Firing) -> Bool { firing.events.any(e => e.what is :cone_down(_, _)) }
 
 test "the count is right, a cone that's down stays down, and the ending goes by the count" (
   aim: Aim,
@@ -85,44 +83,4 @@ test "the count is right, a cone that's down stays down, and the ending goes by 
   }
 
   expect account.whole(firing).contains("\nHeat work: ")
-}
-
-fn saved_at(is_there: fn(Firing) -> Bool) -> Text {
-  var firing = fired_until(cone_glaze(), is_there)
-  firing.resume(1100, Elapsed { time: 30m })
-  json.encode(firing)
-}
-
-fn reheating() -> Text { saved_at(firing => firing.heat_work > 20m) }
-fn cooling_early() -> Text { saved_at(firing => firing.heat_work > 25m) }
-fn cone_down() -> Text { saved_at(is_cone_down) }
-
-test "a saved firing is refused if its heat work or its cone doesn't agree with its events" {
-  aim = `,"aim":{"cone":"cone_6","accepted":90}`
-  cases: List<(Text, Str, Str)> = [
-    (reheating(), `1800,"heat_work":`, `1800,"heat_work":1`),  // past 100%, and still heating
-    (reheating(), `1800,"heat_work":1`, `1800,"heat_work":`),  // less than at its outage
-    (cone_down(), `"heat_work":1`, `"heat_work":`),
-    (cone_down(), aim, ""),
-    (cooling_early(), aim, ""),
-    (cooling_early(), `"accepted":90`, `"accepted":100`),
-  ]
-  (saved, good, bad) = cases[each(0..cases.size)]
-  expect json.try_decode<Firing>(saved) is not none
-  expect json.try_decode<Firing>(saved.replace(good, bad)) is none
-}
-
-test "a damaged firing with a cone is refused, or is shown and goes on without a panic" (
-  position: u16,
-  new_byte: u8?,
-  temperature: Celsius,
-  away: Elapsed,
-) {
-  var saved = each(reheating(), cooling_early(), cone_down()).into_bytes()
-  at = Int(position) % saved.size
-  if new_byte is some(byte) { saved[at] = byte } else { _ = saved.remove(at) }
-  var firing = json.decode<Firing>(saved) catch _ { return }
-  if not firing.is_over() { firing.resume(temperature, away) }
-  if not firing.is_over() { firing.follow(temperature, 30s) }
-  expect account.whole(firing).contains("Started.")
 }

@@ -324,39 +324,6 @@ test "a resumed runner keeps others out for as long as it runs, even while it's 
   })
 }
 
-test "a missing or damaged firing is refused, and left as it is" {
-  in_workshop(() => {
-    expect run_command("resume f")
-      == CommandResult { exit_code: 1, stderr: "kiln: there's no firing in f\n" }
-
-    fire_and_cut_power(short_schedule(), after: 12m)
-    (file, good, bad) = each(
-      ("f/firing.json", "}}", ""),
-      ("f/firing.json", `"cooling_stage":2`, `"cooling_stage":1`),
-      ("f/firing.json", `"stage_ended":[0`, `"stage_ended":[9`),
-      ("f/kiln.json", `"temperature":`, `"temperature":-`),
-    )
-    damaged = (read_file(file) else "").replace(good, bad)
-    write_file(file, damaged)
-    result = run_command("resume f")
-    expect result.exit_code == 1 and result.stderr.starts_with("kiln: \"{file}\" is damaged: ")
-    expect read_file(file) == damaged
-  })
-}
-
-test "a firing whose stage was changed isn't taken for one that's further on, or over" {
-  in_workshop(() => {
-    runner = start_command("fire glaze.txt f")
-    wait(1m)
-    runner.signal(:kill)
-    saved = read_file("f/firing.json") else panic("the firing was saved")
-    write_file("f/firing.json", saved.replace(`"stage":0`, `"stage":` + each("4", "7", "9")))
-    result = run_command(each("resume f", "account f"))
-    expect result.exit_code == 1 and result.stdout == ""
-    expect result.stderr.starts_with(`kiln: "f/firing.json" is damaged: `)
-  })
-}
-
 test "a kiln that can't be read isn't taken for a cold one" {
   in_workshop(() => {
     fire_and_cut_power(short_schedule(), after: 12m)

@@ -51,3 +51,5 @@ pub fn after_outage(edit firing: Firing, temperature: Celsius, time: Span) -> De
 pub fn first_steps(firing: Firing, count: Size) -> Text {
   account.schedule_lines(firing.course.schedule(firing.plan)).first_items(count).join("\n")
 }
+
+pub fn is_cone_down(firing: Firing) -> Bool { firing.events.any(e => e.what is :cone_down(_, _)) }
