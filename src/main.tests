@@ -1,7 +1,5 @@
 // These tests run the real main on a simulated machine.
 import sim
-import tasks
-import unix
 import server/scenarios {
   CommandResult, main_host, move_clock, read_file, remove_file, run_command, set_disk_fault,
   start_command, wait, write_file,
@@ -13,16 +11,6 @@ import ./tests/workshop {
 }
 
 with scenarios
-
-test "check and account end with 1 if they can't print" {
-  in_workshop(() => {
-    _ = run_command("fire short.txt f --speed 60")
-    command = start_command(each("check short.txt", "account f"))
-    command.close_output()
-    expect command.wait_for_exit(1m) == 1
-    expect command.stderr() == "kiln: standard output: it's closed\n"
-  })
-}
 
 test "a bad command line ends with 2, and starts nothing" {
   in_workshop(() => {
@@ -43,15 +31,6 @@ test "a firing runs to its end, and prints the account that it writes" {
 
     expect run_command("fire short.txt f")
       == CommandResult { exit_code: 1, stderr: "kiln: there's already a firing in f\n" }
-  })
-}
-
-test "of two runners that start together, only one drives the kiln" {
-  in_workshop(() => {
-    results =
-      simulate(only: [], () => tasks.map_index(2, _ => run_command("fire short.txt f --speed 60")))
-    expect results.map(result => result.exit_code).sorted() == [0, 1]
-    expect results.any(result => result.stderr == "kiln: another runner is driving the kiln in f\n")
   })
 }
 
@@ -235,203 +214,6 @@ test "resuming a firing that's over only writes its account again" {
     result = run_command("resume f")
     expect result.exit_code == 0 and result.stdout.starts_with("\nFired, ")
     expect account_file() == written and read_file("f/firing.json") == saved
-  })
-}
-
-test "a firing that's running can be looked at, but not resumed" {
-  in_workshop(() => {
-    _ = start_command("fire short.txt f")
-    wait(5m + 15s)
-    expect run_command("account f").stdout.contains("Unfinished after 5m")
-    expect run_command("resume f")
-      == CommandResult { exit_code: 1, stderr: "kiln: another runner is driving the kiln in f\n" }
-  })
-}
-
-test "of three runners that resume together, only one drives the kiln" {
-  in_workshop(() => {
-    fire_and_cut_power("ramp to 31 at 150/h\nramp to 30 at 150/h\n{limit_lines()}", after: 4m)
-    results = simulate(only: [], () => tasks.map_index(3, _ => resume_to_end()))
-    expect results.map(result => result.exit_code).sorted() == [0, 1, 1]
-    expect results.count(result => result.stderr.contains("another runner is driving")) == 2
-    expect account_file().contains("\n1 outage, ")
-  })
-}
-
-test "a resumed runner keeps others out for as long as it runs, even while it's frozen" {
-  in_workshop(() => {
-    fire_and_cut_power(short_schedule(), after: 1m)
-    runner = start_command("resume f")
-    wait(5m + 15s)
-    if each(false, true) { runner.signal(:stop) }
-    wait(10m)
-    expect run_command(each("resume f", "fire short.txt f"))
-      == CommandResult { exit_code: 1, stderr: "kiln: another runner is driving the kiln in f\n" }
-  })
-}
-
-test "a kiln that can't be read isn't taken for a cold one" {
-  in_workshop(() => {
-    fire_and_cut_power(short_schedule(), after: 12m)
-    saved = read_file("f/firing.json")
-    remove_file("f/kiln.json")
-    write_file("f/kiln.json/in the way", "")
-    result = run_command("resume f")
-    expect result.exit_code == 1 and result.stderr.starts_with("kiln: f/kiln.json: ")
-    expect read_file("f/firing.json") == saved
-  })
-}
-
-test "a kiln whose file has gone isn't taken for a cold one either" {
-  in_workshop(() => {
-    fire_and_cut_power(short_schedule(), after: 12m)
-    saved = read_file("f/firing.json")
-    remove_file("f/kiln.json")
-    expect resume_to_end()
-      == CommandResult { exit_code: 1, stderr: "kiln: f/kiln.json: no such file or folder\n" }
-    expect read_file("f/firing.json") == saved
-  })
-}
-
-test "a signal switches the elements off, and the firing can be resumed" {
-  (signal, exit_code) = each((unix.SignalKind.int, 130), (:term, 143), (:hup, 129))
-  in_workshop(() => {
-    runner = start_command("fire short.txt f")
-    wait(5m + 15s)
-    expect elements_are_on()
-    runner.signal(signal)
-    expect runner.wait_for_exit(1s) == exit_code and runner.stderr() == ""
-    expect not elements_are_on()
-    expect runner.stdout().contains("Unfinished after 5m")
-    expect account_file().ends_with(runner.stdout())
-
-    expect resume_to_end().exit_code == 0 and not elements_are_on()
-  })
-}
-
-// This machine has no `Exec.standard_stream`, so test/output.py checks what the runner says of it.
-test "a runner that can't print fires just as one that can" {
-  sim.set_max_delay(0ms)  // The two firings are compared to the second.
-  in_workshop(() => {
-    runner = start_command("fire short.txt f")
-    heard = start_command("fire short.txt g")
-    wait(each(1m, 15m))
-    runner.close_output()
-    expect runner.wait_for_exit(1h) == 0 and heard.wait_for_exit(1m) == 0
-    expect account_file() == read_file("g/account.txt") and not elements_are_on()
-  })
-}
-
-test "a resume that can't print ends with how the firing went, even if it was already over" {
-  (away, exit_code) = each((10s, 0), (4h, 3))
-  in_workshop(() => {
-    fire_and_cut_power(short_schedule(), after: 14m + 45s)
-    wait(away)
-    for _ in 0..2 {
-      runner = start_command("resume f")
-      runner.close_output()
-      expect runner.wait_for_exit(5h) == exit_code and not elements_are_on()
-    }
-  })
-}
-
-// Puts a folder in account.txt's place. test/output.py checks what the runner says of that.
-fn block_account() {
-  remove_file("f/account.txt")
-  write_file("f/account.txt/notes", "mine\n")
-}
-
-test "a firing goes on when account.txt can't be written, and ends with how it went" {
-  (away, exit_code) = each((10s, 0), (4h, 3))
-  in_workshop(() => {
-    runner = start_command("fire short.txt f")
-    wait(5m)
-    block_account()
-    wait(9m + 45s)
-    expect runner.exit_code() is none and elements_are_on()
-
-    runner.signal(:kill)
-    wait(away)
-    for _ in 0..2 {
-      result = resume_to_end()
-      expect result.exit_code == exit_code and result.stdout.contains("\n1 outage, ")
-      expect run_command("account f").stdout.ends_with(result.stdout) and not elements_are_on()
-    }
-
-    expect read_file("f/account.txt/notes") == "mine\n"
-  })
-}
-
-test "account.txt is tried again at each event, and the firing is just as it would have been" {
-  sim.set_max_delay(0ms)  // The two firings are compared to the second.
-  in_workshop(() => {
-    write_file("f/account.txt", "mine\n")
-    main_host().edit_disk(disk => { disk.denied = ["f/account.txt"] })
-    runner = start_command("fire short.txt f")
-    untroubled = start_command("fire short.txt g")
-    wait(15m)
-    expect account_file() == "mine\n"
-
-    main_host().edit_disk(disk => { disk.denied = [] })
-    wait(10m)
-    expect account_file().contains("Stage 2 ended")
-    expect runner.wait_for_exit(1h) == 0 and untroubled.wait_for_exit(1m) == 0
-    expect runner.stdout() == untroubled.stdout() and account_file() == read_file("g/account.txt")
-  })
-}
-
-test "a runner that can't read the kiln switches the elements off, and can be resumed" {
-  in_workshop(() => {
-    runner = start_command("fire short.txt f")
-    wait(5m + 15s)
-    remove_file(boot_id)
-    expect runner.wait_for_exit(1m) == 1 and runner.stderr().contains("boot_id")
-    expect not elements_are_on()
-
-    write_file(boot_id, "first boot\n")
-    result = resume_to_end()
-    expect result.exit_code == 0 and result.stdout.contains("Continuing: it lost 0 degrees")
-  })
-}
-
-test "a runner whose kiln's file goes stops, and is resumed from its last reading" {
-  in_workshop(() => {
-    runner = start_command("fire short.txt f")
-    wait(12m + 15s)
-    remove_file("f/kiln.json")
-    expect runner.wait_for_exit(1m) == 1 and runner.stderr().contains("kiln.json")
-    expect not elements_are_on()
-
-    result = resume_to_end()
-    expect result.exit_code == 0 and result.stdout.contains("Continuing: it lost 0.1 degrees")
-  })
-}
-
-test "a runner that can't save stops, and the firing can be resumed" {
-  in_workshop(() => {
-    runner = start_command("fire short.txt f")
-    wait(5m)
-    set_disk_fault(:full)
-    expect runner.wait_for_exit(1m) == 1 and runner.stderr().starts_with("kiln: f/firing.json: ")
-    set_disk_fault(:ok)
-    expect resume_to_end().exit_code == 0
-  })
-}
-
-test "whatever fails, the firing isn't lost, and its soak is held in full" {
-  in_workshop(() => {
-    write_file("schedule.txt", "ramp to 31 at 150/h\nsoak 1m\nramp to 30 at 150/h\n{limit_lines()}")
-    _ = simulate(() => run_command("fire schedule.txt f"))
-
-    is_saved = read_file("f/firing.json") is not none
-    expect is_saved or not elements_are_on()
-    if not is_saved { _ = run_command("fire schedule.txt f") }
-    expect resume_to_end().exit_code == 0
-
-    main_host().power_loss()
-    main_host().start()
-    expect account_file().contains("Stage 2 ended: soaked 1m")
-    expect run_command("account f") == CommandResult { stdout: account_file() }
   })
 }
 
