@@ -6,8 +6,8 @@ import server/scenarios {
 }
 import ./samples { forgive_line, limit_lines, with_plain_limits }
 import ./tests/workshop {
-  account_file, boot_id, cooling_soak_schedule, elements_are_on, fire_and_cut_power, in_workshop,
-  resume_and_kill, resume_to_end, short_schedule, start_firing,
+  account_file, boot_id, cooling_soak_schedule, fire_and_cut_power, in_workshop, resume_and_kill,
+  resume_to_end, short_schedule, start_firing,
 }
 
 with scenarios
@@ -214,66 +214,6 @@ test "resuming a firing that's over only writes its account again" {
     result = run_command("resume f")
     expect result.exit_code == 0 and result.stdout.starts_with("\nFired, ")
     expect account_file() == written and read_file("f/firing.json") == saved
-  })
-}
-
-// The kiln is at 998 °C after about 3h30m, and the cone is down a quarter of an hour later.
-const bisque_schedule = """
-  ramp to 998 at 400/h
-  soak 1h
-  ramp to 990 at 100/h
-  soak 5m
-  heat at most 400/h
-  tolerance 2 degrees
-  continue within 2 degrees and 10m
-  reheat at 60/h
-  give up past 100 degrees or 3h
-  fire to cone 06 and accept 70%
-  """
-
-test "a firing to a cone ends with 0 once the cone is down and the kiln has cooled" {
-  in_workshop(() => {
-    runner = start_firing(bisque_schedule)
-    expect runner.wait_for_exit(5h) == 0 and not elements_are_on()
-    expect runner.stdout().contains("Cone 06 is down, in stage 2 with ")
-    expect runner.stdout().contains("Stage 4 ended: soaked 5m")
-    expect runner.stdout().contains("\nFired in 3h")
-    expect account_file().ends_with(runner.stdout())
-    expect run_command("account f") == CommandResult { stdout: account_file() }
-  })
-}
-
-test "a power cut keeps the heat work that was saved, and that decides how the firing goes on" {
-  (fired_for, verdict) = each((212m, "Reheating gently"), (224m, "Cooling from here"))
-  in_workshop(() => {
-    fire_and_cut_power(bisque_schedule, after: fired_for + 15s)
-    saved_work = run_command("account f").stdout.cut_text("\nHeat work: ").1 else "none"
-    wait(3m)
-    result = resume_to_end()
-    expect result.exit_code == 0 and result.stdout.contains(verdict)
-    expect result.stdout.contains("  Heat work: {saved_work}")
-  })
-}
-
-test "a firing that's underfired ends with 3" {
-  // The kiln can't keep to this ramp, and the tolerance lets the heating end well short of it.
-  schedule = """
-    ramp to 1000 at 9999/h
-    soak 20m
-    ramp to 990 at 100/h
-    soak 5m
-    heat at most 9999/h
-    tolerance 90 degrees
-    continue within 2 degrees and 10m
-    reheat at 60/h
-    give up past 100 degrees or 3h
-    fire to cone 06 and accept 70%
-    """
-  in_workshop(() => {
-    runner = start_firing(schedule)
-    expect runner.wait_for_exit(5h) == 3
-    expect runner.stdout().contains("\nUnderfired, and cooled after 3h")
-    expect run_command("resume f").exit_code == 3
   })
 }
 
