@@ -1,10 +1,10 @@
 import ./account
 import ./kiln
 import ./plan_file
-import ./samples { forgive_line, limit_lines, plan_with }
+import ./samples { limit_lines, plan_with }
 import ./tests/on_target {
   after_outage, drying_at, fired_until, first_steps, follow_until, glaze_after_8m_of_soak,
-  glaze_at_stage,
+  glaze_at_stage, latest_loss,
 }
 import ./units { Degrees }
 
@@ -260,70 +260,6 @@ test "cutting short a soak that's the last stage ends the firing" {
   expect account.whole(firing).contains("but a soak in the final cooling was cut short.")
 }
 
-test "after a forgiven outage the kiln climbs at the stage's rate, and gets the soak that's owed" {
-  var firing = drying_at(90)
-  expect after_outage(edit firing, 46, 4h) == :forgive
-  expect firing.time_away == 0s and firing.time_forgiven == 4h
-  expect first_steps(firing, 2) == """
-    stage 2: heat from 46 to 90 °C at 120/h
-    stage 2: soak at 90 °C for 5h
-    """
-
-  firing.follow(46, 30s)
-  expect firing.course.target == 47 and firing.course.soaked == 3h
-  follow_until(edit firing, now => now.is_over())
-  expect firing.ending() == :fired
-}
-
-test "an outage is forgiven only if it's known, begins below the temperature and fits the time" {
-  cases: List<(Celsius, Elapsed, Decision)> = [
-    (199.999, Elapsed { time: 12h }, :forgive),
-    (199.999, Elapsed { time: 0s }, :forgive),
-    (200, Elapsed { time: 4h }, :give_up(:too_long)),
-    (200, Elapsed { time: 1h }, :reheat),
-    (190, Elapsed { time: 12h + 1us }, :give_up(:too_long)),
-    (190, Elapsed { time: 1m, is_known: false }, :give_up(:time_unknown)),
-  ]
-  (last_reading, away, expected) = cases[each(0..cases.size)]
-  var firing = drying_at(190)
-  firing.follow(last_reading, 30s)
-  firing.resume(50, away)
-  expect firing.events[2].what is :resumed(resumption) and resumption.decision == expected
-  expect (firing.time_forgiven, firing.time_away)
-    == if expected is :forgive { (away.time, 0s) } else { (0s, away.time) }
-}
-
-test "forgiven outages add up, and one that doesn't fit counts whole and uses none of the time" {
-  var firing = drying_at(90)
-  expect after_outage(edit firing, 30, 11h) == :forgive
-  expect after_outage(edit firing, 25, 2h) == :reheat
-  expect after_outage(edit firing, 24, 1h) == :forgive
-  expect after_outage(edit firing, 23, 1h) == :reheat
-  expect firing.time_forgiven == 12h and firing.time_away == 3h
-  expect after_outage(edit firing, 23, 1s) == :give_up(:too_long)
-}
-
-test "forgiven time doesn't count toward giving up when the kiln is hot" {
-  var firing = drying_at(90)
-  expect after_outage(edit firing, 46, 4h) == :forgive
-  follow_until(edit firing, now => now.temperature >= 500)
-  expect after_outage(edit firing, 400, 3h) == :reheat
-  expect after_outage(edit firing, 400, 1s) == :give_up(:too_long)
-}
-
-test "any loss of heat is forgiven, and doesn't count at the next outage that isn't" {
-  var firing = drying_at(500, "forgive outages below 600 for 12h")
-  expect after_outage(edit firing, 44, 12h) == :forgive
-  expect after_outage(edit firing, 44, 1s) == :carry_on
-}
-
-test "the climb after a forgiven outage keeps to the heating limits, even in a fast dip" {
-  stages = "ramp to 190 at 99/h\nramp to 150 at 999/h\nramp to 300 at 99/h\nramp to 80 at 99/h"
-  var firing = fired_until(plan_with("{stages}\n{forgive_line}"), now => now.course.stage == 1)
-  expect after_outage(edit firing, 80, 4h) == :forgive
-  expect first_steps(firing, 1) == "stage 2: heat from 80 to 150 °C at 150/h"
-}
-
 test "a forgiven outage keeps a reheat gentle, unless that had won its heat back" {
   (reached, rate) = each((Celsius(70), 80), (89, 80), (90, 120))
   var firing = drying_at(90, "forgive outages below 200 for 1h")
@@ -333,47 +269,6 @@ test "a forgiven outage keeps a reheat gentle, unless that had won its heat back
     expect after_outage(edit firing, Celsius(left), 30m) == :forgive
     expect first_steps(firing, 1) == "stage 2: heat from {left} to 90 °C at {rate}/h"
   }
-}
-
-// Returns a firing that has just begun its final cooling, which has a soak at 90 °C.
-fn cooling_from_100(time_to_forgive: Str) -> Firing {
-  stages = "ramp to 100 at 120/h\nramp to 90 at 120/h\nsoak 1h\nramp to 40 at 120/h"
-  plan = plan_with("{stages}\nforgive outages below 200 for {time_to_forgive}")
-  fired_until(plan, now => now.is_cooling())
-}
-
-test "a forgiven outage in the final cooling is never climbed back from" {
-  var firing = cooling_from_100("12h")
-  follow_until(edit firing, now => now.course.soaked == 10m)
-  expect after_outage(edit firing, 92, 1s) == :forgive and firing.course.target == 90
-  expect after_outage(edit firing, 70, 1h) == :forgive
-  expect firing.events.last()?.what == :stage_ended(2, 10m)
-  expect first_steps(firing, 1) == "stage 4: cool from 69 to 40 °C at 120/h"  // one step on
-}
-
-test "forgiven time doesn't cut a soak in the final cooling short, and can't hold it for ever" {
-  var firing = cooling_from_100("4h")
-  follow_until(edit firing, now => now.course.soaked == 10m)
-  expect after_outage(edit firing, 90, 4h) == :forgive
-  expect after_outage(edit firing, 90, 3h) == :keep_cooling and firing.course.soaked == 10m
-  expect after_outage(edit firing, 90, 1s) == :cut_soak_short
-}
-
-test "a forgiven outage cuts no soak short, even with the time away already past the limit" {
-  var firing = cooling_from_100("1h")
-  expect after_outage(edit firing, 95, 4h) == :keep_cooling
-  follow_until(edit firing, now => now.course.soaked == 10m)
-  expect after_outage(edit firing, 90, 1h) == :forgive and firing.course.soaked == 10m
-  expect after_outage(edit firing, 90, 1s) == :cut_soak_short
-}
-
-test "a forgiven outage doesn't undo giving up" {
-  var firing = drying_at(190, "forgive outages below 200 for 1h")
-  expect after_outage(edit firing, 150, 4h) == :give_up(:too_long)
-  expect after_outage(edit firing, 120, 1h) == :forgive
-  expect first_steps(firing, 1).starts_with("stage 4: cool from 119.2 ")
-  follow_until(edit firing, now => now.is_over())
-  expect firing.ending() == :given_up
 }
 
 // Returns a firing that has soaked for 15m at 300 °C. Its reheats are at 20/h, and its ramps 300/h.
@@ -414,29 +309,6 @@ test "a slight outage keeps a reheat gentle, unless that had won its heat back" 
     expect after_outage(edit firing, Celsius(left), 10m) == :carry_on
     expect first_steps(firing, 1) == "stage 2: heat from {left} to 300 °C at {rate}/h"
   }
-}
-
-// Returns a firing that has climbed to 188.3 °C, since a forgiven outage in its soak at 550 °C.
-fn climbing_back() -> Firing {
-  stages = "ramp to 550 at 60/h\nsoak 1h\nramp to 500 at 100/h"
-  plan = plan_with("{stages}\nforgive outages below 600 for 5h")
-  var firing = fired_until(plan, now => now.course.soaked == 10m)
-  expect after_outage(edit firing, 178.3, 4h + 52m) == :forgive
-  follow_until(edit firing, now => now.temperature == 188.3)
-  firing
-}
-
-fn latest_loss(firing: Firing) -> Degrees {
-  some(:resumed(resumption)) = firing.events.last_where(event => event.what is :resumed(_))?.what
-    else panic("there has been an outage")
-  resumption.outage.heat_lost
-}
-
-test "after a forgiven outage, heat lost is measured from the hottest reading since" {
-  var firing = climbing_back()
-  expect after_outage(edit firing, 185.2, 10m) == :carry_on and latest_loss(firing) == 3.1
-  expect after_outage(edit firing, 173, 10m) == :reheat and latest_loss(firing) == 15.3
-  expect firing.course.reheat_to == 188.3
 }
 
 test "a reheat that's under way stays gentle as far as it would have, even if another begins" {

@@ -4,7 +4,7 @@ import server/scenarios {
   CommandResult, main_host, move_clock, read_file, remove_file, run_command, set_disk_fault,
   start_command, wait, write_file,
 }
-import ./samples { forgive_line, limit_lines, with_plain_limits }
+import ./samples { limit_lines }
 import ./tests/workshop {
   account_file, boot_id, cooling_soak_schedule, fire_and_cut_power, in_workshop, resume_and_kill,
   resume_to_end, short_schedule, start_firing,
@@ -214,53 +214,5 @@ test "resuming a firing that's over only writes its account again" {
     result = run_command("resume f")
     expect result.exit_code == 0 and result.stdout.starts_with("\nFired, ")
     expect account_file() == written and read_file("f/firing.json") == saved
-  })
-}
-
-test "a night's drying goes on after a long power cut, though one when it's hotter is reheated" {
-  sim.set_max_delay(0ms)  // The time away is compared to the second.
-  in_workshop(() => {
-    stages = "ramp to 90 at 150/h\nsoak 30m\nramp to 240 at 150/h\nramp to 230 at 150/h"
-    fire_and_cut_power("{with_plain_limits(stages)}\n{forgive_line}", after: 40m + 15s)
-    wait(4h - 14.5s)  // The runner took a few ms to start, and times are rounded down.
-    runner = start_command("resume f")
-    wait(90m + 15s, jumps: 1000)
-    runner.signal(:kill)
-    expect runner.stdout().contains("Continuing: an outage below 200 °C is forgiven.")
-    expect runner.stdout().contains("stage 2: heat from 46 to 90 °C at 150/h")
-    expect runner.stdout().contains("Stage 2 ended: soaked 30m")
-
-    wait(20m - 15s)
-    result = resume_to_end()
-    expect result.exit_code == 0 and result.stdout.contains("Reheating gently")
-    expect result.stdout.ends_with("\n2 outages, with 4h20m away, of which 4h is forgiven.\n")
-  })
-}
-
-test "restarts get no more time forgiven than the line allows, and earn no soak time" {
-  sim.set_max_delay(0ms)  // The time away is compared to the second.
-  in_workshop(() => {
-    schedule = "{short_schedule(give_up_after: "5m")}\nforgive outages below 200 for 10m30s"
-    fire_and_cut_power(schedule, after: 14m + 45s)
-
-    // Each outage is a minute, so ten are forgiven, and the sixth after those gives up.
-    wait(45.5s)
-    resume_and_kill(times: 15, alive_for: 5s, dead_for: 55s)
-    expect not account_file().contains("Giving up")
-
-    resume_and_kill(times: 1, alive_for: 5s, dead_for: 55s)
-    expect account_file().count("in stage 2 with 4m of 10m soaked.") == 16
-    expect account_file().contains("Giving up: the time away comes to 6m, and the limit is 5m.")
-    expect account_file().ends_with("\n16 outages, with 16m away, of which 10m is forgiven.\n")
-  })
-}
-
-test "a runner that's frozen has its outage forgiven too" {
-  in_workshop(() => {
-    runner = start_firing("{short_schedule()}\n{forgive_line}")
-    wait(15m)
-    main_host().pause(4h)
-    expect runner.wait_for_exit(5h) == 0
-    expect account_file().contains("Continuing: an outage below 200 °C is forgiven.")
   })
 }

@@ -6,7 +6,7 @@ import ../outage { Decision }
 import ../plan { Plan }
 import ../samples { forgive_line, glaze, plan_with }
 import ../stamp { Elapsed }
-import ../units { Celsius, Span }
+import ../units { Celsius, Degrees, Span }
 
 pub fn follow_until(edit firing: Firing, is_there: fn(Firing) -> Bool) {
   while not is_there(firing) { firing.follow(firing.course.target, 30s) }
@@ -53,3 +53,9 @@ pub fn first_steps(firing: Firing, count: Size) -> Text {
 }
 
 pub fn is_cone_down(firing: Firing) -> Bool { firing.events.any(e => e.what is :cone_down(_, _)) }
+
+pub fn latest_loss(firing: Firing) -> Degrees {
+  some(:resumed(resumption)) = firing.events.last_where(event => event.what is :resumed(_))?.what
+    else panic("there has been an outage")
+  resumption.outage.heat_lost
+}
