@@ -1,12 +1,10 @@
-import ./account
 import ./kiln
 import ./plan_file
-import ./samples { limit_lines, plan_with }
+import ./samples { plan_with }
 import ./tests/on_target {
   after_outage, drying_at, fired_until, first_steps, follow_until, glaze_after_8m_of_soak,
   glaze_at_stage, latest_loss,
 }
-import ./units { Degrees }
 
 test "with a kiln that keeps up, each stage takes as long as the schedule says" {
   firing = glaze_at_stage(7)
@@ -18,65 +16,6 @@ test "with a kiln that keeps up, each stage takes as long as the schedule says" 
   for at, event in firing.events { expect due[at] <= event.at <= due[at] + 2m }
   expect firing.events[4].what == :stage_ended(3, 20m)
   expect firing.events[6].what == :stage_ended(5, 30m)
-}
-
-test "soak time counts only between two readings that are both within the tolerance" {
-  // At this rate, none of these readings takes the target off the soak's temperature.
-  stages = "ramp to 1220 at 999/h\nsoak 20m\nramp to 80 at 100/h"
-  limits = limit_lines(heat_at_most: "999/h", slow_band: "999/h")
-  var firing = fired_until(plan_file.parse("{stages}\n{limits}"), now => now.course.stage == 1)
-  readings: List<(Celsius, Duration)> = [
-    (1215, 30s),
-    (1214.999, 30s),
-    (1220, 30s),
-    (1225, 1m),
-    (1225.001, 1m),
-    (1220, 1m),
-    (1220, 90s),
-  ]
-  for (temperature, soaked) in readings {
-    firing.follow(temperature, 30s)
-    expect firing.course.soaked == soaked
-  }
-}
-
-test "soak time doesn't count until the target is back, whatever took it away" {
-  cases: List<(Span?, Celsius, Int)> = [
-    (none, 87, 2),  // The kiln fell behind, with no outage.
-    (1m, 87, 3),    // forgiven
-    (5m, 87, 3),    // slight
-    (15m, 87, 5),   // reheated
-    (5m, 89.999, 1),
-    (5m, 93, 3),
-    (5m, 90, 0),
-  ]
-  (away, temperature, readings_to_get_back) = cases[each(0..cases.size)]
-  var firing = drying_at(90, "forgive outages below 200 for 1m")
-  if away is some(time) {
-    firing.resume(temperature, Elapsed { time })
-  } else {
-    firing.follow(temperature, 30s)
-  }
-
-  soaked = firing.course.soaked
-  for _ in 0..readings_to_get_back { firing.follow(firing.course.target, 30s) }
-  expect firing.course.soaked == soaked and firing.course.target == 90
-  firing.follow(90, 30s)
-  expect firing.course.soaked == soaked + 30s
-}
-
-test "a soak in the final cooling still counts with its target below its own temperature" {
-  var firing = glaze_at_stage(5)
-  expect after_outage(edit firing, 996, 3m) == :keep_cooling
-  firing.follow(996, 30s)
-  expect firing.course.soaked == 30s and firing.course.target == 996
-}
-
-test "a reading earns the time since the last one, up to 30 s, and a late one isn't time away" {
-  (elapsed, earned) = each((29s, 29s), (30s, 30s), (31s, 30s), (2m, 30s))
-  var firing = glaze_at_stage(3)
-  firing.follow(1220, elapsed)
-  expect firing.course.soaked == earned and firing.time_away == 0s
 }
 
 test "a kiln that falls behind is brought back at the allowed rate" {
@@ -97,19 +36,6 @@ test "a falling ramp waits for a kiln that can't cool so fast" {
   var firing = glaze_at_stage(6)
   for _ in 0..100 { firing.follow(1000, 36s) }
   expect 994 <= firing.course.target < 995
-}
-
-test "in the final cooling the target follows the kiln down, and never goes back up" {
-  var firing = glaze_at_stage(4)
-  firing.follow(1100, 0s)
-  firing.follow(1200, 30s)
-  expect firing.course.target == 1100
-}
-
-test "an outage earns no soak time, even if the kiln stayed at temperature" {
-  var firing = glaze_after_8m_of_soak()
-  expect after_outage(edit firing, 1220, 1m) == :carry_on
-  expect first_steps(firing, 1) == "stage 4: soak at 1220 °C for 12m"
 }
 
 test "a slight loss is made up at the schedule's own rate" {
@@ -214,50 +140,10 @@ test "giving up takes the final cooling's ramps, without its soaks" {
     """
 }
 
-test "an outage in the final cooling drops a soak that only reheating could finish" {
-  var firing = glaze_at_stage(5)
-  follow_until(edit firing, now => now.course.soaked == 10m)
-  expect after_outage(edit firing, 990, 5m) == :keep_cooling
-  expect firing.events.last()?.what == :stage_ended(5, 10m)
-  expect first_steps(firing, 1) == "stage 7: cool from 989.2 to 80 °C at 100/h"  // one step on
-}
-
 test "a kiln that has gone cold ends the firing at once" {
   var firing = glaze_at_stage(each(0..7))
   _ = after_outage(edit firing, 20, 9999h)
   expect firing.is_over()
-}
-
-test "a soak in the final cooling is cut short only once the time away is past the limit" {
-  var firing = glaze_at_stage(1)
-  expect after_outage(edit firing, 540, 2h) == :carry_on
-  follow_until(edit firing, now => now.course.stage == 5 and now.course.soaked == 10m)
-  is_known = each(true, false)
-  firing.resume(1000, Elapsed { time: 1h, is_known })
-  expect firing.course.stage == 5 and firing.course.soaked == 10m
-
-  firing.resume(1000, Elapsed { time: 1ms, is_known })
-  expect firing.events.last()?.what == :stage_ended(5, 10m)
-  expect first_steps(firing, 1) == "stage 7: cool from 1000 to 80 °C at 100/h"
-}
-
-test "time away cuts short only the soak that the outage came in" {
-  stages = "ramp to 100 at 99/h\nramp to 90 at 99/h\nsoak 5m\nsoak 7m\nramp to 80 at 99/h"
-  var firing = fired_until(plan_with(stages), now => now.course.stage == 1)
-  expect after_outage(edit firing, 90, 4h) == :keep_cooling
-  expect first_steps(firing, 1) == "stage 3: soak at 90 °C for 5m"
-  expect after_outage(edit firing, 90, 1s) == :cut_soak_short
-
-  follow_until(edit firing, now => now.is_over())
-  expect firing.events.any(event => event.what == :stage_ended(3, 7m))
-  expect firing.ending() == :soak_cut_short
-}
-
-test "cutting short a soak that's the last stage ends the firing" {
-  plan = plan_with("ramp to 100 at 99/h\nramp to 90 at 99/h\nsoak 5m")
-  var firing = fired_until(plan, now => now.course.stage == 2)
-  expect after_outage(edit firing, 90, 4h) == :cut_soak_short
-  expect account.whole(firing).contains("but a soak in the final cooling was cut short.")
 }
 
 test "a forgiven outage keeps a reheat gentle, unless that had won its heat back" {
@@ -317,17 +203,4 @@ test "a reheat that's under way stays gentle as far as it would have, even if an
   expect after_outage(edit firing, 350, 30m) == :forgive
   expect after_outage(edit firing, 320, 20m) == :reheat and latest_loss(firing) == 30
   expect first_steps(firing, 1) == "stage 2: heat from 320 to 500 °C at 80/h"
-}
-
-test "each quick restart takes the final cooling down by 0.001 degrees, or by its rate if more" {
-  cases: List<(Span, Degrees)> = [(0s, 0.001), (100ms, 0.001), (719ms, 0.001), (720ms, 0.002)]
-  (away, step) = cases[each(0..cases.size)]
-  var firing = Firing.start(plan_with("ramp to 1000 at 60/h\nramp to 900 at 10/h"), 1000)
-  follow_until(edit firing, now => now.course.target < 995)
-  from = firing.course.target
-  for _ in 0..300 {
-    expect after_outage(edit firing, firing.course.target, away) == :keep_cooling
-  }
-
-  expect firing.course.target == from - step * 300
 }

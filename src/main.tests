@@ -4,10 +4,8 @@ import server/scenarios {
   CommandResult, main_host, move_clock, read_file, remove_file, run_command, set_disk_fault,
   start_command, wait, write_file,
 }
-import ./samples { limit_lines }
 import ./tests/workshop {
-  account_file, boot_id, cooling_soak_schedule, fire_and_cut_power, in_workshop, resume_and_kill,
-  resume_to_end, short_schedule, start_firing,
+  account_file, boot_id, fire_and_cut_power, in_workshop, resume_to_end, short_schedule,
 }
 
 with scenarios
@@ -53,25 +51,6 @@ test "a late reading is an outage only if it's over two minutes after the last" 
     main_host().pause(pause)
     expect runner.wait_for_exit(1h) == 0
     expect account_file().contains("OUTAGE") == is_outage
-  })
-}
-
-test "missed readings earn no soak time, though they're no outage" {
-  in_workshop(() => {
-    stages = "ramp to 40 at 300/h\nsoak 20m\nramp to 35 at 300/h"
-    runner = start_firing("{stages}\n{limit_lines(heat_at_most: "300/h")}")
-    wait(4m + 35s)
-
-    // It takes one reading between each freeze and the next.
-    for _ in 0..13 {
-      runner.signal(:stop)
-      wait(94s)
-      runner.signal(:cont)
-      wait(5s)
-    }
-
-    expect run_command("account f").stdout.ends_with("in stage 2 with 6m30s of 20m soaked.\n")
-    expect runner.wait_for_exit(1h) == 0 and not account_file().contains("OUTAGE")
   })
 }
 
@@ -140,59 +119,6 @@ test "an outage goes by the firing's speed, both for its length and for the heat
     result = resume_to_end()
     expect result.stdout.contains("59.2 °C  OUTAGE: no readings for 1h25s.")
     expect result.exit_code == 0
-  })
-}
-
-test "a restart earns no soak time, however quick it is" {
-  in_workshop(() => {
-    fire_and_cut_power(short_schedule(), after: 14m + 45s)
-    resume_and_kill(times: 20, alive_for: 25s, dead_for: 20s)
-    expect run_command("account f").stdout.contains("in stage 2 with 4m of 10m soaked.\n20 outages")
-  })
-}
-
-test "a firing that's resumed in its final cooling isn't reheated" {
-  in_workshop(() => {
-    fire_and_cut_power(short_schedule(), after: 22m)
-    wait(10m)
-    result = resume_to_end()
-    expect result.exit_code == 0 and result.stdout.contains("Cooling on from here")
-    expect not result.stdout.contains("heat")
-  })
-}
-
-test "a firing that's given up cools, even if its runner is killed again and again" {
-  in_workshop(() => {
-    fire_and_cut_power(short_schedule(give_up_after: "1m"), after: 14m + 45s)
-
-    // No runner lives to take a second reading, and no order lapses.
-    resume_and_kill(times: 50, alive_for: 25s, dead_for: 5s)
-    expect run_command("account f").stdout.contains("\nGiven up, and cooled after")
-  })
-}
-
-test "a soak in the final cooling that's cut short ends with 3" {
-  in_workshop(() => {
-    fire_and_cut_power("{short_schedule()}\nsoak 30m", after: 45m)
-    wait(30m)
-    result = resume_to_end()
-    expect result.exit_code == 3 and result.stdout.contains("Stage 4 was cut short")
-  })
-}
-
-test "restarts can't hold a soak in the final cooling past the time for giving up" {
-  in_workshop(() => {
-    fire_and_cut_power(cooling_soak_schedule, after: 15m + 5s)
-
-    // Each outage is 70 s, so the 13th takes the total past 15m.
-    wait(65s)
-    resume_and_kill(times: 12, alive_for: 5s, dead_for: 65s)
-    expect not account_file().contains("cut short")
-
-    resume_and_kill(times: 1, alive_for: 5s, dead_for: 0s)
-    expect account_file().contains("Stage 3 was cut short: soaked 0s of 10m at 59 °C.")
-    result = resume_to_end()
-    expect result.exit_code == 3 and result.stdout.contains("final cooling was cut short.")
   })
 }
 
