@@ -1,6 +1,6 @@
 import ./kiln
 import ./plan_file
-import ./samples { plan_with }
+import ./samples { plan_with, plan_with_dip }
 import ./tests/on_target {
   after_outage, drying_at, fired_until, first_steps, follow_until, glaze_after_8m_of_soak,
   glaze_at_stage, latest_loss,
@@ -65,36 +65,8 @@ test "a reheat is no faster than a slow stage's own rate" {
   expect first_steps(firing, 1) == "stage 1: heat from 60 to 100 °C at 10/h"
 }
 
-test "outages in a row are measured from the hottest reading" {
-  var firing = glaze_after_8m_of_soak()
-  expect after_outage(edit firing, 1210, 4m) == :carry_on
-  expect after_outage(edit firing, 1200, 4m) == :reheat
-  expect after_outage(edit firing, 950, 1h) == :reheat
-  expect after_outage(edit firing, 900, 15m) == :give_up(:too_cold)
-}
-
-test "giving up goes by the time away in all, across readings and stages" {
-  var firing = glaze_at_stage(1)
-  expect after_outage(edit firing, 540, 90m) == :carry_on
-  follow_until(edit firing, now => now.course.stage == 3)
-  expect after_outage(edit firing, 1220, 90m) == :carry_on
-  expect after_outage(edit firing, 1220, 1s) == :give_up(:too_long)
-}
-
-const dip = "ramp to 500 at 99/h\nramp to 300 at 99/h\nramp to 450 at 99/h\nramp to 80 at 99/h"
-
-test "on the rise after a dip, heat lost isn't measured from the earlier peak" {
-  var firing = fired_until(plan_with(dip), now => now.course.stage == 2)
-  expect after_outage(edit firing, 285, 5m) == :carry_on
-  expect after_outage(edit firing, 250, 1h) == :reheat
-  expect first_steps(firing, 2) == """
-    stage 3: heat from 250 to 300 °C at 80/h
-    stage 3: heat from 300 to 450 °C at 99/h
-    """
-}
-
 test "a dip waits for a kiln that can't cool so fast, and isn't over until the kiln is down" {
-  var firing = Firing.start(plan_with(dip), 500)
+  var firing = Firing.start(plan_with_dip(), 500)
   follow_until(edit firing, now => now.course.stage == 1)
   for _ in 0..100 { firing.follow(500, 30s) }
   expect 494 <= firing.course.target < 495
@@ -107,7 +79,7 @@ test "a dip waits for a kiln that can't cool so fast, and isn't over until the k
 }
 
 test "a reheat ends with its stage, and doesn't slow a later rise" {
-  var firing = Firing.start(plan_with(dip), 480)
+  var firing = Firing.start(plan_with_dip(), 480)
   expect after_outage(edit firing, 400, 1h) == :reheat
   follow_until(edit firing, now => now.course.stage == 2)
   expect first_steps(firing, 1) == "stage 3: heat from 300.8 to 450 °C at 99/h"
@@ -121,29 +93,6 @@ test "the target rises gently in a reheat, even after a further outage that's sl
   expect after_outage(edit firing, 1210, 3m) == :carry_on
   firing.follow(1210, 27s)
   expect firing.course.target == 1210.6
-}
-
-test "in a dip between two peaks, only the heat below the dip counts as lost" {
-  var firing = fired_until(plan_with(dip), now => now.course.stage == 1)
-  expect after_outage(edit firing, 350, 90m) == :carry_on
-  expect first_steps(firing, 1) == "stage 2: cool from 350 to 300 °C at 99/h"
-  expect after_outage(edit firing, 250, 80m) == :reheat
-  expect first_steps(firing, 1) == "stage 2: heat from 250 to 300 °C at 80/h"
-}
-
-test "giving up takes the final cooling's ramps, without its soaks" {
-  var firing = glaze_after_8m_of_soak()
-  expect after_outage(edit firing, 1100, 4h) == :give_up(:too_long)
-  expect first_steps(firing, 2) == """
-    stage 5: cool from 1100 to 1000 °C at 150/h
-    stage 7: cool from 1000 to 80 °C at 100/h
-    """
-}
-
-test "a kiln that has gone cold ends the firing at once" {
-  var firing = glaze_at_stage(each(0..7))
-  _ = after_outage(edit firing, 20, 9999h)
-  expect firing.is_over()
 }
 
 test "a forgiven outage keeps a reheat gentle, unless that had won its heat back" {

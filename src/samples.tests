@@ -33,3 +33,8 @@ pub const forgive_line = "forgive outages below 200 for 12h"
 
 // Returns a plan with these stages, and the same limits as the glaze.
 pub fn plan_with(stage_lines: Str) -> Plan { plan_file.parse("{stage_lines}\n{limit_lines()}") }
+
+// Its second stage falls, but isn't the final cooling.
+pub fn plan_with_dip() -> Plan {
+  plan_with("ramp to 500 at 99/h\nramp to 300 at 99/h\nramp to 450 at 99/h\nramp to 80 at 99/h")
+}
