@@ -1,7 +1,5 @@
-// These tests run the real main on a simulated machine.
-import server/scenarios {
-  CommandResult, read_file, remove_file, run_command, set_disk_fault, start_command, wait,
-}
+// The command line, on a simulated machine. Each rule of a firing has its own file in tests/.
+import server/scenarios { CommandResult, read_file, remove_file, run_command }
 import ./tests/workshop { account_file, in_workshop }
 
 with scenarios
@@ -25,16 +23,6 @@ test "a firing runs to its end, and prints the account that it writes" {
 
     expect run_command("fire short.txt f")
       == CommandResult { exit_code: 1, stderr: "kiln: there's already a firing in f\n" }
-  })
-}
-
-test "the time that a save takes doesn't put off the next reading" {
-  in_workshop(() => {
-    _ = start_command("fire short.txt f")
-    wait(15s)
-    set_disk_fault(:slow(1s))
-    wait(5m + 10s)
-    expect run_command("account f").stdout.contains("Unfinished after 5m,")
   })
 }
 

@@ -2,15 +2,15 @@
 // keeps a count of its own: 26 minutes at the cone's temperature is 100%, and the pace doubles
 // every 18 degrees.
 import json
-import ./account
-import ./cone { Aim, Cone }
-import ./firing { Firing }
-import ./kiln
-import ./plan { Plan, Stage }
-import ./samples { glaze }
-import ./stamp { Elapsed }
-import ./units { Celsius, Degrees, Rate }
-import ./tests/on_target { is_cone_down }
+import ../account
+import ../cone { Aim, Cone }
+import ../firing { Firing }
+import ../kiln
+import ../plan { Plan, Stage }
+import ../samples { glaze }
+import ../stamp { Elapsed }
+import ../units { Celsius, Degrees, Rate }
+import ./on_target { is_cone_down }
 
 // The kiln starts near the cone's temperature and stops not far below it, so firings are short.
 type Offset = Int where -60 <= it <= 35

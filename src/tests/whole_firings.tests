@@ -1,10 +1,10 @@
 // Runs odd schedules against the simulated kiln, with outages anywhere. These tests look at what
 // happens to the tiles, and not at what the runner asks for.
-import ./firing { Firing }
-import ./kiln
-import ./plan { Allowance, Band, Forgiveness, Limits, Plan, Stage }
-import ./stamp { Elapsed }
-import ./units { Celsius, Degrees, Rate }
+import ../firing { Firing }
+import ../kiln
+import ../plan { Allowance, Band, Forgiveness, Limits, Plan, Stage }
+import ../stamp { Elapsed }
+import ../units { Celsius, Degrees, Rate }
 
 // The temperatures are low and few, so that firings are short and bands meet stages.
 type Level = Int where 3 <= it <= 15

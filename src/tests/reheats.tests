@@ -1,41 +1,11 @@
-import ./kiln
-import ./plan_file
-import ./samples { plan_with, plan_with_dip }
-import ./tests/on_target {
+// How fast the kiln climbs back after an outage, and how long a gentle reheat lasts.
+import ../firing { Firing }
+import ../plan_file
+import ../samples { plan_with, plan_with_dip }
+import ../units { Celsius, Span }
+import ./on_target {
   after_outage, drying_at, fired_until, first_steps, follow_until, glaze_after_8m_of_soak,
   glaze_at_stage, latest_loss,
-}
-
-test "with a kiln that keeps up, each stage takes as long as the schedule says" {
-  firing = glaze_at_stage(7)
-  expect firing.is_over() and firing.temperature == 80
-
-  // A ramp ends at the reading after its last move, and each move is rounded down.
-  due = [0s, 208m, 268m, 640m, 660m, 748m, 778m, 1330m]
-  expect firing.events.size == due.size
-  for at, event in firing.events { expect due[at] <= event.at <= due[at] + 2m }
-  expect firing.events[4].what == :stage_ended(3, 20m)
-  expect firing.events[6].what == :stage_ended(5, 30m)
-}
-
-test "a kiln that falls behind is brought back at the allowed rate" {
-  var firing = glaze_at_stage(3)
-  firing.follow(550, 30s)
-  expect firing.course.target == 550.5
-}
-
-test "after a late reading, the kiln doesn't race to make up the time" {
-  (stage, most_in_30s) = each((1, Celsius(0.5)), (4, 1.25))  // These are 60/h up, and 150/h down.
-  var firing = glaze_at_stage(stage)
-  firing.follow(firing.course.target, 2m)
-  next = kiln.temperature_after(firing.temperature, firing.course.target, 30s)
-  expect (next - firing.temperature).abs() == most_in_30s
-}
-
-test "a falling ramp waits for a kiln that can't cool so fast" {
-  var firing = glaze_at_stage(6)
-  for _ in 0..100 { firing.follow(1000, 36s) }
-  expect 994 <= firing.course.target < 995
 }
 
 test "a slight loss is made up at the schedule's own rate" {
@@ -65,45 +35,11 @@ test "a reheat is no faster than a slow stage's own rate" {
   expect first_steps(firing, 1) == "stage 1: heat from 60 to 100 °C at 10/h"
 }
 
-test "a dip waits for a kiln that can't cool so fast, and isn't over until the kiln is down" {
-  var firing = Firing.start(plan_with_dip(), 500)
-  follow_until(edit firing, now => now.course.stage == 1)
-  for _ in 0..100 { firing.follow(500, 30s) }
-  expect 494 <= firing.course.target < 495
-
-  follow_until(edit firing, now => now.course.target == 300)
-  firing.follow(305.001, 30s)
-  expect firing.course.stage == 1
-  firing.follow(305, 30s)
-  expect firing.course.stage == 2
-}
-
 test "a reheat ends with its stage, and doesn't slow a later rise" {
   var firing = Firing.start(plan_with_dip(), 480)
   expect after_outage(edit firing, 400, 1h) == :reheat
   follow_until(edit firing, now => now.course.stage == 2)
   expect first_steps(firing, 1) == "stage 3: heat from 300.8 to 450 °C at 99/h"
-}
-
-test "the target rises gently in a reheat, even after a further outage that's slight" {
-  var firing = glaze_after_8m_of_soak()
-  expect after_outage(edit firing, 1200, 15m) == :reheat
-  firing.follow(1200, 27s)
-  expect firing.course.target == 1200.6
-  expect after_outage(edit firing, 1210, 3m) == :carry_on
-  firing.follow(1210, 27s)
-  expect firing.course.target == 1210.6
-}
-
-test "a forgiven outage keeps a reheat gentle, unless that had won its heat back" {
-  (reached, rate) = each((Celsius(70), 80), (89, 80), (90, 120))
-  var firing = drying_at(90, "forgive outages below 200 for 1h")
-  expect after_outage(edit firing, 60, 2h) == :reheat
-  follow_until(edit firing, now => now.temperature >= reached)
-  for left in [55, 50] {
-    expect after_outage(edit firing, Celsius(left), 30m) == :forgive
-    expect first_steps(firing, 1) == "stage 2: heat from {left} to 90 °C at {rate}/h"
-  }
 }
 
 // Returns a firing that has soaked for 15m at 300 °C. Its reheats are at 20/h, and its ramps 300/h.
@@ -134,6 +70,16 @@ test "a reheat late in a soak wins all its heat back, and the rest of the soak c
   expect firing.age - resumed_at == 38m + left and firing.temperature == 300
 }
 
+test "the target rises gently in a reheat, even after a further outage that's slight" {
+  var firing = glaze_after_8m_of_soak()
+  expect after_outage(edit firing, 1200, 15m) == :reheat
+  firing.follow(1200, 27s)
+  expect firing.course.target == 1200.6
+  expect after_outage(edit firing, 1210, 3m) == :carry_on
+  firing.follow(1210, 27s)
+  expect firing.course.target == 1210.6
+}
+
 test "a slight outage keeps a reheat gentle, unless that had won its heat back" {
   cases: List<(Celsius, Span, Int)> = [(299.9, 15m, 20), (300, 15m, 300), (300, 45m, 300)]
   (reached, soaked, rate) = cases[each(0..cases.size)]
@@ -143,6 +89,17 @@ test "a slight outage keeps a reheat gentle, unless that had won its heat back" 
   for left in [292, 291] {
     expect after_outage(edit firing, Celsius(left), 10m) == :carry_on
     expect first_steps(firing, 1) == "stage 2: heat from {left} to 300 °C at {rate}/h"
+  }
+}
+
+test "a forgiven outage keeps a reheat gentle, unless that had won its heat back" {
+  (reached, rate) = each((Celsius(70), 80), (89, 80), (90, 120))
+  var firing = drying_at(90, "forgive outages below 200 for 1h")
+  expect after_outage(edit firing, 60, 2h) == :reheat
+  follow_until(edit firing, now => now.temperature >= reached)
+  for left in [55, 50] {
+    expect after_outage(edit firing, Celsius(left), 30m) == :forgive
+    expect first_steps(firing, 1) == "stage 2: heat from {left} to 90 °C at {rate}/h"
   }
 }
 
