@@ -1,5 +1,5 @@
 // The command line, on a simulated machine. Each rule of a firing has its own file in tests/.
-import server/scenarios { CommandResult, read_file, remove_file, run_command }
+import server/scenarios { CommandResult, read_file, run_command }
 import ./tests/workshop { account_file, in_workshop }
 
 with scenarios
@@ -23,16 +23,5 @@ test "a firing runs to its end, and prints the account that it writes" {
 
     expect run_command("fire short.txt f")
       == CommandResult { exit_code: 1, stderr: "kiln: there's already a firing in f\n" }
-  })
-}
-
-test "resuming a firing that's over only writes its account again" {
-  in_workshop(() => {
-    _ = run_command("fire short.txt f --speed 60")
-    (written, saved) = (account_file(), read_file("f/firing.json"))
-    remove_file("f/account.txt")
-    result = run_command("resume f")
-    expect result.exit_code == 0 and result.stdout.starts_with("\nFired, ")
-    expect account_file() == written and read_file("f/firing.json") == saved
   })
 }

@@ -6,17 +6,11 @@ import ../folder { progress_in }
 import ../stamp { Elapsed }
 import ../units { Celsius }
 import ./workshop {
-  account_file, cooling_soak_schedule, fire_and_cut_power, in_workshop, resume_to_end,
+  account_file, cooling_soak_schedule, expect_of_saved, fire_and_cut_power, in_workshop,
+  resume_to_end,
 }
 
 with scenarios
-
-fn expect_of_saved(saved: [u8], command: Str, expected: CommandResult) {
-  in_workshop(() => {
-    write_file("f/firing.json", saved)
-    expect run_command("{command} f") == expected
-  })
-}
 
 // The first release saved these, for the workshop's short schedule.
 const reheated: [u8] = embed "../golden/reheated.json"

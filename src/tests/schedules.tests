@@ -1,6 +1,6 @@
 // What `check` shows, and which schedules it and `fire` refuse. ../plan_file.tests has each line.
 import server/scenarios { CommandResult, read_file, run_command }
-import ../samples { cone_line, forgive_line, glaze_file, with_plain_limits }
+import ../samples { cone_line, forgive_line, glaze_file, limit_lines, with_plain_limits }
 import ./workshop { cooling_soak_schedule, in_workshop, run_on, short_schedule }
 
 with scenarios
@@ -45,6 +45,14 @@ test "a schedule that's missing or wrong ends with 2" {
       exit_code: 2,
       stderr: "kiln: schedule.txt: line 1: a soak has to come after a ramp\n",
     }
+  })
+}
+
+test "a ramp that's too fast for a band on its way ends with 2" {
+  stages = "ramp to 540 at 150/h\nramp to 1220 at 100/h\nramp to 80 at 100/h"
+  stderr = "kiln: schedule.txt: line 2: 100/h is over the limit of 60/h at 540 °C\n"
+  in_workshop(() => {
+    expect run_on("{stages}\n{limit_lines()}") == CommandResult { exit_code: 2, stderr }
   })
 }
 

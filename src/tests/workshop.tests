@@ -81,3 +81,11 @@ pub fn resume_to_end() -> CommandResult {
   exit_code = runner.wait_for_exit(5h) else panic("the firing didn't end")
   CommandResult { exit_code, stdout: runner.stdout(), stderr: runner.stderr() }
 }
+
+// Runs a command on a folder that holds just this firing.json.
+pub fn expect_of_saved(saved: [u8], command: Str, expected: CommandResult) {
+  in_workshop(() => {
+    write_file("f/firing.json", saved)
+    expect run_command("{command} f") == expected
+  })
+}
