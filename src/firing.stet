@@ -325,12 +325,8 @@ pub fn Firing.resume(edit self, temperature: Celsius, away: Elapsed) {
     heat_work: @heat_work,
   }
 
-  decision: Decision = if forgives {
-    :forgive
-  } else {
-    outage.decide(facts, was_soaking: current.soak is not none, @plan.limits, @plan.aim)
-  }
-
+  was_soaking = current.soak is not none
+  decision = outage.decide(facts, forgives, was_soaking, @plan.limits, @plan.aim)
   revised = match decision {
     :carry_on | :forgive | :keep_cooling | :cut_soak_short => Course {
       ..@course,

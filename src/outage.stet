@@ -1,6 +1,6 @@
 // What to do after an outage, going by the potter's limits.
 import ./cone { Aim }
-import ./plan { Limits }
+import ./plan { Allowance, Limits }
 import ./stamp { Elapsed }
 import ./units { Celsius, Degrees, Span }
 
@@ -29,39 +29,53 @@ pub fn is_forgiven(away: Elapsed, last_reading: Celsius, forgiven: Span, limits:
   last_reading < forgiveness.below and away.is_known and away.time <= forgiveness.time - forgiven
 }
 
-// Decides on an outage that isn't forgiven. Tiles that have the accepted share of their cone are
-// neither reheated nor given up.
-pub fn decide(outage: Outage, was_soaking: Bool, limits: Limits, aim: Aim? = none) -> Decision {
-  claim (result is :keep_cooling | :cut_soak_short) == outage.was_cooling
+// Makes the whole decision, by the first rule that applies. `forgiven` comes from `is_forgiven`,
+// which has to be asked first, since the outage's total depends on it.
+pub fn decide(
+  outage: Outage,
+  forgiven: Bool,
+  was_soaking: Bool,
+  limits: Limits,
+  aim: Aim? = none,
+) -> Decision {
+  claim (result is :forgive) == forgiven
+  claim (result is :keep_cooling | :cut_soak_short) == (outage.was_cooling and not forgiven)
 
-  // A kiln is never heated again past the limits for giving up, or given up inside them.
+  // Unless it's forgiven, a kiln is never heated again past the limits for giving up, or given up
+  // inside them.
   spec can_be_saved = outage.away.is_known
     and outage.total_away <= limits.give_up_past.time
     and outage.heat_lost <= limits.give_up_past.degrees
-  claim result is :cool_early
+  claim result is :forgive | :cool_early
     or (result is :carry_on | :reheat) == (can_be_saved and not outage.was_cooling)
+
+  // Tiles that have the accepted share of their cone are neither reheated nor given up.
   claim if aim is some(wanted) and wanted.accepts(outage.heat_work) {
     result is not :reheat and result is not :give_up(_)
   } else {
     result is not :cool_early
   }
 
-  decision = decide_by_limits(outage, was_soaking, limits)
-  has_enough = aim is some(wanted) and wanted.accepts(outage.heat_work)
-  if has_enough and decision is :reheat | :give_up(_) { :cool_early } else { decision }
-}
-
-fn decide_by_limits(outage: Outage, was_soaking: Bool, limits: Limits) -> Decision {
-  is_too_long = outage.total_away > limits.give_up_past.time
+  if forgiven { return :forgive }
   if outage.was_cooling {
-    return if was_soaking and is_too_long { :cut_soak_short } else { :keep_cooling }
+    is_out_of_time = was_soaking and outage.is_too_long(limits.give_up_past)
+    return if is_out_of_time { :cut_soak_short } else { :keep_cooling }
   }
 
-  if not outage.away.is_known { return :give_up(:time_unknown) }
-  if is_too_long { return :give_up(:too_long) }
-  if outage.heat_lost > limits.give_up_past.degrees { return :give_up(:too_cold) }
+  reason = outage.reason_to_give_up(limits.give_up_past)
+  if reason is none and outage.is_harmless(limits.continue_within) { return :carry_on }
+  if aim is some(wanted) and wanted.accepts(outage.heat_work) { return :cool_early }
+  if reason is some(why) { :give_up(why) } else { :reheat }
+}
 
-  is_slight = outage.heat_lost <= limits.continue_within.degrees
-    and outage.away.time <= limits.continue_within.time
-  if is_slight or outage.heat_lost <= 0 { :carry_on } else { :reheat }
+fn Outage.reason_to_give_up(self, limit: Allowance) -> Reason? {
+  if not @away.is_known { return :time_unknown }
+  if @is_too_long(limit) { return :too_long }
+  if @heat_lost > limit.degrees { :too_cold } else { none }
+}
+
+fn Outage.is_too_long(self, limit: Allowance) -> Bool { @total_away > limit.time }
+
+fn Outage.is_harmless(self, limit: Allowance) -> Bool {
+  @heat_lost <= 0 or (@heat_lost <= limit.degrees and @away.time <= limit.time)
 }

@@ -1,5 +1,9 @@
 import ./samples { glaze }
 
+fn decide_in_soak(outage: Outage) -> Decision {
+  decide(outage, forgiven: false, was_soaking: true, glaze().limits)
+}
+
 fn decision(heat_lost: Degrees, time: Span, earlier: Span = 0s) -> Decision {
   outage = Outage {
     away: Elapsed { time },
@@ -8,7 +12,7 @@ fn decision(heat_lost: Degrees, time: Span, earlier: Span = 0s) -> Decision {
     was_cooling: false,
   }
 
-  decide(outage, was_soaking: true, glaze().limits)
+  decide_in_soak(outage)
 }
 
 test "an outage exactly at a limit is within it" {
@@ -30,7 +34,6 @@ test "there's nothing to reheat if no heat was lost" { expect decision(0, 2h) ==
 test "an unknown time away gives up, unless the kiln was cooling anyway" {
   away = Elapsed { time: 1m, is_known: false }
   outage = Outage { away, total_away: 1m, heat_lost: 0, was_cooling: false }
-  expect decide(outage, was_soaking: true, glaze().limits) == :give_up(:time_unknown)
-  expect decide(Outage { ..outage, was_cooling: true }, was_soaking: true, glaze().limits)
-    == :keep_cooling
+  expect decide_in_soak(outage) == :give_up(:time_unknown)
+  expect decide_in_soak(Outage { ..outage, was_cooling: true }) == :keep_cooling
 }
