@@ -1,6 +1,6 @@
 // A firing's progress, and what each reading of the kiln does to it. Nothing here touches the
 // clock or the disk, and all times are the kiln's.
-part history
+part history, resuming
 
 import json { Json }
 import ./cone { full_work }
@@ -202,169 +202,6 @@ pub fn Firing.follow(edit self, temperature: Celsius, elapsed: Span) {
   if not @is_over() { @course.steer(@plan, asked_for, temperature, elapsed) }
 }
 
-// Takes the first reading after an outage, decides what to do, and revises the course.
-pub fn Firing.resume(edit self, temperature: Celsius, away: Elapsed) {
-  require not @is_over()
-  spec was = old self
-  spec forgiven = is_forgivable(was, away)
-  spec cools_early = has_enough(was)
-    and (is_beyond_saving(was, temperature, away) or needs_reheat(was, temperature, away))
-
-  claim @heat_work == was.heat_work
-  claim if @heat_work >= 26m { @is_cooling() and @course.target <= temperature }
-  claim if cools_early { @is_cooling() }
-
-  claim @course.soaked == if @course.stage == was.course.stage { was.course.soaked } else { 0s }
-  claim records_soak_time(was, self, was.course.soaked)
-  claim @course.is_given_up
-    or cools_early
-    or every stage in was.course.stage..min(@course.stage, @plan.cooling_stage) {
-      if @plan.stages[stage].soak is some(length) {
-        length <= if stage == was.course.stage { was.course.soaked } else { 0s }
-      }
-    }
-
-  // Nothing but a skip to the final cooling ends a ramp short of its temperature.
-  claim every stage in was.course.stage..@course.stage {
-    may_end_at(@plan, stage, temperature)
-      or ((@course.is_given_up or cools_early) and stage < @plan.cooling_stage)
-  }
-
-  claim @course.is_given_up or cools_early or leaves_no_climb(was, self, temperature, temperature)
-
-  // The revised schedule starts no higher than the kiln, which would otherwise race up to it.
-  claim @course.target <= temperature
-  claim if was.is_cooling() {
-    from = min(was.course.target, temperature)
-    @course.keeps_pace(@plan, from, min(away.time, reading_interval))
-  } else {
-    @course.target == temperature
-  }
-
-  claim is_never_reheated(was, self, temperature)
-  claim keeps_cooling(was, self, temperature, away.time)
-  claim has_taken_reading(was, self, temperature, forgiven)
-
-  // The account draws the revised schedule from this event, so it has to be the one that's
-  // followed.
-  claim @events.get(was.events.size)?.what is some(:resumed(recorded)) and {
-    shown = recorded.way_on()
-    @course.target <= shown.target <= temperature
-      and (was.is_cooling() or shown.target == @course.target)
-      and recorded.outage.heat_work == @heat_work
-      and (recorded.decision is :cool_early) == cools_early
-      and (recorded.decision is :forgive) == forgiven
-      and recorded.outage.away == away
-      and recorded.outage.total_away == @time_away
-      and shown.is_given_up == @course.is_given_up
-      and shown.stage <= @course.stage
-      and (shown.stage > was.course.stage or not is_soak_out_of_time(was, away))
-      and if shown.stage == @course.stage { shown.reheat_to == @course.reheat_to }
-  }
-
-  claim @time_away == if forgiven { was.time_away } else { was.time_away + away.time }
-  claim @time_forgiven == if forgiven { was.time_forgiven + away.time } else { was.time_forgiven }
-
-  // Forgiving never loses the firing or skips any of its heating, and never lets off a hot kiln.
-  claim if @time_forgiven > was.time_forgiven {
-    was.temperature < 600
-      and @course.is_given_up == was.course.is_given_up
-      and every stage in was.course.stage..@course.stage { may_end_at(@plan, stage, temperature) }
-  }
-
-  claim if is_beyond_saving(was, temperature, away) and not has_enough(was) {
-    @course.is_given_up and @is_cooling()
-  } else {
-    @course.is_given_up == was.course.is_given_up
-  }
-
-  // Every outage adds to the time away or uses up forgiveness, so restarts can't hold any soak for
-  // ever.
-  claim if is_soak_out_of_time(was, away) { @course.stage > was.course.stage }
-
-  // That ends no other soak, and none while the time away is within the limit.
-  claim @course.is_given_up or every stage in was.course.stage..@course.stage {
-    was.course.may_leave_soak(@plan, stage, temperature)
-      or (stage == was.course.stage and is_soak_out_of_time(was, away))
-      or (cools_early and (stage < @plan.cooling_stage or is_below_soak(@plan, stage, temperature)))
-  }
-
-  // A reheat wins back just the heat that was lost, or that an earlier one still owes, and ends
-  // with its stage. One that has done so doesn't slow a later climb.
-  spec owed = if was.course.reheat_to is some(top) and was.temperature < top {
-    some(top)
-  } else {
-    none
-  }
-
-  claim @course.reheat_to
-    == if @course.stage != was.course.stage {
-      none
-    } else if needs_reheat(was, temperature, away) {
-      some(max(heat_reached(was), owed else 0))
-    } else {
-      owed
-    }
-
-  // No outage takes anything off a reheat that's under way.
-  claim if @course.stage == was.course.stage
-      and was.course.reheat_to is some(top)
-      and was.temperature < top {
-    @course.reheat_to is some(kept) and kept >= top
-  }
-
-  (last_temperature, last_course) = (@temperature, @course)
-  current = @plan.stages[@course.stage]
-  needed = min(@hottest, current.temperature)
-  forgives = is_forgiven(away, last_temperature, @time_forgiven, @plan.limits)
-  facts = Outage {
-    away,
-    total_away: if forgives { @time_away } else { @time_away + away.time },
-    heat_lost: needed - temperature,
-    was_cooling: @is_cooling(),
-    heat_work: @heat_work,
-  }
-
-  was_soaking = current.soak is not none
-  decision = outage.decide(facts, forgives, was_soaking, @plan.limits, @plan.aim)
-  revised = match decision {
-    :carry_on | :forgive | :keep_cooling | :cut_soak_short => Course {
-      ..@course,
-      target: if facts.was_cooling { min(@course.target, temperature) } else { temperature },
-      reheat_to: @reheat_under_way(),
-    }
-    :reheat => Course {
-      ..@course,
-      target: temperature,
-      reheat_to: max(needed, @reheat_under_way() else needed),
-    }
-    :give_up(_) => Course { stage: @plan.cooling_stage, target: temperature, is_given_up: true }
-    :cool_early => @course.cooling_from(@plan, temperature)
-  }
-
-  resumption = Resumption { last_temperature, last_course, outage: facts, decision, revised }
-  @take_reading(temperature, away.time)
-  @time_away = facts.total_away
-  if forgives {
-    @time_forgiven += away.time
-    @hottest = temperature
-  }
-
-  @course = revised
-  @events.push(Event { at: @age, temperature, what: :resumed(resumption) })
-  if decision is :cut_soak_short {
-    @events.push(Event { at: @age, temperature, what: :stage_ended(revised.stage, revised.soaked) })
-    @course = resumption.way_on()
-  }
-
-  @pass_done_stages()
-
-  // Otherwise a runner that kept dying before its second reading would hold the kiln where it is.
-  if facts.was_cooling and not @is_over() {
-    @course.steer(@plan, last_course.target, temperature, away.time)
-  }
-}
-
 // Works the hottest reading out again from the events, if an outage in this stage was forgiven.
 // Between two events the kiln only goes one way, so it was hottest at one end.
 pub fn Firing.forget_forgiven_heat(edit self) {
@@ -382,11 +219,6 @@ pub fn Firing.forget_forgiven_heat(edit self) {
 
     hottest = max(hottest, resumption.last_temperature)
   }
-}
-
-// The course keeps a reheat until its stage ends, even once the heat is back.
-fn Firing.reheat_under_way(self) -> Celsius? {
-  if @course.reheat_to is some(top) and @temperature < top { top } else { none }
 }
 
 fn Firing.work_in_reading(self, temperature: Celsius, elapsed: Span) -> Span {
@@ -445,10 +277,6 @@ spec fn has_enough(firing: Firing) -> Bool {
   firing.plan.aim is some(aim) and firing.heat_work.micros() * 100 >= aim.accepted * (26m).micros()
 }
 
-spec fn is_below_soak(plan: Plan, at: Int, temperature: Celsius) -> Bool {
-  plan.stages.get(at) is some(stage) and temperature < stage.temperature - plan.limits.tolerance
-}
-
 // Past events stay as they were, and a stage that ends is recorded with the soak time that it
 // earned.
 spec fn records_soak_time(was: Firing, now: Firing, earned: Duration) -> Bool {
@@ -486,46 +314,4 @@ spec fn has_taken_reading(was: Firing, now: Firing, temperature: Celsius, forgiv
   starts_afresh = forgiven or now.course.stage != was.course.stage
   hottest = if starts_afresh { temperature } else { max(was.hottest, temperature) }
   now.temperature == temperature and (now.is_cooling() or now.hottest == hottest)
-}
-
-// How hot the stage had been, leaving out any heat above its own temperature.
-spec fn heat_reached(was: Firing) -> Celsius {
-  stage = was.plan.stages.get(was.course.stage) else return was.hottest
-  if stage.temperature < was.hottest { stage.temperature } else { was.hottest }
-}
-
-// Says whether the kiln was last read below the schedule's temperature for forgiving, and this
-// outage is known to fit in its time, along with all those that were forgiven before.
-spec fn is_forgivable(was: Firing, away: Elapsed) -> Bool {
-  was.plan.limits.forgiveness is some(line)
-    and was.temperature < line.below
-    and away.is_known
-    and was.time_forgiven.micros() + away.time.micros() <= line.time.micros()
-}
-
-// Says whether the potter's limits say to give up after this outage.
-spec fn is_beyond_saving(was: Firing, temperature: Celsius, away: Elapsed) -> Bool {
-  limit = was.plan.limits.give_up_past
-  is_too_long = not away.is_known or was.time_away + away.time > limit.time
-  is_too_cold = temperature + limit.degrees < heat_reached(was)
-  not was.is_cooling() and not is_forgivable(was, away) and (is_too_long or is_too_cold)
-}
-
-// Says whether this outage came during a soak, isn't forgiven, and leaves the time away past the
-// limit.
-spec fn is_soak_out_of_time(was: Firing, away: Elapsed) -> Bool {
-  was.plan.stages.get(was.course.stage)?.soak is not none
-    and not is_forgivable(was, away)
-    and was.time_away + away.time > was.plan.limits.give_up_past.time
-}
-
-// Says whether this outage cost heat, isn't forgiven, and was past the potter's limits for
-// just continuing.
-spec fn needs_reheat(was: Firing, temperature: Celsius, away: Elapsed) -> Bool {
-  limit = was.plan.limits.continue_within
-  is_serious = away.time > limit.time or temperature + limit.degrees < heat_reached(was)
-  not was.is_cooling()
-    and not is_forgivable(was, away)
-    and temperature < heat_reached(was)
-    and is_serious
 }
