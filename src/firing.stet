@@ -148,16 +148,8 @@ pub fn Firing.follow(edit self, temperature: Celsius, elapsed: Span) {
   claim @course.soaked == if @course.stage == was.course.stage { earned } else { 0s }
   claim @course.soaked <= was.course.soaked + 30s
   claim records_soak_time(was, self, earned)
-  claim cone_falls or every stage in was.course.stage..min(@course.stage, @plan.cooling_stage) {
-    if @plan.stages[stage].soak is some(length) {
-      length <= if stage == was.course.stage { earned } else { 0s }
-    }
-  }
-
-  claim every stage in was.course.stage..@course.stage {
-    may_end_at(@plan, stage, temperature) or (cone_falls and stage < @plan.cooling_stage)
-  }
-
+  claim cone_falls or keeps_whole_soaks(was, self, earned)
+  claim keeps_whole_ramps(was, self, temperature, skips_heating: cone_falls)
   claim cone_falls or leaves_no_climb(was, self, was.course.target, temperature)
 
   // The target doesn't rise too fast, and nor does the kiln have to, to reach it by the next
@@ -252,6 +244,27 @@ spec fn soak_earned(was: Firing, temperature: Celsius, elapsed: Span) -> Duratio
   is_held = low <= was.temperature <= high and low <= temperature <= high
   is_asked_for = was.is_cooling() or was.course.target == stage.temperature
   if stage.soak is not none and is_held and is_asked_for { min(elapsed, 30s) } else { 0s }
+}
+
+// Before the final cooling, each soak that has ended had earned its whole time.
+spec fn keeps_whole_soaks(was: Firing, now: Firing, earned: Duration) -> Bool {
+  every stage in was.course.stage..min(now.course.stage, now.plan.cooling_stage) {
+    if now.plan.stages[stage].soak is some(length) {
+      length <= if stage == was.course.stage { earned } else { 0s }
+    }
+  }
+}
+
+// Nothing but a skip to the final cooling ends a ramp short of its temperature.
+spec fn keeps_whole_ramps(
+  was: Firing,
+  now: Firing,
+  temperature: Celsius,
+  skips_heating: Bool,
+) -> Bool {
+  every stage in was.course.stage..now.course.stage {
+    may_end_at(now.plan, stage, temperature) or (skips_heating and stage < now.plan.cooling_stage)
+  }
 }
 
 // Before the final cooling, a ramp, or a soak that had time left, only ends once the kiln has been

@@ -6,110 +6,45 @@ pub fn Firing.resume(edit self, temperature: Celsius, away: Elapsed) {
   require not @is_over()
   spec was = old self
   spec forgiven = is_forgivable(was, away)
-  spec cools_early = has_enough(was)
-    and (is_beyond_saving(was, temperature, away) or needs_reheat(was, temperature, away))
+  spec cools_early = has_to_cool_early(was, temperature, away)
+  spec gives_up = is_beyond_saving(was, temperature, away) and not has_enough(was)
+  spec skips_heating = was.course.is_given_up or gives_up or cools_early
 
-  claim @heat_work == was.heat_work
-  claim if @heat_work >= 26m { @is_cooling() and @course.target <= temperature }
-  claim if cools_early { @is_cooling() }
-
-  claim @course.soaked == if @course.stage == was.course.stage { was.course.soaked } else { 0s }
-  claim records_soak_time(was, self, was.course.soaked)
-  claim @course.is_given_up
-    or cools_early
-    or every stage in was.course.stage..min(@course.stage, @plan.cooling_stage) {
-      if @plan.stages[stage].soak is some(length) {
-        length <= if stage == was.course.stage { was.course.soaked } else { 0s }
-      }
-    }
-
-  // Nothing but a skip to the final cooling ends a ramp short of its temperature.
-  claim every stage in was.course.stage..@course.stage {
-    may_end_at(@plan, stage, temperature)
-      or ((@course.is_given_up or cools_early) and stage < @plan.cooling_stage)
-  }
-
-  claim @course.is_given_up or cools_early or leaves_no_climb(was, self, temperature, temperature)
-
-  // The revised schedule starts no higher than the kiln, which would otherwise race up to it.
-  claim @course.target <= temperature
-  claim if was.is_cooling() {
-    from = min(was.course.target, temperature)
-    @course.keeps_pace(@plan, from, min(away.time, reading_interval))
-  } else {
-    @course.target == temperature
-  }
-
-  claim is_never_reheated(was, self, temperature)
-  claim keeps_cooling(was, self, temperature, away.time)
+  // The outage's time counts as away or as forgiven, and earns no soak time or heat work.
   claim has_taken_reading(was, self, temperature, forgiven)
-
-  // The account draws the revised schedule from this event, so it has to be the one that's
-  // followed.
-  claim @events.get(was.events.size)?.what is some(:resumed(recorded)) and {
-    shown = recorded.way_on()
-    @course.target <= shown.target <= temperature
-      and (was.is_cooling() or shown.target == @course.target)
-      and recorded.outage.heat_work == @heat_work
-      and (recorded.decision is :cool_early) == cools_early
-      and (recorded.decision is :forgive) == forgiven
-      and recorded.outage.away == away
-      and recorded.outage.total_away == @time_away
-      and shown.is_given_up == @course.is_given_up
-      and shown.stage <= @course.stage
-      and (shown.stage > was.course.stage or not is_soak_out_of_time(was, away))
-      and if shown.stage == @course.stage { shown.reheat_to == @course.reheat_to }
-  }
-
   claim @time_away == if forgiven { was.time_away } else { was.time_away + away.time }
   claim @time_forgiven == if forgiven { was.time_forgiven + away.time } else { was.time_forgiven }
+  claim @course.soaked == if @course.stage == was.course.stage { was.course.soaked } else { 0s }
+  claim records_soak_time(was, self, was.course.soaked)
+  claim @heat_work == was.heat_work
 
-  // Forgiving never loses the firing or skips any of its heating, and never lets off a hot kiln.
-  claim if @time_forgiven > was.time_forgiven {
-    was.temperature < 600
-      and @course.is_given_up == was.course.is_given_up
-      and every stage in was.course.stage..@course.stage { may_end_at(@plan, stage, temperature) }
-  }
+  // The firing does what the potter's limits say, and records that.
+  claim @course.is_given_up == (was.course.is_given_up or gives_up)
+  claim if gives_up or cools_early { @is_cooling() }
+  claim reheats_what_is_owed(was, self, temperature, away)
+  claim is_unharmed_by_forgiving(was, self, temperature)
+  claim records_the_outage(was, self, temperature, away)
 
-  claim if is_beyond_saving(was, temperature, away) and not has_enough(was) {
-    @course.is_given_up and @is_cooling()
-  } else {
-    @course.is_given_up == was.course.is_given_up
-  }
+  // No stage ends early without cause.
+  claim keeps_whole_ramps(was, self, temperature, skips_heating)
+  claim skips_heating or leaves_no_climb(was, self, temperature, temperature)
+  claim skips_heating or keeps_whole_soaks(was, self, was.course.soaked)
+  claim @course.is_given_up or ends_soaks_only_for_cause(was, self, temperature, away)
 
   // Every outage adds to the time away or uses up forgiveness, so restarts can't hold any soak for
   // ever.
   claim if is_soak_out_of_time(was, away) { @course.stage > was.course.stage }
 
-  // That ends no other soak, and none while the time away is within the limit.
-  claim @course.is_given_up or every stage in was.course.stage..@course.stage {
-    was.course.may_leave_soak(@plan, stage, temperature)
-      or (stage == was.course.stage and is_soak_out_of_time(was, away))
-      or (cools_early and (stage < @plan.cooling_stage or is_below_soak(@plan, stage, temperature)))
-  }
+  // The revised schedule starts no higher than the kiln, which would otherwise race up to it.
+  claim if was.is_cooling() { @course.target <= temperature } else { @course.target == temperature }
 
-  // A reheat wins back just the heat that was lost, or that an earlier one still owes, and ends
-  // with its stage. One that has done so doesn't slow a later climb.
-  spec owed = if was.course.reheat_to is some(top) and was.temperature < top {
-    some(top)
-  } else {
-    none
-  }
-
-  claim @course.reheat_to
-    == if @course.stage != was.course.stage {
-      none
-    } else if needs_reheat(was, temperature, away) {
-      some(max(heat_reached(was), owed else 0))
-    } else {
-      owed
-    }
-
-  // No outage takes anything off a reheat that's under way.
-  claim if @course.stage == was.course.stage
-      and was.course.reheat_to is some(top)
-      and was.temperature < top {
-    @course.reheat_to is some(kept) and kept >= top
+  // A final cooling goes on at its own pace, and tiles that have had their heat work are in it.
+  claim is_never_reheated(was, self, temperature)
+  claim keeps_cooling(was, self, temperature, away.time)
+  claim if @heat_work >= 26m { @is_cooling() and @course.target <= temperature }
+  claim if was.is_cooling() {
+    from = min(was.course.target, temperature)
+    @course.keeps_pace(@plan, from, min(away.time, reading_interval))
   }
 
   resumption = @assess_outage(temperature, away)
@@ -229,6 +164,72 @@ spec fn needs_reheat(was: Firing, temperature: Celsius, away: Elapsed) -> Bool {
     and not is_forgivable(was, away)
     and temperature < heat_reached(was)
     and is_serious
+}
+
+// With the accepted share of a cone, the final cooling takes the place of either of those.
+spec fn has_to_cool_early(was: Firing, temperature: Celsius, away: Elapsed) -> Bool {
+  has_enough(was)
+    and (is_beyond_saving(was, temperature, away) or needs_reheat(was, temperature, away))
+}
+
+// A reheat wins back just the heat that was lost, or that an earlier one still owes if that's more,
+// and ends with its stage. One that has done so doesn't slow a later climb.
+spec fn reheats_what_is_owed(
+  was: Firing,
+  now: Firing,
+  temperature: Celsius,
+  away: Elapsed,
+) -> Bool {
+  owed = if was.course.reheat_to is some(top) and was.temperature < top { some(top) } else { none }
+  if now.course.stage != was.course.stage {
+    now.course.reheat_to is none
+  } else if needs_reheat(was, temperature, away) {
+    now.course.reheat_to == some(max(heat_reached(was), owed else 0))
+  } else {
+    now.course.reheat_to == owed
+  }
+}
+
+// Forgiving never loses the firing or skips any of its heating, and never lets off a hot kiln.
+spec fn is_unharmed_by_forgiving(was: Firing, now: Firing, temperature: Celsius) -> Bool {
+  if now.time_forgiven > was.time_forgiven {
+    was.temperature < 600
+      and now.course.is_given_up == was.course.is_given_up
+      and keeps_whole_ramps(was, now, temperature, skips_heating: false)
+  }
+}
+
+// The account draws the revised schedule from this event, so it has to be the one that's followed.
+spec fn records_the_outage(was: Firing, now: Firing, temperature: Celsius, away: Elapsed) -> Bool {
+  some(:resumed(recorded)) = now.events.get(was.events.size)?.what else return false
+  shown = recorded.way_on()
+  now.course.target <= shown.target <= temperature
+    and (was.is_cooling() or shown.target == now.course.target)
+    and recorded.outage.heat_work == now.heat_work
+    and (recorded.decision is :cool_early) == has_to_cool_early(was, temperature, away)
+    and (recorded.decision is :forgive) == is_forgivable(was, away)
+    and recorded.outage.away == away
+    and recorded.outage.total_away == now.time_away
+    and shown.is_given_up == now.course.is_given_up
+    and shown.stage <= now.course.stage
+    and (shown.stage > was.course.stage or not is_soak_out_of_time(was, away))
+    and if shown.stage == now.course.stage { shown.reheat_to == now.course.reheat_to }
+}
+
+// The limit on time away only ends the soak that the outage came in. Any other has had its time,
+// would need reheating, or is skipped for the cone.
+spec fn ends_soaks_only_for_cause(
+  was: Firing,
+  now: Firing,
+  temperature: Celsius,
+  away: Elapsed,
+) -> Bool {
+  every stage in was.course.stage..now.course.stage {
+    is_left_behind = stage < now.plan.cooling_stage or is_below_soak(now.plan, stage, temperature)
+    was.course.may_leave_soak(now.plan, stage, temperature)
+      or (stage == was.course.stage and is_soak_out_of_time(was, away))
+      or (has_to_cool_early(was, temperature, away) and is_left_behind)
+  }
 }
 
 // Says whether this outage came during a soak, isn't forgiven, and leaves the time away past the
