@@ -194,25 +194,6 @@ pub fn Firing.follow(edit self, temperature: Celsius, elapsed: Span) {
   if not @is_over() { @course.steer(@plan, asked_for, temperature, elapsed) }
 }
 
-// Works the hottest reading out again from the events, if an outage in this stage was forgiven.
-// Between two events the kiln only goes one way, so it was hottest at one end.
-pub fn Firing.forget_forgiven_heat(edit self) {
-  claim self == Firing { ..old self, hottest: @hottest }
-
-  var hottest = @temperature
-  for event in reverse @events {
-    :resumed(resumption) = event.what else return
-    if resumption.last_course.stage != @course.stage { return }
-    hottest = max(hottest, event.temperature)
-    if resumption.decision is :forgive {
-      @hottest = hottest
-      return
-    }
-
-    hottest = max(hottest, resumption.last_temperature)
-  }
-}
-
 fn Firing.work_in_reading(self, temperature: Celsius, elapsed: Span) -> Span {
   aim = @plan.aim else return 0s
   if @is_cooling() { return 0s }
@@ -232,6 +213,26 @@ fn Firing.pass_done_stages(edit self) {
   for stage in before.stage..@course.stage {
     soaked: Span = if stage == before.stage { before.soaked } else { 0s }
     @events.push(Event { at: @age, temperature: @temperature, what: :stage_ended(stage, soaked) })
+  }
+}
+
+// Only for a firing that's read from version 1 of firing.json, which kept its hottest reading
+// through a forgiven outage. If this stage had one, that reading is worked out again from the
+// events. Between two of those the kiln only goes one way, so it was hottest at one end.
+pub fn Firing.upgrade_from_version_1(edit self) {
+  claim self == Firing { ..old self, hottest: @hottest }
+
+  var hottest = @temperature
+  for event in reverse @events {
+    :resumed(resumption) = event.what else return
+    if resumption.last_course.stage != @course.stage { return }
+    hottest = max(hottest, event.temperature)
+    if resumption.decision is :forgive {
+      @hottest = hottest
+      return
+    }
+
+    hottest = max(hottest, resumption.last_temperature)
   }
 }
 

@@ -20,7 +20,7 @@ Progress is Json {
 
   fn upgrade(take old: ProgressV1) -> Progress {
     var firing = take old.firing
-    firing.forget_forgiven_heat()
+    firing.upgrade_from_version_1()
     Progress { began: old.began, speed: old.speed, last_reading: old.last_reading, firing }
   }
 }

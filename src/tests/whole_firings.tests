@@ -68,7 +68,7 @@ fn check_firing(plan: Plan, breaks: [Break], gaps: [Gap]) {
 
       // An older firing's events are enough to find the same hottest reading.
       var upgraded = copy firing
-      upgraded.forget_forgiven_heat()
+      upgraded.upgrade_from_version_1()
       expect upgraded == firing
 
       firing.resume(kiln.temperature_after(before, firing.course.target, time), Elapsed { time })
