@@ -9,7 +9,7 @@ import ./course { Course }
 import ./firing { Firing }
 import ./folder { Folder }
 import ./kiln { Kiln, Speed }
-import ./output { AccountTrouble, Backlog }
+import ./output { Outbox }
 import ./plan { Plan }
 import ./plan_file
 import ./runner
@@ -161,8 +161,7 @@ fn run_and_report(command: Command) -> u8 {
 
 fn main() -> u8 {
   options = cli.read<Options>("kiln") catch e { return cli.report(e) }
-  (exit_code, received) = with Backlog = output.empty_backlog(),
-      AccountTrouble = output.no_trouble() {
+  (exit_code, received) = with Outbox = output.Queues.new() {
     sockets.until_signal([:int, :term, :hup], 5s, () => run_and_report(options.command))
   }
 

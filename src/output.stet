@@ -1,5 +1,6 @@
-// What a runner prints. It only adds to a queue, and another task prints that, so the firing never
-// waits for a reader, or hears that printing has failed.
+// What a runner prints. It only adds to two queues: entries for standard output, and trouble with
+// account.txt for standard error. Each is read by a task of its own, so the firing never waits for
+// a reader or hears that printing has failed, and a stall of one stream doesn't hold up the other.
 import exec { Exec }
 import net { Net }
 import queue { Queue, Request, Response }
@@ -11,50 +12,63 @@ import unix { Stderr }
 // main allows after a signal.
 const patience = 2s
 
-pub shared port Backlog = Queue<Text> { handle }
+pub shared port Outbox = Queues { backlog, trouble }
 
-pub fn empty_backlog() -> Queue<Text> { Queue<Text>.new(Size.largest()) }
+pub type Queues {
+  texts: Queue<Text>,
+  reasons: Queue<FsError>,  // why account.txt couldn't be written. Only the first is ever told
+}
 
-fn backlog(take request: Request<Text>) -> Response<Text> { Backlog.handle(request) }
+pub fn Queues.new() -> Queues {
+  Queues { texts: Queue<Text>.new(Size.largest()), reasons: Queue<FsError>.new(1) }
+}
 
-// Why account.txt couldn't be written. Only the first reason is ever told.
-pub shared port AccountTrouble = Queue<FsError> { handle }
+fn Queues.backlog(edit self, take request: Request<Text>) -> Response<Text> {
+  @texts.handle(request)
+}
 
-pub fn no_trouble() -> Queue<FsError> { Queue<FsError>.new(1) }
-
-fn trouble(take request: Request<FsError>) -> Response<FsError> { AccountTrouble.handle(request) }
+fn Queues.trouble(edit self, take request: Request<FsError>) -> Response<FsError> {
+  @reasons.handle(request)
+}
 
 // Never waits. The text is printed later, by the `while_printing` that this is called inside.
 pub fn print(text: Str) {
-  if not queue.try_put(backlog, text) { panic("the backlog is open until the work ends") }
+  if not queue.try_put<Text>(Outbox.backlog, text) {
+    panic("the backlog is open until the work ends")
+  }
 }
 
 // Like `print`, it never waits.
-pub fn report_unwritten_account(reason: FsError) { _ = queue.try_put(trouble, reason) }
+pub fn report_unwritten_account(reason: FsError) {
+  _ = queue.try_put<FsError>(Outbox.trouble, reason)
+}
 
 // Runs the work, and then waits until all that it printed has been read. If the work fails or is
-// canceled, it only waits briefly.
+// canceled, it only waits briefly. The backlog closes when the work ends, and the other queue when
+// the printing does, so a slow reader of both streams still gets the notice.
 pub fn while_printing<E>(work: fn() -> u8 fails E) -> u8 {
-  // Each stream has its own task, so a stall of one doesn't hold up the other.
-  (exit_code, _) = tasks.all(
-    () => close_after(() => with_backlog_printed(work), () => queue.close(trouble)),
-    tell_first_trouble,
-  )
-  exit_code
+  with_consumer<FsError, E>(Outbox.trouble, tell_first_trouble, () => {
+    with_consumer<Text, E>(Outbox.backlog, print_backlog, work)
+  })
 }
 
-fn with_backlog_printed<E>(work: fn() -> u8 fails E) -> u8 {
-  (exit_code, _) = tasks.all(() => close_after(work, () => queue.close(backlog)), print_backlog)
-  exit_code
-}
+// Runs the work beside a task that reads the queue. However the work ends, this then closes the
+// queue and waits for that task.
+fn with_consumer<T: Owned, E>(
+  items: fn(take Request<T>) -> Response<T>,
+  consumer: concurrent fn(),
+  work: fn() -> u8 fails E,
+) -> u8 {
+  (exit_code, _) = tasks.all(() => {
+    code = work() catch failure {
+      queue.close(items)
+      fail failure
+    }
 
-fn close_after<E>(work: fn() -> u8 fails E, close: fn()) -> u8 {
-  exit_code = work() catch failure {
-    close()
-    fail failure
-  }
+    queue.close(items)
+    code
+  }, consumer)
 
-  close()
   exit_code
 }
 
@@ -75,7 +89,8 @@ fn print_backlog() {
 
 // Returns none once the work has ended. Work that's canceled still has its summary to print.
 fn next_text() -> Text? {
-  if tasks.uncanceled(forever, () => queue.pop(backlog)) is :ok(text) { text } else { none }
+  :ok(text) = tasks.uncanceled(forever, () => queue.pop<Text>(Outbox.backlog)) else return none
+  text
 }
 
 fn write(text: Str) -> Stdout.write_unbuffered {
@@ -88,9 +103,7 @@ fn write(text: Str) -> Stdout.write_unbuffered {
 
 fn say_where_the_rest_is(reason: FsError) {
   notice = "kiln: standard output: {reason}. The rest is in account.txt.\n"
-  warn(notice, () => {
-    while queue.pop(backlog) is :ok(_) {}
-  })
+  warn(notice, () => wait_until_closed<Text>(Outbox.backlog))
 }
 
 fn tell_first_trouble() {
@@ -99,11 +112,9 @@ fn tell_first_trouble() {
   claim never uses Log
   claim never uses Stderr
 
-  :ok(reason) = tasks.uncanceled(forever, () => queue.pop(trouble)) else return
+  :ok(reason) = tasks.uncanceled(forever, () => queue.pop<FsError>(Outbox.trouble)) else return
   notice = "kiln: account.txt couldn't be written: {reason}. Use 'kiln account' instead.\n"
-  warn(notice, () => {
-    while queue.pop(trouble) is :ok(_) {}
-  })
+  warn(notice, () => wait_until_closed<FsError>(Outbox.trouble))
 }
 
 // Standard error may be stalled too, so it only has until shortly after `wait_for_end` returns.
@@ -118,4 +129,9 @@ fn warn(notice: Str, wait_for_end: concurrent fn()) {
       },
     )
   })
+}
+
+// A queue only says that it's closed once it's empty, so this drops the items that won't be told.
+fn wait_until_closed<T: Owned>(items: fn(take Request<T>) -> Response<T>) {
+  while queue.pop(items) is :ok(_) {}
 }
