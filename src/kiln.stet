@@ -34,6 +34,8 @@ pub fn Kiln.set_up(self) {
   }
 
   if @folder.exists(order_file) { return }
+
+  // It doesn't need `save_unless_canceled`, since `stamp.now` fails first in a canceled task.
   reading = Reading { temperature: room, stamp: stamp.now() }
   @folder.save(order_file, json.encode(Order { reading, target: none }))
 }
@@ -91,6 +93,9 @@ pub fn Kiln.switch_off(self, last_reading: Reading) {
   }
 
   reading = @read() catch _ { last_reading }
+
+  // This order has to be given even after a signal. So it's made in the runner's cleanup, and isn't
+  // left to `save_unless_canceled`.
   @folder.save(order_file, json.encode(Order { reading, target: none }))
 }
 
