@@ -3,7 +3,7 @@ import ./cone { Cone, full_work, percent }
 import ./course { Course, Step }
 import ./firing { Event, Firing, Resumption }
 import ./forecast { Forecast }
-import ./outage { Outage, Reason }
+import ./outage { Decision, Outage, Reason }
 import ./plan { Allowance, Plan }
 import ./units { Celsius, Span, degrees_text, time_text }
 
@@ -42,17 +42,16 @@ pub fn summary(firing: Firing) -> Text {
 
   var text = "\n{state}\n"
   if firing.plan.aim is some(aim) { text.add("{heat_work_line(firing.heat_work, aim.cone)}\n") }
-  if outages > 0 {
-    text.add("{outages.with_noun("outage", "outages")}, with {time_away_text(firing)}.\n")
-  }
-
+  if outages > 0 { text.add("{outages_line(outages, firing)}\n") }
   text
 }
 
-fn time_away_text(firing: Firing) -> Text {
-  away = "{time_text(firing.time_away + firing.time_forgiven)} away"
-  if not firing.events.any(event => event.what.forgives()) { return away }
-  "{away}, of which {time_text(firing.time_forgiven)} is forgiven"
+// This gives the length of all the outages, while `Firing.time_away` leaves out the forgiven ones.
+fn outages_line(count: Int, firing: Firing) -> Text {
+  total_length = time_text(firing.time_away + firing.time_forgiven)
+  outages = "{count.with_noun("outage", "outages")}, with {total_length} away"
+  if not firing.events.any(event => event.what.forgives()) { return "{outages}." }
+  "{outages}, of which {time_text(firing.time_forgiven)} is forgiven."
 }
 
 fn heat_work_line(heat_work: Span, cone: Cone) -> Text {
@@ -64,13 +63,13 @@ fn share_text(heat_work: Span, cone: Cone) -> Text { "{percent(heat_work)}% of c
 fn event_lines(event: Event, plan: Plan) -> List<Text> {
   match event.what {
     :started => {
-      ["Started. The schedule:"] + indented(Course { target: event.temperature }, plan, 0s)
+      ["Started. The schedule:"] + schedule_in_entry(Course { target: event.temperature }, plan, 0s)
     }
     :stage_ended(stage, soaked) => [stage_end_text(stage, soaked, event.temperature, plan)]
     :resumed(resumption) => resumption_lines(resumption, plan)
     :cone_down(last_course, revised) => {
       news = "Cone {cone_of(plan).number} is down, in {place_text(last_course, plan)}."
-      [news] + indented(revised, plan, full_work)
+      [news] + schedule_in_entry(revised, plan, full_work)
     }
   }
 }
@@ -97,8 +96,22 @@ fn stage_end_text(stage: Size, soaked: Span, reading: Celsius, plan: Plan) -> Te
 fn resumption_lines(resumption: Resumption, plan: Plan) -> List<Text> {
   Resumption { last_temperature, last_course, outage, decision, .. } = resumption
   away = "{if outage.away.is_known { "" } else { "at least " }}{time_text(outage.away.time)}"
+  var lines: List<Text> = [
+    "OUTAGE: no readings for {away}.",
+    "It was at {degrees_text(last_temperature)} °C, in {place_text(last_course, plan)}.",
+  ]
+  if plan.aim is some(aim) and not outage.was_cooling {
+    lines.push(heat_work_line(outage.heat_work, aim.cone))
+  }
+
+  lines.push(verdict_line(decision, outage, plan))
+  lines + schedule_in_entry(resumption.way_on(), plan, outage.heat_work)
+}
+
+// Says what was decided after an outage, and why.
+fn verdict_line(decision: Decision, outage: Outage, plan: Plan) -> Text {
   lost = "{degrees_text(outage.heat_lost)} degrees"
-  verdict = match decision {
+  match decision {
     :carry_on => if outage.heat_lost > 0 {
       "Continuing: it lost {lost}, which is slight."
     } else {
@@ -121,16 +134,6 @@ fn resumption_lines(resumption: Resumption, plan: Plan) -> List<Text> {
       }
     }
   }
-
-  var lines: List<Text> = [
-    "OUTAGE: no readings for {away}.",
-    "It was at {degrees_text(last_temperature)} °C, in {place_text(last_course, plan)}.",
-  ]
-  if plan.aim is some(aim) and not outage.was_cooling {
-    lines.push(heat_work_line(outage.heat_work, aim.cone))
-  }
-
-  lines + [verdict] + indented(resumption.way_on(), plan, outage.heat_work)
 }
 
 fn reason_text(reason: Reason, outage: Outage, limit: Allowance) -> Text {
@@ -153,7 +156,8 @@ fn place_text(course: Course, plan: Plan) -> Text {
   "{name} with {time_text(course.soaked)} of {time_text(length)} soaked"
 }
 
-fn indented(course: Course, plan: Plan, heat_work: Span) -> List<Text> {
+// Returns a schedule with its forecast, indented to go at the end of an entry.
+fn schedule_in_entry(course: Course, plan: Plan, heat_work: Span) -> List<Text> {
   schedule_with_forecast(course, plan, heat_work).map(line => "  {line}")
 }
 
