@@ -1,60 +1,79 @@
 # Resume a kiln firing
 
-`kiln` runs a schedule of ramps and soaks on a simulated kiln, and saves its progress at every
-reading. After a kill, a freeze or a power cut, it compares what it saved with the time away and the
-present temperature. Then it continues, reheats gently, or gives up and cools, as the potter's limits
-say, and writes an account of the firing. It runs on Linux.
+Firing glazed tiles takes about a day, and a power cut in the middle can ruin them. `kiln` is a
+Linux program that fires a simulated kiln to a potter's schedule, and saves its progress as it goes.
+After a kill, a freeze or a power cut, it works out how long it was away and how much heat was lost.
+Then it continues, reheats gently, or gives up and cools, as the potter's limits say. It also writes
+an account of the firing.
+
+A schedule is a list of *stages*, with those limits. A *ramp* is a stage that heats or cools the
+kiln at a steady rate, in degrees an hour. A *soak* is one that holds its temperature for a time.
+The *final cooling* begins at the first falling ramp that no rising ramp follows, and it may have
+soaks of its own. This is [examples/glaze.txt](examples/glaze.txt):
+
+    # A cone 6 glaze for floor tiles. Temperatures are in °C.
+    ramp to 540 at 150/h
+    ramp to 600 at 60/h      # slowly through the quartz inversion
+    ramp to 1220 at 100/h
+    soak 20m
+    ramp to 1000 at 150/h    # the final cooling begins here
+    soak 30m
+    ramp to 80 at 100/h
+
+    # The potter's limits
+    heat at most 150/h
+    heat at most 60/h from 540 to 600
+    tolerance 5 degrees
+    continue within 15 degrees and 10m
+    reheat at 80/h
+    give up past 300 degrees or 3h
 
 ## Running it
-Build it with `stet release -o out/kiln`. This kills a firing during its top soak, leaves the kiln
-for 20 of its minutes, and resumes it. It takes a minute and a half.
+These commands build the program, and fire that schedule at 1,200 times real speed. They kill the
+firing on its way up, leave the kiln for 20 of its minutes, and resume it. After the build, that
+takes a minute and a half. To run it again, first remove tmp/demo.
 
+    stet release -o out/kiln
     out/kiln check examples/glaze.txt
-    timeout -s KILL 33.5 out/kiln fire examples/glaze.txt tmp/demo --speed 1200
+    timeout -s KILL 25 out/kiln fire examples/glaze.txt tmp/demo --speed 1200
     sleep 1
     out/kiln resume tmp/demo
     out/kiln account tmp/demo
 
-The account then has an entry much like this:
+The account then has an entry like this one, though the figures vary a little from run to run. It
+ends with the *revised schedule*, which is the rest of the firing.
 
-     11:30  1132.4 °C  OUTAGE: no readings for 20m11s.
-                       It was at 1220 °C, in stage 4 with 9m17s of 20m soaked.
-                       Reheating gently: it lost 87.6 degrees.
-                         stage 4: heat from 1132.4 to 1220 °C at 80/h
-                         stage 4: soak at 1220 °C for 10m42s
+      8:40   890.1 °C  OUTAGE: no readings for 20m17s.
+                       It was at 958.2 °C, in stage 3.
+                       Reheating gently: it lost 68.1 degrees.
+                         stage 3: heat from 890.1 to 958.2 °C at 80/h
+                         stage 3: heat from 958.2 to 1220 °C at 100/h
+                         stage 4: soak at 1220 °C for 20m
                          stage 5: cool from 1220 to 1000 °C at 150/h
-                         ...
+                         stage 6: soak at 1000 °C for 30m
+                         stage 7: cool from 1000 to 80 °C at 100/h
+                         about 14h59m in all
 
-A firing's folder holds firing.json (the progress), kiln.json (the simulated kiln) and account.txt.
-`--speed` speeds up the kiln for the whole firing, outages included. Ctrl-C, SIGTERM and SIGHUP
-switch the elements off, and leave the firing to be resumed. `resume` is safe to run at every boot.
+- `check` shows a schedule's steps, or says what's wrong with it.
+- `fire` starts a firing, and keeps it in a folder. That holds firing.json (the progress), kiln.json
+  (the simulated kiln) and account.txt. `--speed` speeds up the whole firing, outages included.
+- `resume` picks the firing up after an outage. It's safe to run at every boot.
+- `account` shows the account so far.
 
-At each reading, the progress is saved before the kiln is given its order. A kill between the two
-leaves the last order standing until it lapses, 2 minutes after the reading that it answered. So if
-that comes just as the cone is down, a kiln that was behind its ramp can still gain a few degrees.
+The *runner* is the `fire` or `resume` that's driving the kiln. Every 30 s it takes a *reading* of
+the kiln's temperature, saves the progress, and then orders the next temperature, which is its
+*target*. It prints the account's entries as they happen. Ctrl-C, SIGTERM and SIGHUP switch the
+elements off, and leave the firing to be resumed. So a closed terminal stops a firing, unless it
+runs under `nohup`.
 
-`fire` and `resume` print the account's entries as they happen, but the firing never depends on
-that. A reader who pauses gets every entry on coming back, and the runner waits for that once the
-firing is over. If the output is closed or full, the runner prints no more, and says once on standard
-error that the rest is in account.txt. Linux itself can still freeze it, which is an outage: when
-it's a background job on a terminal with `stty tostop`, or prints to a file on a disk that has hung.
+The runner exits with 0 if the tiles were fired, and with 3 if the firing was given up or underfired
+or a soak in its final cooling was cut short. Every command exits with 2 for a bad schedule or
+command line, and with 1 for any other failure.
 
-If account.txt can't be written, as with a link or a folder in its place, the firing goes on. Each
-run says so once on standard error, and tries again at each event and as it stops. `kiln account`
-still shows the account.
-
-After a reboot, only the date can tell the time away. A date that puts the last reading after the
-boot is known to be wrong. One that's behind by less than the machine was off can't be told from a
-right one, and makes the time away that much too short.
-
-It exits with 0 if the tiles were fired, 3 if the firing was given up or underfired or a soak in its
-final cooling was cut short, 2 for a bad schedule or command line, and 1 for any other failure. Lost
-output is only a failure for `check` and `account`, and an unwritten account.txt never is.
-
-## The schedule
-[examples/glaze.txt](examples/glaze.txt) is a whole one. Temperatures are whole °C, and `#` begins a
-comment. The last ramp has to cool the kiln, and every limit but the second has to be given. The
-cone and forgiving are optional. The file may have up to 2,000,000 bytes.
+## Writing a schedule
+Temperatures are whole °C, and `#` begins a comment. The last ramp has to cool the kiln. Every limit
+has to be given, but slower bands, forgiving and the cone are optional. The file may have up to
+2,000,000 bytes.
 
 | Line | Meaning |
 |-|-|
@@ -65,13 +84,30 @@ cone and forgiving are optional. The file may have up to 2,000,000 bytes.
 | `tolerance 5 degrees` | How near the kiln has to be for a ramp to end, or for soak time to count |
 | `continue within 15 degrees and 10m` | After an outage this slight, go on at the schedule's own rate |
 | `reheat at 80/h` | After a worse one, win back the lost heat no faster than this |
-| `give up past 300 degrees or 3h` | With more heat lost, or more time away in all, skip to the final cooling. Past that time, an outage in one of its soaks cuts that soak short |
+| `give up past 300 degrees or 3h` | With more heat lost, or more time away in all, skip to the final cooling |
 | `forgive outages below 200 for 12h` | Go on after outages that begin below this temperature, from 30 to 600 °C, for up to this time in all |
 | `fire to cone 6 and accept 90%` | End the heating by heat work, and settle for this share of it, from 50% to 100% |
 
-After any outage the kiln climbs back first, and then gets the rest of its soak. So before the final
-cooling, the time between two readings is soak time only if both are within the tolerance, and the
-kiln was being asked for the soak's own temperature between them.
+## The decision after an outage
+Every restart is an *outage*, and so is a gap of over two minutes between readings. The *time away*
+is the total of a firing's outages, apart from any that are forgiven. The *heat lost* is how far the
+kiln has fallen below the heat that its stage had reached and still needs. The runner follows the
+first of these rules that applies.
+
+1. If the schedule forgives the outage, the firing goes on.
+2. If the final cooling had begun, the kiln cools on from where it is, and is never reheated. A soak
+   that it has fallen below by more than the tolerance is cut short. So is the soak that the outage
+   came in, if the time away is now past the limit for giving up.
+3. If the heat lost or the time away is past `give up past`, or the outage's length can't be known,
+   the firing is given up. It takes the final cooling's ramps from where the kiln is, without its
+   soaks.
+4. If no heat was lost, or both that and this outage's length are within `continue within`, the
+   firing continues.
+5. Otherwise the kiln is reheated gently, no faster than `reheat at`, until the heat is back.
+
+A firing that goes on heating climbs back first, and then gets the rest of its soak. So before the
+final cooling, the time between two readings is soak time only if both are within the tolerance, and
+the kiln was being asked for the soak's own temperature between them.
 
 ## Forgiving outages
 A long power cut while the tiles are drying harms nothing. With the `forgive` line, an outage is
@@ -108,13 +144,42 @@ The same goes for late readings, and for the start of the final cooling. Shares 
 `cone 6 is due in stage 4, after about 10h53m` or `cone 6 only gets to 93%`. A schedule is refused
 if its forecast from 20 °C is below the accepted share, or if a ramp falls before the final cooling.
 
-## What's proved
-A *reading* is the kiln's temperature as the runner reads it, every 30 s. The *target* is the
-temperature that the runner then asks for.
+## What to watch for
+### Times and forecasts
+- A schedule's time and forecast assume that the kiln keeps up. A ramp that's faster than the kiln
+  takes longer, and if it heats, its forecast can be far too low.
+- The count of heat work can be about a point under the forecast, so `accept 100%` can end
+  underfired with no outage.
+- After a reboot, only the date can tell the time away. A date that puts the last reading after the
+  boot is known to be wrong. One that's behind by less than the machine was off can't be told from a
+  right one, and makes the time away that much too short.
+- The summary counts an unknown time away as the least that it can be.
 
-Most of these rules are proved of how a firing answers one reading. Three steps around that are only
-tested: that each reading is answered just once, that each saved target is sent to the kiln, and
-that the program exits with the code that was chosen.
+### The saved firing and the kiln
+- An older firing.json that's put back is believed, and can reheat a kiln that was cooling.
+- A kill between a save and its order leaves the last order standing until it lapses, 2 minutes
+  after the reading that it answered. The kiln then switches itself off. If that kill comes just as
+  the cone is down, a kiln that was behind its ramp can still gain a few degrees.
+- The simulated kiln rounds to 0.001 degrees, so restarts 0.1 s apart can keep a cool kiln from
+  cooling further.
+
+### The account and the output
+- account.txt is the program's own, and any notes that you add to it are lost.
+- If account.txt can't be written, as with a link or a folder in its place, the firing goes on, and
+  its exit code is the same. Each run says so once on standard error, and tries again at each event
+  and as it stops.
+- The firing never depends on its printing. A reader who pauses gets every entry on coming back, and
+  the runner waits for that once the firing is over. If the output is closed or full, the runner
+  prints no more, and says so once on standard error. Only `check` and `account` fail for that.
+- If both account.txt and the output fail, the notice "The rest is in account.txt" still appears,
+  but it's `kiln account` that has the account.
+- Linux itself can freeze a runner that prints, which is an outage. That happens to a background job
+  on a terminal with `stty tostop`, or when the output is a file on a disk that has hung.
+
+## What's proved
+`stet prove` proves these rules for every input. Most are about how a firing answers one reading.
+Three steps around that are only tested: that each reading is answered just once, that each saved
+target is sent to the kiln, and that the program exits with the code that was chosen.
 
 - **Soak time.** An outage earns none. A soak only gains the time between two readings that are both
   within the tolerance, and at most 30 s of it. Before the final cooling, the target between them
@@ -195,12 +260,21 @@ kiln's reach, a soak without its ramp, or no overall heating limit. There's no c
 that still makes sense, such as another rate or soak length, isn't noticed.
 
 ## What's only tested
-That a ramp does end once it may, how the simulated kiln heats, cools and switches itself off, the
-lock that keeps a second runner out, signals, the exit codes of failures, the account and the
-schedules as it words them, and that a firing ends. The tests run generated schedules with outages
-and late readings anywhere, compare heat lost, heat work and forecasts with their own sums, and run
-the whole program on a simulated machine with kills, power cuts, a failing disk and runners that
-start together. test/run.sh uses real signals, test/moved.sh moves and removes a running firing's
-folder, and test/output.py, which needs Python, fires into real pipes, sockets and terminals that
-are closed, full or unread, and with links, folders and pipes in account.txt's place. A real
-suspend or reboot isn't tried.
+Besides the parts that are named above, these are tested and not proved:
+
+- A ramp ends once it may, and a firing ends.
+- The simulated kiln heats, cools and switches itself off as it should.
+- The lock keeps a second runner out.
+- Signals stop a firing, and each failure gets its exit code.
+- The account and the schedules are worded correctly.
+
+`stet test --scripts` runs all the tests. They fire generated schedules with outages and late
+readings anywhere, and compare heat lost, heat work and forecasts with their own sums. They also run
+the whole program on a simulated machine, with kills, power cuts, a failing disk and runners that
+start together. Each rule has a file in src/tests/, such as soaks.tests or forgiving.tests, and the
+tests of a single module are beside it.
+
+The scripts in test/ try the built program. run.sh uses real signals, large.sh checks the largest
+schedules, and moved.sh moves and removes a running firing's folder. output.py, which needs Python,
+fires into real pipes, sockets and terminals that are closed, full or unread, and with links,
+folders and pipes in account.txt's place. A real suspend or reboot isn't tried.
