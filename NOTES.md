@@ -39,6 +39,8 @@ None.
 - An outage is forgiven whole or not at all. One that's too long uses none of the time for
   forgiving, so a shorter one after it can still be forgiven.
 - An outage can be forgiven after giving up, which it doesn't undo.
+- In the final cooling, following a cooler kiln down counts toward the 0.001 degrees by which a
+  reading has to lower the target.
 - A soak in the final cooling is held at the kiln's own temperature if that's within the tolerance.
   It's cut short if the kiln is any colder, even when the cone or an outage has only just ended the
   heating. When it's cut short for the time away, an unknown time counts as the least that can have
